@@ -1,0 +1,74 @@
+// The law of refraction, which says where a fish sees whatever is above the water.
+import ./vector { Vector, at }
+
+pub const water_index = 4.0 / 3.0
+pub const eye_depth = 90.0
+
+// All the light from the air reaches the eye through a patch of the surface that's called Snell's
+// window. This is its radius in microns, rounded up.
+const window_microns = 102_051
+
+// The sine of the angle between the vertical and a ray that goes so far across and so far up.
+fn sine(across: F64, up: F64) -> F64 { across / (across * across + up * up).sqrt() }
+
+// Snell's law says that sin(air) = index × sin(water). This is how far a ray is from keeping it, if
+// it goes through the surface so many microns out from the eye.
+spec fn snell_error(microns: Int, across: F64, height: F64) -> F64 {
+  out = F64(microns) / 1000.0
+  in_water = out / (out * out + eye_depth * eye_depth).sqrt()
+  in_air = (across - out) / ((across - out) * (across - out) + height * height).sqrt()
+  4.0 / 3.0 * in_water - in_air
+}
+
+// How many microns out from the eye the light from a point goes through the surface. There's no
+// handy formula for that, so this halves the window until it has the place.
+fn crossing_microns(across: F64, height: F64) -> Int {
+  require 0.0 <= across <= 1e5, 0.001 <= height <= 1e5
+  claim 0 <= result < window_microns
+  claim snell_error(result, across, height) <= 0.0 <= snell_error(result + 1, across, height)
+
+  var near = 0, far = window_microns
+  while far - near > 1 {
+    invariant 0 <= near < far <= window_microns
+    invariant snell_error(near, across, height) <= 0.0 <= snell_error(far, across, height)
+
+    middle = (near + far) / 2
+    out = F64(middle) / 1000.0
+    error = water_index * sine(out, eye_depth) - sine(across - out, height)
+    if error <= 0.0 { near = middle } else { far = middle }
+  }
+
+  near
+}
+
+pub fn eye_at(x: F64) -> Vector { at(x, -eye_depth) }
+
+// Where the light from a point in the air goes through the surface, on its way to the eye.
+pub fn crossing(eye_x: F64, point: Vector) -> Vector {
+  require eye_x.abs() <= 1e4, point.x.abs() <= 1e4, point.y <= 1e4
+  spec microns = crossing_microns((point.x - eye_x).abs(), max(point.y, 0.001))
+  spec toward_point = if point.x < eye_x { eye_x - result.x } else { result.x - eye_x }
+  claim result.y == 0.0 and (toward_point - F64(microns) / 1000.0).abs() <= 1e-9
+
+  out = F64(crossing_microns((point.x - eye_x).abs(), max(point.y, 0.001))) / 1000.0
+  at(if point.x < eye_x { eye_x - out } else { eye_x + out }, 0.0)
+}
+
+// Where a point seems to be. The fish can't tell that the light was bent, so it sees the point
+// straight on through the crossing, as far away as the light has come.
+pub fn apparent(eye_x: F64, point: Vector) -> Vector {
+  require eye_x.abs() <= 1e4, point.x.abs() <= 1e4, point.y <= 1e4
+  claim if point.y < 0.0 { identical(result, point) }
+  claim if point.y >= 0.0 { is_in_line(eye_x, crossing(eye_x, point).x, result) }
+
+  if point.y < 0.0 { return point }
+  through = crossing(eye_x, point)
+  sight = through - eye_at(eye_x)
+  through + sight * (through.distance_to(point) / sight.length())
+}
+
+// Whether a straight look from the eye, through the surface at `through_x`, comes to the image.
+spec fn is_in_line(eye_x: F64, through_x: F64, image: Vector) -> Bool {
+  image.y >= 0.0
+    and (through_x + (through_x - eye_x) * image.y / eye_depth - image.x).abs() <= 0.001
+}
