@@ -1,0 +1,24 @@
+import ./vector { Vector, at }
+
+// A straight piece of trunk or bough with round ends. Wood is all that's solid: it stops a jet and
+// bounces an insect, while both of them go through leaves.
+pub data Wood { from: Vector, to: Vector, radius: F64 }
+
+// A trunk stands at each end of every pool, this far from its middle.
+pub const bank = 690.0
+pub const trunk_radius = 40.0
+
+pub const trunks: List<Wood> = [
+  Wood { from: at(-bank, 0.0), to: at(-bank, 4000.0), radius: trunk_radius },
+  Wood { from: at(bank, 0.0), to: at(bank, 4000.0), radius: trunk_radius },
+]
+
+// The point on the wood's middle line that's nearest to `point`.
+pub fn Wood.core_near(self, point: Vector) -> Vector {
+  along = @to - @from
+  @from + along * ((point - @from).dot(along) / along.dot(along)).clamp(0.0, 1.0)
+}
+
+pub fn Wood.touches(self, point: Vector, margin: F64) -> Bool {
+  @core_near(point).distance_to(point) < @radius + margin
+}
