@@ -2,7 +2,7 @@
 import ./insect { Perch }
 import ./optics
 import ./vector { Vector, at, leaning }
-import ./wood { Wood }
+import ./wood { Wood, trunks }
 
 // Everything happens in slow motion, so that there's time to watch it.
 pub const gravity = 700.0
@@ -55,7 +55,7 @@ const jet_radius = 5.0
 // The fastest jet goes under 8 mm in a step, so it can't pass through anything unnoticed.
 const step_seconds = 1.0 / 300.0
 
-pub fn fly(aim: Aim, woods: [Wood], perches: [Perch]) -> Flight {
+pub fn fly(aim: Aim, boughs: [Wood], perches: [Perch]) -> Flight {
   claim if result.ending is :insect(index, _) { 0 <= index < perches.size }
 
   var head = aim.muzzle(), traveled = 0.0, seconds = 0.0
@@ -64,7 +64,10 @@ pub fn fly(aim: Aim, woods: [Wood], perches: [Perch]) -> Flight {
     next = aim.jet_at(seconds)
     traveled += head.distance_to(next)
     head = next
-    if woods.any(wood => wood.touches(head, 0.0)) { return Flight { seconds, ending: :wood } }
+    if is_in_wood(head, boughs) or is_in_wood(head, trunks) {
+      return Flight { seconds, ending: :wood }
+    }
+
     if perches.find_where(perch => is_struck(perch, head)) is some(index) {
       return Flight { seconds, ending: :insect(index, aim.push_after(traveled)) }
     }
@@ -72,6 +75,8 @@ pub fn fly(aim: Aim, woods: [Wood], perches: [Perch]) -> Flight {
 
   Flight { seconds, ending: :water }
 }
+
+fn is_in_wood(head: Vector, woods: [Wood]) -> Bool { woods.any(wood => wood.touches(head, 0.0)) }
 
 fn is_struck(perch: Perch, head: Vector) -> Bool {
   perch.place().distance_to(head) < perch.insect.radius + jet_radius

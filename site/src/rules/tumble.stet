@@ -2,15 +2,15 @@
 import ./insect { Insect, Perch }
 import ./jet { gravity }
 import ./vector { Vector, at }
-import ./wood { Wood }
+import ./wood { Wood, trunks }
 
 const step_seconds = 1.0 / 120.0
 const least_speed = 90.0
 const bounciness = 0.7
 
-// An insect that's still in the air after this long slips off whatever wood it's on, so that each
+// An insect that's still in the air after this long slips off whatever bough it's on, so that each
 // one reaches the water.
-const longest_bouncing = 5.0
+const longest_bouncing = 4.0
 
 // Where the insect is at each step. The last place is on the surface.
 pub type Tumble { pub readonly path: List<Vector> }
@@ -26,14 +26,15 @@ pub fn Tumble.place_at(self, seconds: F64) -> Vector {
 }
 
 // The insect sets off the way that the jet was going, and faster the more push there was to spare.
-pub fn Tumble.new(perch: Perch, direction: Vector, spare_push: Int, woods: [Wood]) -> Tumble {
+pub fn Tumble.new(perch: Perch, direction: Vector, spare_push: Int, boughs: [Wood]) -> Tumble {
   speed = least_speed + F64(spare_push) * perch.insect.kick
   var body = Body { insect: perch.insect, place: perch.place(), velocity: direction * speed }
   var path: List<Vector> = [body.place]
   loop {
     body.fall()
+    for trunk in trunks { body.bounce_off(trunk) }
     if F64(path.size) * step_seconds < longest_bouncing {
-      for wood in woods { body.bounce_off(wood) }
+      for bough in boughs { body.bounce_off(bough) }
     }
 
     if body.place.y <= 0.0 { break }
