@@ -1,0 +1,56 @@
+// All that comes of one spit. It's worked out at once, and then the page plays it back.
+import ./insect { Perch }
+import ./jet { Aim, Flight }
+import ./pool { Pool }
+import ./race { Across, Swimmer }
+import ./tumble { Tumble }
+
+// `splash` is where the tumble ends, to the nearest millimeter.
+pub data Fall { perch: Perch, push: Int, tumble: Tumble, splash: Across, eater: Swimmer }
+
+pub type Outcome = missed | blocked | held(perch: Perch, push: Int) | fell(Fall)
+
+pub type Shot {
+  pub readonly aim: Aim,
+  pub readonly swimmers: List<Swimmer>,
+  pub readonly flight: Flight,
+  pub readonly outcome: Outcome,
+}
+  // An insect that's struck falls if the push exceeds its grip, and not otherwise.
+  claim if @outcome is :fell(fall) { fall.push > fall.perch.insect.grip }
+  claim if @outcome is :held(perch, push) { push <= perch.insect.grip }
+  // It feeds one of the fish that are there, and no other could have reached it sooner.
+  claim if @outcome is :fell(fall) {
+    @swimmers.has(fall.eater) and race.is_first(fall.eater, @swimmers, fall.splash)
+  }
+
+pub fn Shot.new(aim: Aim, pool: Pool, perched: [Perch]) -> Shot {
+  claim result.aim == aim and result.swimmers == pool.swimmers(aim.position)
+  claim match result.outcome {
+    :missed => result.flight.ending == :water
+    :blocked => result.flight.ending == :wood
+    :held(perch, push) => is_strike_on(perch, push, result.flight, perched)
+    :fell(fall) => is_strike_on(fall.perch, fall.push, result.flight, perched)
+  }
+
+  swimmers = pool.swimmers(aim.position)
+  flight = jet.fly(aim, pool.boughs, perched)
+  outcome: Outcome = match flight.ending {
+    :water => :missed
+    :wood => :blocked
+    :insect(index, push) if push <= perched[index].insect.grip => :held(perched[index], push)
+    :insect(index, push) => {
+      perch = perched[index]
+      direction = aim.jet_velocity(flight.seconds).direction()
+      tumble = Tumble(perch, direction, push - perch.insect.grip, pool.boughs)
+      splash = tumble.splash().x.round().to_int_clamped(-700, 700)
+      :fell(Fall { perch, push, tumble, splash, eater: race.winner(swimmers, splash) })
+    }
+  }
+
+  Shot { aim, swimmers, flight, outcome }
+}
+
+spec fn is_strike_on(perch: Perch, push: Int, flight: Flight, perched: [Perch]) -> Bool {
+  flight.ending is :insect(index, given) and perched.get(index) == perch and push == given
+}

@@ -1,0 +1,43 @@
+import ./pool { Rival }
+
+// A spider, whose grip is 80 mN, with Pip waiting a little to its right.
+const spider = Perch { insect: :spider, x: 0, y: 280 }
+
+const test_pool = Pool {
+  name: "",
+  advice: "",
+  light: :dusk,
+  perches: [spider],
+  rivals: [Rival { fish: :pip, post: :waits_at(250) }],
+}
+
+fn outcome_of(aim: Aim) -> Outcome { Shot(aim, test_pool, [spider]).outcome }
+
+test "a push that only equals the grip isn't enough, and one more millinewton is" {
+  // The jet meets the spider after 250 mm, with four fifths of its push.
+  expect outcome_of(Aim { strength: 50 }) == :held(spider, 80)
+  expect outcome_of(Aim { strength: 51 }) is :fell(Fall { push: 81, splash: 0, .. })
+}
+
+test "a jet that goes wide is missed or blocked" {
+  expect outcome_of(Aim { position: 20, strength: 10 }) == :missed
+  expect outcome_of(Aim { angle: 60 }) == :blocked
+}
+
+test "the side that you shoot from decides who eats" {
+  :fell(toward_pip) = outcome_of(Aim { position: -15, angle: 21, strength: 70 }) else {
+    panic("it didn't fall")
+  }
+
+  :fell(away) = outcome_of(Aim { position: 15, angle: -21, strength: 70 }) else {
+    panic("it didn't fall")
+  }
+
+  expect toward_pip.splash > 100 and toward_pip.eater.fish == :pip
+  expect away.splash == -toward_pip.splash and away.eater.fish == :you
+}
+
+test "a follower keeps its distance from you" {
+  followed = Pool { ..test_pool, rivals: [Rival { fish: :sly, post: :follows(-150) }] }
+  expect Shot(Aim { position: 30 }, followed, [spider]).swimmers.map(it => it.x) == [300, 150]
+}
