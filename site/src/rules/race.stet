@@ -5,8 +5,8 @@ import ./vector { Vector, at }
 // You're slow off the mark, since you've just spat.
 pub table Fish | label: Str | reaction_ms: Int | speed: Int | depth: Int {
   you          | "You"      | 500              | 520        | 90
-  moss         | "Moss"     | 700              | 380        | 190
-  pip          | "Pip"      | 50               | 340        | 130
+  moss         | "Moss"     | 800              | 290        | 190
+  pip          | "Pip"      | 100              | 310        | 130
   duchess      | "Duchess"  | 850              | 1100       | 200
   sly          | "Sly"      | 350              | 540        | 150
 }

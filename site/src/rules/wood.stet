@@ -20,5 +20,9 @@ pub fn Wood.core_near(self, point: Vector) -> Vector {
 }
 
 pub fn Wood.touches(self, point: Vector, margin: F64) -> Bool {
-  @core_near(point).distance_to(point) < @radius + margin
+  reach = @radius + margin
+
+  // Most points are well clear, and this is much quicker than measuring.
+  if point.x < min(@from.x, @to.x) - reach or point.x > max(@from.x, @to.x) + reach { return false }
+  @core_near(point).distance_to(point) < reach
 }

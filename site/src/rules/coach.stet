@@ -1,0 +1,58 @@
+// Finds shots that would feed you, by trying them.
+import ./insect { Perch }
+import ./jet { Aim, Angle, Position, Strength, furthest_position }
+import ./pool { Pool }
+import ./shot { Shot }
+import ./vector { at }
+
+// A place and a strength from which `leeway` angles win an insect. `aim` has one of them.
+pub data Opening { perch: Perch, aim: Aim, leeway: Int }
+
+// The most forgiving way to win any one of the insects.
+pub fn best_opening(pool: Pool, perched: [Perch]) -> Opening? {
+  for perch in perched {
+    if best_opening_at(perch, pool, perched) is some(opening) { return opening }
+  }
+
+  none
+}
+
+pub fn best_opening_at(perch: Perch, pool: Pool, perched: [Perch]) -> Opening? {
+  var found = List<Opening>()
+  for position in -furthest_position..=furthest_position by 6 {
+    for strength in 20..=100 by 10 {
+      if opening_from(position, strength, perch, pool, perched) is some(it) { found.push(it) }
+    }
+  }
+
+  found.max_by(opening => (opening.leeway, -opening.aim.strength))
+}
+
+fn opening_from(
+  position: Position,
+  strength: Strength,
+  perch: Perch,
+  pool: Pool,
+  perched: [Perch],
+) -> Opening? {
+  var wins = List<Aim>()
+  middle = direct_angle(Aim { position, strength }, perch)
+  for degrees in middle - 4..=middle + 4 {
+    angle = Angle.of(degrees) else continue
+    aim = Aim { position, angle, strength }
+    if feeds_you(Shot(aim, pool, perched), perch) { wins.push(aim) }
+  }
+
+  Opening { perch, aim: try wins.get(wins.size / 2), leeway: wins.size }
+}
+
+fn feeds_you(shot: Shot, perch: Perch) -> Bool {
+  shot.outcome is :fell(fall) and fall.perch == perch and fall.eater.fish == :you
+}
+
+// Roughly the angle that hits, which is above the insect by as far as the jet drops on its way.
+fn direct_angle(aim: Aim, perch: Perch) -> Int {
+  seconds = at(aim.eye().x, 0.0).distance_to(perch.place()) / aim.speed()
+  target = perch.place() + at(0.0, jet.gravity * seconds * seconds / 2.0)
+  (target - aim.eye()).lean().round().to_int_clamped(-90, 90)
+}
