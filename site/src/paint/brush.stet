@@ -1,0 +1,78 @@
+// Small strokes that all the painting shares. The pen works in the world's millimeters, with y up.
+import browser
+import math { tau }
+import ../rules/vector { Vector, at }
+import ./lens { Lens }
+
+pub type Pen = CanvasRenderingContext2D
+
+// Makes the canvas so many pixels wide, and returns a pen that's set up to paint the world on it.
+pub fn pen_for(canvas: HTMLCanvasElement, pixels: Int) -> Pen? {
+  scale = F64(pixels) / lens.width
+  rows = (lens.height * scale).round().to_int_clamped(1, 9999)
+  if canvas.width != pixels or canvas.height != rows {
+    canvas.width = pixels
+    canvas.height = rows
+  }
+
+  pen = try canvas.get_context("2d")
+  pen.set_transform(scale, 0, 0, -scale, -lens.left * scale, lens.top * scale)
+  pen.line_cap = :round
+  pen.line_join = :round
+  pen
+}
+
+pub fn trace(pen: Pen, points: [Vector]) {
+  pen.begin_path()
+  for point in points { pen.line_to(point.x, point.y) }
+}
+
+pub fn fill_shape(pen: Pen, points: [Vector], color: Str) {
+  trace(pen, points)
+  pen.fill_style = color
+  pen.fill()
+}
+
+pub fn stroke_line(pen: Pen, points: [Vector], color: Str, width: F64) {
+  trace(pen, points)
+  pen.stroke_style = color
+  pen.line_width = width
+  pen.stroke()
+}
+
+pub fn fill_oval(pen: Pen, center: Vector, radii: Vector, color: Str, turn: F64 = 0.0) {
+  pen.begin_path()
+  pen.ellipse(center.x, center.y, radii.x, radii.y, turn, 0, tau)
+  pen.fill_style = color
+  pen.fill()
+}
+
+pub fn fill_disc(pen: Pen, center: Vector, radius: F64, color: Str) {
+  fill_oval(pen, center, at(radius, radius), color)
+}
+
+// Fills a disc whose color fades from `inner` at its center to `outer` at its edge.
+pub fn fill_glow(pen: Pen, center: Vector, radius: F64, inner: Str, outer: Str) {
+  glow = pen.create_radial_gradient(center.x, center.y, 0, center.x, center.y, radius)
+  glow.add_color_stop(0, inner)
+  glow.add_color_stop(1, outer)
+  pen.fill_style = glow
+  pen.fill_rect(center.x - radius, center.y - radius, radius * 2.0, radius * 2.0)
+}
+
+// Has `paint` draw something small about the origin, which is then moved to where `place` is seen,
+// and is squashed and slanted as the lens is there.
+pub fn through(pen: Pen, lens: Lens, place: Vector, paint: fn()) {
+  center = lens.see(place)
+  across = (lens.see(place + at(10.0, 0.0)) - center) / 10.0
+  up = (lens.see(place + at(0.0, 10.0)) - center) / 10.0
+  pen.save()
+  pen.transform(across.x, across.y, up.x, up.y, center.x, center.y)
+  paint()
+  pen.restore()
+}
+
+// A number from `low` to `high` that looks random, but is always the same for one seed.
+pub fn scatter(seed: Int, low: F64, high: F64) -> F64 {
+  low + (high - low) * ((F64(seed) * 12.9898).sin() * 43758.5453).floor_mod(1.0)
+}

@@ -1,0 +1,30 @@
+// The one way from a true place to the place where it's drawn.
+import ../rules/optics
+import ../rules/vector { Vector, at }
+
+// The part of the world that the canvas shows.
+pub const left = -700.0
+pub const width = 1400.0
+pub const top = 780.0
+pub const height = 1050.0
+pub const bottom: F64 = top - height
+
+// The distortion is 1 in the fish's view and 0 in the true scene, and in between as one unfolds
+// into the other.
+pub data Lens { eye_x: F64, distortion: F64 }
+
+pub fn Lens.see(self, point: Vector) -> Vector {
+  if @distortion == 0.0 { return point }
+  point.toward(optics.apparent(@eye_x, point), @distortion)
+}
+
+// A straight line looks curved, so it's seen at many points along its length.
+pub fn Lens.see_line(self, from: Vector, to: Vector) -> List<Vector> {
+  pieces = (from.distance_to(to) / 25.0).ceil().to_int_clamped(1, 200)
+  List.filled_by(pieces + 1, i => @see(from.toward(to, F64(i) / F64(pieces))))
+}
+
+// The place in the world at so many pixels across and down a canvas that's `canvas_width` wide.
+pub fn world_point(x: F64, y: F64, canvas_width: F64) -> Vector {
+  at(left + x * width / canvas_width, top - y * width / canvas_width)
+}
