@@ -47,10 +47,12 @@ pub fn Aim.push_after(self, millimeters: F64) -> Int {
   (2.0 * F64(@strength) * 1000.0 / (1000.0 + millimeters)).round().to_int_clamped(0, 200)
 }
 
-pub type Ending = water | wood | insect(index: Int, push: Int)
+// A jet that meets nothing falls back into the water, or is lost in the treetops.
+pub type Ending = nothing | wood | insect(index: Int, push: Int)
 pub data Flight { seconds: F64, ending: Ending }
 
 const jet_radius = 5.0
+const treetops = 800.0
 
 // The fastest jet goes under 8 mm in a step, so it can't pass through anything unnoticed.
 const step_seconds = 1.0 / 300.0
@@ -59,7 +61,7 @@ pub fn fly(aim: Aim, boughs: [Wood], perches: [Perch]) -> Flight {
   claim if result.ending is :insect(index, _) { 0 <= index < perches.size }
 
   var head = aim.muzzle(), traveled = 0.0, seconds = 0.0
-  while head.y >= 0.0 {
+  while 0.0 <= head.y <= treetops {
     seconds += step_seconds
     next = aim.jet_at(seconds)
     traveled += head.distance_to(next)
@@ -73,7 +75,7 @@ pub fn fly(aim: Aim, boughs: [Wood], perches: [Perch]) -> Flight {
     }
   }
 
-  Flight { seconds, ending: :water }
+  Flight { seconds, ending: :nothing }
 }
 
 fn is_in_wood(head: Vector, woods: [Wood]) -> Bool { woods.any(wood => wood.touches(head, 0.0)) }

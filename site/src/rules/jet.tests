@@ -19,7 +19,13 @@ test "a thin bough shields an insect from the fastest jet" {
 test "a jet that meets nothing falls back into the water" {
   // It leaves at 1040 mm a second, so it's up for 2 × 1040 / 700 seconds.
   flight = fly(Aim { strength: 10 }, [], [])
-  expect flight.ending == :water and flight.seconds.is_near(2.971, 0.005)
+  expect flight.ending == :nothing and flight.seconds.is_near(2.971, 0.005)
+}
+
+test "a strong jet that meets nothing ends in the treetops" {
+  // 2300 t - 350 t² comes to 800 mm when t is 0.369.
+  flight = fly(Aim { strength: 100 }, [], [])
+  expect flight.ending == :nothing and flight.seconds.is_near(0.369, 0.005)
 }
 
 test "a slanting jet that's aimed straight at the image flies over the insect" {

@@ -27,7 +27,7 @@ pub type Shot {
 pub fn Shot.new(aim: Aim, pool: Pool, perched: [Perch]) -> Shot {
   claim result.aim == aim and result.swimmers == pool.swimmers(aim.position)
   claim match result.outcome {
-    :missed => result.flight.ending == :water
+    :missed => result.flight.ending == :nothing
     :blocked => result.flight.ending == :wood
     :held(perch, push) => is_strike_on(perch, push, result.flight, perched)
     :fell(fall) => is_strike_on(fall.perch, fall.push, result.flight, perched)
@@ -36,7 +36,7 @@ pub fn Shot.new(aim: Aim, pool: Pool, perched: [Perch]) -> Shot {
   swimmers = pool.swimmers(aim.position)
   flight = jet.fly(aim, pool.boughs, perched)
   outcome: Outcome = match flight.ending {
-    :water => :missed
+    :nothing => :missed
     :wood => :blocked
     :insect(index, push) if push <= perched[index].insect.grip => :held(perched[index], push)
     :insect(index, push) => {

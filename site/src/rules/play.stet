@@ -1,0 +1,101 @@
+// The turn of play: aim in the fish's view, watch the true scene, and dive to aim again.
+import ./insect { Perch }
+import ./jet { Aim }
+import ./pool { Pool }
+import ./replay { Pose, ease }
+import ./shot { Shot }
+import ./supper { Supper }
+
+const unfolding_seconds = 0.6
+
+// After a shot has ended, the true scene stays for as long as the player likes.
+pub type Phase = aiming | watching | reviewing | diving
+
+// `supper` takes in a shot at once, and `shown` catches up when the player has seen it end.
+pub type Play {
+  supper: Supper,
+  pub readonly shown: Supper,
+  pub readonly aim: Aim = Aim {},
+  pub readonly phase: Phase = :aiming,
+  pub readonly last_shot: Shot? = none,
+  pub readonly shot_seconds: F64 = 0.0,
+  dive_seconds: F64 = 0.0,
+}
+  claim if @phase != :watching { identical(@shown, @supper) }
+  claim if @phase is :aiming | :diving { not @supper.is_over() }
+
+pub fn Play.new(take pool: Pool) -> Play {
+  require not pool.perches.is_empty()
+
+  supper = Supper(pool)
+  Play { supper, shown: supper }
+}
+
+// The aim can only be changed in the fish's view.
+pub fn Play.set_aim(edit self, aim: Aim) {
+  claim if @phase == :aiming { @aim == aim }
+  claim @aim == old @aim or @distortion() == 1.0
+
+  if @phase == :aiming { @aim = aim }
+}
+
+pub fn Play.spit(edit self) {
+  claim if old @phase != :aiming { identical(self, old self) }
+
+  if @phase != :aiming { return }
+  @last_shot = @supper.spit(@aim)
+  @shot_seconds = 0.0
+  @phase = :watching
+}
+
+pub fn Play.dive(edit self) {
+  if @phase != :reviewing or @supper.is_over() { return }
+  @dive_seconds = 0.0
+  @phase = :diving
+}
+
+pub fn Play.advance(edit self, seconds: F64) {
+  claim @aim == old @aim
+
+  shot = @last_shot else return
+
+  // Time is hurried while the insect is out of sight in the treetops.
+  is_out_of_sight = replay.loose_insect(shot, @shot_seconds) is some(place) and place.y > 800.0
+  @shot_seconds += if is_out_of_sight { seconds * 4.0 } else { seconds }
+  @dive_seconds += seconds
+  if @phase == :watching and @shot_seconds >= replay.end(shot) {
+    @shown = @supper
+    @phase = :reviewing
+  } else if @phase == :diving and @dive_seconds >= unfolding_seconds {
+    @phase = :aiming
+  }
+}
+
+pub fn Play.is_finished(self) -> Bool { @phase == :reviewing and @shown.is_over() }
+
+// This is 1 for the fish's view, and 0 for the true scene.
+pub fn Play.distortion(self) -> F64 {
+  match @phase {
+    :aiming => 1.0
+    :watching | :reviewing => 1.0 - ease(@shot_seconds, 0.0, unfolding_seconds)
+    :diving => ease(@dive_seconds, 0.0, unfolding_seconds)
+  }
+}
+
+// The insects that are still to be seen on their leaves.
+pub fn Play.perched(self) -> List<Perch> {
+  has_struck = @last_shot is some(shot) and @shot_seconds >= replay.impact(shot)
+  if has_struck { @supper.perched } else { @shown.perched }
+}
+
+pub fn Play.poses(self) -> List<Pose> {
+  @shown.pool.swimmers(@aim.position).map(swimmer => {
+    resting = replay.resting_pose(swimmer, @aim)
+    shot = @last_shot else return resting
+    match @phase {
+      :aiming => resting
+      :watching | :reviewing => replay.pose(swimmer, shot, @shot_seconds)
+      :diving => replay.pose(swimmer, shot, @shot_seconds).toward(resting, @distortion())
+    }
+  })
+}

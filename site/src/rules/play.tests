@@ -1,0 +1,66 @@
+import ./pools
+import ./vector { at }
+
+fn Play.wait(edit self, seconds: Int) {
+  for _ in 0..seconds * 50 { @advance(0.02) }
+}
+
+// The moth of the first pool is straight above this.
+const at_moth = Aim { position: 4, angle: 0, strength: 30 }
+
+fn after_spit(aim: Aim) -> Play {
+  var play = Play(pools.all[0])
+  play.set_aim(aim)
+  play.spit()
+  play
+}
+
+test "the true scene unfolds with the spit, and stays until the dive" {
+  var play = after_spit(at_moth)
+  expect play.distortion() == 1.0
+  play.wait(1)
+  expect play.distortion() == 0.0 and play.phase == :watching
+  play.wait(20)
+  expect play.distortion() == 0.0 and play.phase == :reviewing
+  play.dive()
+  play.wait(1)
+  expect play.distortion() == 1.0 and play.phase == :aiming
+}
+
+test "the insect leaves its leaf when it's struck, and only counts once it's eaten" {
+  var play = after_spit(at_moth)
+  expect play.perched().size == 3
+  play.wait(1)
+  expect play.perched().size == 2 and play.shown.meals.is_empty()
+  play.wait(5)
+  expect play.shown.meals_of(:you) == 1
+}
+
+test "the fish that eats is the one that's seen at the splash, and no other is as near" {
+  var play = after_spit(Aim { position: each(-48, 4, 30), angle: each(-65..=65), strength: 80 })
+  play.wait(10)
+  :fell(fall) = (play.last_shot else panic("there was no shot")).outcome else return
+  for pose in play.poses() {
+    gap = pose.eye.distance_to(at(F64(fall.splash), 0.0))
+    expect (gap < 40.0) == (pose.fish == fall.eater.fish)
+  }
+}
+
+type Step = aim(Aim) | spit | dive | wait_a_little | wait_a_while
+
+test "whatever the player does, a spit is only taken in the fish's view" (steps: List<Step>) {
+  var play = Play(pools.all[2])
+  for step in steps {
+    (spits, distortion) = (play.supper.spits_left(), play.distortion())
+    match step {
+      :aim(aim) => play.set_aim(aim)
+      :spit => play.spit()
+      :dive => play.dive()
+      :wait_a_little => play.advance(0.25)
+      :wait_a_while => play.wait(4)
+    }
+
+    expect play.supper.spits_left() == spits or distortion == 1.0
+    expect play.poses().all(pose => pose.eye.y < 0.0)
+  }
+}
