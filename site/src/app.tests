@@ -1,10 +1,13 @@
 import test_tabs { css, open_tab, wait }
 
-test "the sky is a fan in the fish's view, and fills the true scene" with test_tabs {
+with test_tabs
+
+test "the sky is a fan while you aim, and fills the true scene after a spit" {
   tab = open_tab("/")
-  wait(50ms)
+  tab.set_frame_rate(5)
+  wait(1s)
   expect tab.color_at(css("canvas"), 100.0, 450.0).r < 60
-  tab.type("Distortion", "0")
-  wait(50ms)
+  tab.click("Spit")
+  wait(2s)
   expect tab.color_at(css("canvas"), 100.0, 450.0).r > 180
 }

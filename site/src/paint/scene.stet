@@ -1,0 +1,80 @@
+// All that moves, painted over the backdrop.
+import browser
+import ../rules/play { Play }
+import ../rules/replay
+import ../rules/shot { Shot }
+import ../rules/vector { at }
+import ./brush { Pen, fill_disc, scatter, through }
+import ./fish
+import ./insects
+import ./lens { Lens }
+import ./spray
+
+pub fn lens_of(play: Play) -> Lens {
+  Lens { eye_x: play.aim.eye().x, distortion: play.distortion() }
+}
+
+// `time` is in seconds, and only drives idle motion such as fins and bubbles.
+pub fn paint(pen: Pen, play: Play, time: F64) {
+  sight = lens_of(play)
+  paint_bubbles(pen, time)
+  paint_perched(pen, sight, play, time)
+  paint_fishes(pen, play, time)
+  if play.phase != :aiming and play.last_shot is some(shot) {
+    paint_loose_insect(pen, sight, shot, play.shot_seconds)
+    spray.paint(pen, sight, shot, play.shot_seconds)
+  }
+}
+
+fn paint_bubbles(pen: Pen, time: F64) {
+  for i in 0..26 {
+    rise = (time * scatter(i, 0.03, 0.1) + scatter(i + 30, 0.0, 1.0)).floor_mod(1.0)
+    x = scatter(i + 60, -680.0, 680.0) + 6.0 * (time + F64(i)).sin()
+    fill_disc(
+      pen,
+      at(x, lens.bottom * (1.0 - rise) - 4.0),
+      1.2 + rise * 2.2,
+      "rgb(220 250 255 / 0.2)",
+    )
+  }
+}
+
+fn paint_perched(pen: Pen, sight: Lens, play: Play, time: F64) {
+  for perch in play.perched() {
+    through(pen, sight, perch.place(), () => {
+      shake = if play.last_shot is some(shot)
+          and shot.outcome is :held(struck, _)
+          and struck == perch {
+        shudder(play.shot_seconds - replay.impact(shot))
+      } else {
+        0.0
+      }
+
+      pen.rotate(scatter(perch.x, -0.4, 0.4) + shake)
+      insects.paint(pen, perch.insect, (time * 2.5 + F64(perch.x)).sin())
+    })
+  }
+}
+
+// How far an insect is twisted, so long after a jet that it withstood.
+fn shudder(age: F64) -> F64 {
+  if age < 0.0 { 0.0 } else { (age * 28.0).sin() * (-age * 4.0).exp() }
+}
+
+fn paint_loose_insect(pen: Pen, sight: Lens, shot: Shot, now: F64) {
+  :fell(fall) = shot.outcome else return
+  place = replay.loose_insect(shot, now) else return
+  airborne = min(now - replay.impact(shot), fall.tumble.seconds())
+  through(pen, sight, place, () => {
+    pen.rotate(airborne * (if shot.aim.angle < 0 { 8.0 } else { -8.0 }))
+    insects.paint(pen, fall.perch.insect, (now * 35.0).sin() * 2.0)
+  })
+}
+
+// You're painted last, so that you're never hidden.
+fn paint_fishes(pen: Pen, play: Play, time: F64) {
+  is_racing = play.phase == :watching and play.perched().size < play.shown.perched.size
+  for i, pose in reverse play.poses() {
+    fish.paint(pen, pose, time * (if is_racing { 24.0 } else { 5.0 }) + F64(i) * 2.0)
+  }
+}
