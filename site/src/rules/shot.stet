@@ -10,8 +10,10 @@ pub data Fall { perch: Perch, push: Int, tumble: Tumble, splash: Across, eater: 
 
 pub type Outcome = missed | blocked | held(perch: Perch, push: Int) | fell(Fall)
 
+// `perched` and `swimmers` are the insects and the fish as they were when it was taken.
 pub type Shot {
   pub readonly aim: Aim,
+  pub readonly perched: List<Perch>,
   pub readonly swimmers: List<Swimmer>,
   pub readonly flight: Flight,
   pub readonly outcome: Outcome,
@@ -48,7 +50,7 @@ pub fn Shot.new(aim: Aim, pool: Pool, perched: [Perch]) -> Shot {
     }
   }
 
-  Shot { aim, swimmers, flight, outcome }
+  Shot { aim, perched, swimmers, flight, outcome }
 }
 
 spec fn is_strike_on(perch: Perch, push: Int, flight: Flight, perched: [Perch]) -> Bool {

@@ -1,0 +1,116 @@
+// What came of a shot, in words.
+import ./insect { Perch }
+import ./jet { Aim }
+import ./optics
+import ./race { Fish }
+import ./shot { Fall, Shot }
+import ./vector { Vector }
+
+// The race is in the order of arrival, and is empty if nothing fell.
+pub data Report { headline: Text, sentences: List<Text>, race: List<Finish> = [] }
+pub data Finish { key fish: Fish, ms: Int }
+
+pub fn of(shot: Shot) -> Report {
+  match shot.outcome {
+    :fell(fall) => of_fall(shot, fall)
+    :held(perch, push) => Report {
+      headline: "The {perch.insect.label} held on",
+      sentences: [
+        "Your push of {push} didn't exceed its grip of {perch.insect.grip}. Spit harder, or from"
+          + " nearer.",
+      ],
+    }
+    :missed | :blocked => of_miss(shot)
+  }
+}
+
+fn of_fall(shot: Shot, fall: Fall) -> Report {
+  insect = fall.perch.insect
+  eater = fall.eater.fish
+  Report {
+    headline: "{eater.label} {if eater == :you { "ate" } else { "stole" }} the {insect.label}",
+    sentences: ["Your push of {fall.push} broke its grip of {insect.grip}, and the race was on."],
+    race: shot.swimmers
+      .map(swimmer => Finish { fish: swimmer.fish, ms: swimmer.arrival_ms(fall.splash) })
+      .sorted_by(finish => finish.ms),
+  }
+}
+
+fn of_miss(shot: Shot) -> Report {
+  perch = target(shot)
+  seconds = nearest_seconds(shot.aim, perch)
+  if shot.outcome is :blocked and shot.flight.seconds < seconds {
+    return Report {
+      headline: "The wood was in the way",
+      sentences: ["Swim to where you have a clear line.", illusion(shot.aim, perch)],
+    }
+  }
+
+  offset = shot.aim.jet_at(seconds) - perch.place()
+  clearance = max(((offset.length() - perch.insect.radius) / 10.0).round(), 1.0)
+  Report {
+    headline: "A miss",
+    sentences: [
+      "The jet passed {clearance.to_fixed(0)} cm {side_of(offset)} the {perch.insect.label}.",
+      illusion(shot.aim, perch),
+    ],
+  }
+}
+
+fn side_of(offset: Vector) -> Str {
+  if offset.y.abs() > offset.x.abs() * 0.6 {
+    return if offset.y > 0.0 { "above" } else { "below" }
+  }
+
+  if offset.x > 0.0 { "to the right of" } else { "to the left of" }
+}
+
+fn illusion(aim: Aim, perch: Perch) -> Text {
+  seemed = angle_words(seeming_angle(aim, perch))
+  was = angle_words(whole_degrees(perch.place() - aim.eye()))
+  if seemed == was {
+    return "The {perch.insect.label} was {was}, just as it looked."
+  }
+
+  "The {perch.insect.label} looked {seemed}, but it was {was}."
+}
+
+pub fn seeming_angle(aim: Aim, perch: Perch) -> Int {
+  whole_degrees(optics.apparent(aim.eye().x, perch.place()) - aim.eye())
+}
+
+fn whole_degrees(direction: Vector) -> Int { direction.lean().round().to_int_clamped(-180, 180) }
+
+// The insect that was struck, or else the one that the jet's line came nearest to.
+pub fn target(shot: Shot) -> Perch {
+  match shot.outcome {
+    :fell(fall) => fall.perch
+    :held(perch, _) => perch
+    :missed | :blocked => shot.perched.min_by(perch => {
+      shot.aim.jet_at(nearest_seconds(shot.aim, perch)).distance_to(perch.place())
+    }) else panic("a shot is only taken while there are insects")
+  }
+}
+
+// When the jet would have been nearest to an insect, had nothing stopped it. A weak jet's way back
+// down doesn't count, since that's not what anyone was aiming with.
+fn nearest_seconds(aim: Aim, perch: Perch) -> F64 {
+  var seconds = 0.0
+  while aim.jet_velocity(seconds).dot(perch.place() - aim.jet_at(seconds)) > 0.0 {
+    seconds += 0.002
+  }
+
+  seconds
+}
+
+pub fn angle_words(degrees: Int) -> Text {
+  if degrees == 0 { "straight up" } else { "{degrees.abs()}° {left_or_right(degrees)}" }
+}
+
+pub fn position_words(centimeters: Int) -> Text {
+  if centimeters == 0 { "middle" } else { "{centimeters.abs()} cm {left_or_right(centimeters)}" }
+}
+
+fn left_or_right(amount: Int) -> Str {
+  if amount < 0 { "left" } else { "right" }
+}

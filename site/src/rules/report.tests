@@ -1,0 +1,60 @@
+import ./pool { Pool, Rival }
+import ./vector { at }
+import ./wood { Wood }
+
+// From the middle, the fly looks 34° right and is really atan(400 / 390), or 46°, right.
+const fly = Perch { insect: :fly, x: 400, y: 300 }
+const beetle = Perch { insect: :beetle, x: -200, y: 283 }
+
+fn report_on(aim: Aim, boughs: [Wood] = []) -> Report {
+  rivals = [
+    Rival { fish: :pip, post: :waits_at(-200) },
+    Rival { fish: :duchess, post: :waits_at(-50) },
+  ]
+  pool = Pool { name: "", advice: "", light: :dusk, perches: [beetle, fly], boughs, rivals }
+  of(Shot(aim, pool, pool.perches))
+}
+
+test "a shot at the image is told how far above it went, and why" {
+  // The line is 114 mm from the fly, the jet drops 7 mm toward it, and the fly's radius is 26.
+  expect report_on(Aim { angle: 34, strength: 100 }) == Report {
+    headline: "A miss",
+    sentences: [
+      "The jet passed 8 cm above the fly.",
+      "The fly looked 34° right, but it was 46° right.",
+    ],
+  }
+}
+
+test "a jet that passes the insect and then meets a trunk is a miss" {
+  report = report_on(Aim { angle: 55, strength: 100 })
+  expect report.headline == "A miss" and report.sentences[0].ends_with("below the fly.")
+}
+
+test "a steep miss is to one side" {
+  expect report_on(Aim { position: -20, angle: -12 }).sentences == [
+    "The jet passed 5 cm to the left of the beetle.",
+    "The beetle was straight up, just as it looked.",
+  ]
+}
+
+test "a bough that comes before the insect is blamed" {
+  bough = Wood { from: at(100.0, 150.0), to: at(400.0, 150.0), radius: 15.0 }
+  expect report_on(Aim { angle: 43 }, boughs: [bough]).headline == "The wood was in the way"
+}
+
+test "a weak hit gives the push and the grip" {
+  expect report_on(Aim { position: -20, strength: 50 }) == Report {
+    headline: "The beetle held on",
+    sentences: ["Your push of 80 didn't exceed its grip of 110. Spit harder, or from nearer."],
+  }
+}
+
+test "a fall lists the fish in the order that they arrive" {
+  // Pip has 130 mm to go at 310 a second, you have 90 at 520, and Duchess has 250 at 1100.
+  report = report_on(Aim { position: -20, strength: 100 })
+  expect report.headline == "Pip stole the beetle"
+  expect report.race.map(it => (it.fish, it.ms)) == [(:pip, 520), (:you, 674), (:duchess, 1078)]
+}
+
+test "every shot has a report" (aim: Aim) { expect not report_on(aim).sentences.is_empty() }
