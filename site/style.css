@@ -1,5 +1,124 @@
 @import "stet/look";
 
-/* The build works out the page's colors from this one. `stet doc PAGE-PARTS.look` has the other settings, and the classes. */
-@palette { color: #2a5bd7 }
-canvas { width: 1000px; aspect-ratio: 4 / 3 }
+@palette { color: #ffd45e; gray: cool }
+
+:root {
+  --font-heading: "Iowan Old Style", "Palatino Linotype", Palatino, Georgia, serif;
+  --font-size: 15px;
+  --radius: 10px;
+  --background: #071a24;
+  --card: #0d2733;
+  --popover: #0d2733;
+  --secondary: #153746;
+  --muted: #102e3b;
+  --accent: #1c4456;
+  --border: #1f4554;
+  --muted-foreground: #a3c0c9;
+  --gold: #ffd45e;
+}
+
+h1, h2, h3, p, ul, ol { margin: 0 }
+
+/* The frame. On a wide screen the pool is as large as the window's height allows. */
+
+.game {
+  --panel-width: 22rem;
+  --stage-width: min((100dvh - 5rem) * 4 / 3, 100vw - var(--panel-width) - 3rem);
+  display: grid;
+  place-content: center;
+  grid-template-columns: calc(var(--stage-width) + var(--panel-width) + 1rem);
+  min-height: 100dvh;
+  padding-bottom: 1rem;
+}
+
+.game > header { display: flex; align-items: center; gap: 0.25rem; height: 3.75rem }
+h1 { margin-right: auto; font-size: 1.6rem; font-style: italic; font-weight: 600; color: var(--gold) }
+main { display: grid; grid-template-columns: var(--stage-width) var(--panel-width); gap: 1rem }
+
+.stage { position: relative; align-self: start }
+
+canvas {
+  display: block;
+  width: 100%;
+  aspect-ratio: 4 / 3;
+  border-radius: 14px;
+  background: #08323f;
+}
+
+.viewpoint {
+  position: absolute;
+  top: 0.75rem;
+  left: 50%;
+  translate: -50%;
+  display: flex;
+  align-items: center;
+  gap: 0.4rem;
+  padding: 0.25rem 0.8rem;
+  border-radius: 1rem;
+  background: rgb(7 26 36 / 0.8);
+  font-size: 0.9rem;
+  white-space: nowrap;
+  pointer-events: none;
+}
+
+/* The panel */
+
+.panel {
+  display: flex;
+  flex-direction: column;
+  gap: 0.75rem;
+  padding: 1rem 1.25rem 1.25rem;
+  border-radius: 14px;
+  background: var(--card);
+}
+
+.panel hgroup { display: flex; flex-flow: row-reverse; align-items: baseline; justify-content: space-between }
+.panel hgroup p { color: var(--muted-foreground); font-size: 0.85rem }
+.panel h2 { font-size: 1.5rem }
+
+.tally, .tally ul { display: flex; flex-wrap: wrap; align-items: center; gap: 0.35rem }
+.tally ul { display: contents; list-style: none }
+.tally li, .spits { margin: 0; padding: 0.1rem 0.6rem; border-radius: 1rem; font-size: 0.85rem }
+.tally li { color: var(--fish); background: color-mix(in srgb, var(--fish) 14%, transparent) }
+.spits { display: flex; align-items: center; gap: 0.25rem; margin-left: auto; padding-right: 0 }
+
+.note {
+  flex: 1;
+  display: flex;
+  flex-direction: column;
+  gap: 0.5rem;
+  padding-top: 0.75rem;
+  border-top: 1px solid var(--border);
+}
+
+.note h3 { font-size: 1.2rem; color: var(--gold) }
+
+.race { display: grid; grid-template-columns: auto 1fr auto; gap: 0.1rem 0.6rem; padding: 0; font-size: 0.85rem }
+.race li { display: grid; grid-column: span 3; grid-template-columns: subgrid; align-items: center; margin: 0 }
+.race li:first-child { font-weight: 700 }
+.race .bar { height: 0.4rem; border-radius: 1rem; background: var(--fish) }
+
+.sliders { display: grid; gap: 0.35rem; margin: 0; padding: 0; border: 0 }
+.sliders:disabled { opacity: 0.55 }
+.sliders label { display: grid; grid-template-columns: 4.2rem 1fr 5.2rem; align-items: center; gap: 0.5rem }
+.sliders input { grid-area: 1 / 2; width: 100%; min-width: 0 }
+.sliders .reading { grid-area: 1 / 3; text-align: right; font-variant-numeric: tabular-nums; font-weight: 400 }
+.sliders small { color: var(--muted-foreground); font-size: 0.78rem }
+
+.actions { display: flex; gap: 0.5rem }
+.actions button { height: 2.9rem }
+#go { flex: 1; font-size: 1.1rem; font-weight: 700 }
+
+/* On a narrow or upright screen the panel goes under the pool, with the controls at its top. */
+
+@media (max-width: 44rem), (max-aspect-ratio: 1) {
+  .game { grid-template-columns: min(100%, 80dvh); align-content: start; padding: 0 }
+  .game > header { height: 3rem; padding: 0 0.25rem 0 0.75rem }
+  h1 { font-size: 1.15rem }
+  main { grid-template-columns: 100%; gap: 0 }
+  canvas, .panel { border-radius: 0 }
+  .viewpoint { top: 0.35rem; padding-block: 0.1rem; font-size: 0.75rem }
+  .panel { padding: 0.75rem 1rem 1.5rem }
+  .panel h2 { font-size: 1.2rem }
+  .note { order: 1 }
+}

@@ -1,13 +1,26 @@
+// The page's frame.
 import ./controls { Controls }
 import ./game
+import ./panel { Note, Tally }
+import ./rules/pools
 import ./stage { Stage }
 
 view Page() {
-  <main>
-    <Stage/>
-    <Controls/>
-    <button class="primary" on.click={game.go_on()}>
-      if game.play.phase == :aiming { "Spit" } else { "Dive again" }
-    </button>
-  </main>
+  <div class="game dark">
+    <header>
+      <h1>"The Archerfish's Supper"</h1>
+    </header>
+    <main>
+      <Stage/>
+      <section class="panel" aria-labelledby="pool-name">
+        <hgroup>
+          <p>"Pool {game.pool_number + 1} of {pools.all.size}"</p>
+          <h2 id="pool-name">{game.play.shown.pool.name}</h2>
+        </hgroup>
+        <Tally/>
+        <Note/>
+        <Controls/>
+      </section>
+    </main>
+  </div>
 }

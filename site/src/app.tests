@@ -1,13 +1,65 @@
-import test_tabs { css, open_tab, wait }
+import test_tabs { css, wait }
+import ./player { headline, open_game, readings, set_aim, shoot, tally, wait_for_turn }
 
 with test_tabs
 
-test "the sky is a fan while you aim, and fills the true scene after a spit" {
-  tab = open_tab("/")
-  tab.set_frame_rate(5)
-  wait(1s)
-  expect tab.color_at(css("canvas"), 100.0, 450.0).r < 60
+test "the sliders read back the aim, and the push that it gives" {
+  tab = open_game()
+  expect readings(tab) == ["middle", "straight up", "50%"]
+  set_aim(tab, -12, 31, 75)
+  expect readings(tab) == ["12 cm left", "31° right", "75%"]
+  expect tab.is_visible("The jet pushes with 150 at your lips, and 100 at 50 cm.")
+}
+
+test "a catch is counted, with the times of the race" {
+  tab = open_game()
+  expect tally(tab) == ["You 0", "Moss 0", "8 spits left"]
+
+  // The moth drops straight back. You have 90 mm to go at 520 a second, and Moss has 236 at 290.
+  shoot(tab, 4, 0, 30)
+  expect headline(tab) == ["You ate the moth"]
+  expect tab.is_visible("Your push of 43 broke its grip of 20, and the race was on.")
+  expect tab.texts(css(".race .number")) == ["0.674 s", "1.614 s"]
+  expect tally(tab) == ["You 1", "Moss 0", "7 spits left"]
+}
+
+test "an insect that's knocked to another fish feeds that one, and not you" {
+  tab = open_game()
+  shoot(tab, -48, 57, 60)
+  expect headline(tab) == ["Moss stole the fly"]
+  expect tally(tab) == ["You 0", "Moss 1", "7 spits left"]
+}
+
+test "a weak hit and a miss each cost a spit, and feed nobody" {
+  tab = open_game()
+  shoot(tab, 33, 0, 15)
+  expect headline(tab) == ["The fly held on"]
+  shoot(tab, 0, -28, 100)
+  expect headline(tab) == ["A miss"]
+  expect tally(tab) == ["You 0", "Moss 0", "6 spits left"]
+}
+
+test "the score doesn't give away a shot that's still in the air" {
+  tab = open_game()
+  set_aim(tab, 4, 0, 30)
   tab.click("Spit")
-  wait(2s)
-  expect tab.color_at(css("canvas"), 100.0, 450.0).r > 180
+  wait(1s)
+  expect tally(tab) == ["You 0", "Moss 0", "7 spits left"] and headline(tab).is_empty()
+}
+
+test "a double click spits once, and the aim can't be changed in the true scene" {
+  tab = open_game()
+  expect tab.is_visible("What you see") and not tab.is_disabled("Angle")
+  tab.double_click("Spit")
+  wait_for_turn(tab)
+  expect tally(tab).last() == "7 spits left"
+  expect tab.is_visible("What's really there") and tab.is_disabled("Angle")
+}
+
+test "the canvas is described by where things look, and not where they are" {
+  tab = open_game()
+  expect tab.attribute(css("canvas"), "aria-label")
+    == "The pool as you see it."
+      + " A fly with a grip of 30 looks 29° left. A moth with a grip of 20 looks 3° right."
+      + " A fly with a grip of 30 looks 28° right. Moss: 18 cm right."
 }

@@ -1,17 +1,33 @@
-// The sliders that set the aim.
+// The sliders that set the aim, and the buttons under them.
 import ./game
 import ./rules/jet { Aim, furthest_position, least_strength, widest_angle }
+import ./rules/report
 
 pub view Controls() {
+  <Sliders/>
+  <div class="actions">
+    // It's never disabled outright, so that it keeps the focus from one shot to the next.
+    <button
+      id="go"
+      class="primary"
+      aria-disabled={game.play.phase is :watching | :diving}
+      on.click={game.go_on()}
+    >
+      if game.play.phase is :aiming | :diving { "Spit" } else { "Dive again" }
+    </button>
+  </div>
+}
+
+view Sliders() {
   live aim = game.play.aim
 
-  <fieldset class="controls" disabled={game.play.phase != :aiming}>
+  <fieldset class="sliders" aria-label="Aim" disabled={game.play.phase != :aiming}>
     <Slider
       label="Position"
       low={-furthest_position}
       high={furthest_position}
       number={@aim.position}
-      reading={sideways(@aim.position, " cm", "middle")}
+      reading={report.position_words(@aim.position)}
       on.slide={game.set_aim(Aim { ..game.play.aim, position: value })}
     />
     <Slider
@@ -19,7 +35,7 @@ pub view Controls() {
       low={-widest_angle}
       high={widest_angle}
       number={@aim.angle}
-      reading={sideways(@aim.angle, "°", "straight up")}
+      reading={report.angle_words(@aim.angle)}
       on.slide={game.set_aim(Aim { ..game.play.aim, angle: value })}
     />
     <Slider
@@ -30,6 +46,9 @@ pub view Controls() {
       reading="{@aim.strength}%"
       on.slide={game.set_aim(Aim { ..game.play.aim, strength: value })}
     />
+    <small>
+      "The jet pushes with {@aim.push_after(0.0)} at your lips, and {@aim.push_after(500.0)} at 50 cm."
+    </small>
   </fieldset>
 }
 
@@ -47,9 +66,4 @@ view Slider(label: Str, low: Int, high: Int, number: Int, reading: Str, on.slide
       on.input={on.slide(value)}
     />
   </label>
-}
-
-fn sideways(amount: Int, unit: Str, zero: Str) -> Text {
-  if amount == 0 { return zero }
-  "{amount.abs()}{unit} {if amount < 0 { "left" } else { "right" }}"
 }

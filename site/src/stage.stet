@@ -1,12 +1,36 @@
 // The canvas.
 import browser
+import icons { Icon }
 import ./game
 import ./paint/backdrop { Backdrop }
 import ./paint/brush
 import ./paint/scene
+import ./rules/report
 
 pub view Stage() {
-  <canvas role="img" aria-label="The pool" on.mount={await animate(element)}></canvas>
+  live is_true_scene = game.play.phase is :watching | :reviewing
+
+  <div class="stage">
+    <canvas role="img" aria-label={description()} on.mount={await animate(element)}></canvas>
+    <p class="viewpoint">
+      <Icon name={if @is_true_scene { icons.sun } else { icons.eye }}/>
+      if @is_true_scene { "What's really there" } else { "What you see" }
+    </p>
+  </div>
+}
+
+// This tells someone who can't see the canvas as much as it would, and no more.
+fn description() -> Text {
+  if game.play.phase != :aiming { return "The pool as it really is." }
+  aim = game.play.aim
+  insects = game.play.perched().map(perch => {
+    angle = report.angle_words(report.seeming_angle(aim, perch))
+    "A {perch.insect.label} with a grip of {perch.insect.grip} looks {angle}."
+  })
+
+  rivals = game.play.shown.pool.swimmers(aim.position)[1..]
+    .map(rival => { "{rival.fish.label}: {report.position_words(rival.x / 10)}." })
+  "The pool as you see it. {(insects + rivals).join(" ")}"
 }
 
 fn animate(canvas: HTMLCanvasElement) {

@@ -71,6 +71,7 @@ pub fn Play.advance(edit self, seconds: F64) {
   }
 }
 
+pub fn Play.spits_left(self) -> Int { @supper.spits_left() }
 pub fn Play.is_finished(self) -> Bool { @phase == :reviewing and @shown.is_over() }
 
 // This is 1 for the fish's view, and 0 for the true scene.

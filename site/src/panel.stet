@@ -1,0 +1,51 @@
+// What's written beside the pool: the score, the advice and the report on a shot.
+import icons { Icon }
+import ./game
+import ./paint/fish as fish_paint
+import ./rules/race { Fish }
+import ./rules/report { Report }
+
+pub view Tally() {
+  live supper = game.play.shown
+  live diners = [Fish.you] + @supper.pool.rivals.map(rival => rival.fish)
+
+  <div class="tally">
+    <ul aria-label="Insects eaten">
+      for fish in @diners {
+        <li style.--fish={fish_paint.color(fish)}>
+          "{fish.label} " <b>"{@supper.meals_of(fish)}"</b>
+        </li>
+      }
+    </ul>
+    <p class="spits">
+      <Icon name={icons.droplet}/>
+      "{game.play.spits_left().with_noun("spit", "spits")} left"
+    </p>
+  </div>
+}
+
+pub view Note() {
+  <div class="note" role="status">
+    if game.play.phase == :reviewing and game.play.last_shot is some(shot) {
+      <ShotReport account={report.of(shot)}/>
+    } else {
+      <p>{game.play.shown.pool.advice}</p>
+    }
+  </div>
+}
+
+view ShotReport(account: Report) {
+  <h3>{account.headline}</h3>
+  <p>{account.sentences.join(" ")}</p>
+  if account.race.last() is some(slowest) {
+    <ol class="race" aria-label="Time to reach the splash">
+      for finish in account.race {
+        <li style.--fish={fish_paint.color(finish.fish)}>
+          <span>"{finish.fish.label} "</span>
+          <span class="bar" style.width="{finish.ms * 100 / slowest.ms}%"></span>
+          <span class="number">"{(F64(finish.ms) / 1000.0).to_fixed(3)} s"</span>
+        </li>
+      }
+    </ol>
+  }
+}

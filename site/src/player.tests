@@ -1,0 +1,35 @@
+// What the page tests do again and again.
+import test_tabs { BrowserTab, becomes_true, css, open_tab }
+
+// Every frame has to be painted, so the tests have few of them.
+pub fn open_game() -> BrowserTab {
+  tab = open_tab("/")
+  tab.set_frame_rate(4)
+  tab
+}
+
+pub fn set_aim(tab: BrowserTab, position: Int, angle: Int, strength: Int) {
+  tab.type("Position", "{position}")
+  tab.type("Angle", "{angle}")
+  tab.type("Strength", "{strength}")
+}
+
+pub fn wait_for_turn(tab: BrowserTab) {
+  expect becomes_true(15s, () => tab.attribute(css("#go"), "aria-disabled") != "true")
+}
+
+// Takes a shot, and watches it to its end.
+pub fn shoot(tab: BrowserTab, position: Int, angle: Int, strength: Int) {
+  if tab.is_visible("Dive again") {
+    tab.click("Dive again")
+    wait_for_turn(tab)
+  }
+
+  set_aim(tab, position, angle, strength)
+  tab.click("Spit")
+  wait_for_turn(tab)
+}
+
+pub fn tally(tab: BrowserTab) -> List<Text> { tab.texts(css(".tally li, .spits")) }
+pub fn headline(tab: BrowserTab) -> List<Text> { tab.texts(css(".note h3")) }
+pub fn readings(tab: BrowserTab) -> List<Text> { tab.texts(css(".reading")) }
