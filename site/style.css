@@ -43,6 +43,9 @@ canvas {
   aspect-ratio: 4 / 3;
   border-radius: 14px;
   background: #08323f;
+  cursor: crosshair;
+  touch-action: none;
+  user-select: none;
 }
 
 .viewpoint {

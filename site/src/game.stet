@@ -21,6 +21,8 @@ task keep_time {
 
 pub fn set_aim(aim: Aim) { @play.set_aim(aim) }
 
+pub fn dive() { @play.dive() }
+
 // Does what the main button says.
 pub fn go_on() {
   match @play.phase {

@@ -4,19 +4,67 @@ import icons { Icon }
 import ./game
 import ./paint/backdrop { Backdrop }
 import ./paint/brush
+import ./paint/lens
 import ./paint/scene
+import ./rules/handle
 import ./rules/report
+
+// A drag that starts in the air aims, and one that starts in the water swims. The fish stays
+// `offset` to the right of the pointer, so that it doesn't jump when it's taken by the tail.
+type Purpose = aim | swim(offset: F64)
+type Drag { pointer: Int, purpose: Purpose }
+
+var drag: Drag? = none
 
 pub view Stage() {
   live is_true_scene = game.play.phase is :watching | :reviewing
 
   <div class="stage">
-    <canvas role="img" aria-label={description()} on.mount={await animate(element)}></canvas>
+    <canvas
+      role="img"
+      aria-label={description()}
+      on.mount={await animate(element)}
+      on.pointerdown={press(event)}
+      on.pointermove={follow(event)}
+      on.pointerup={release(event)}
+      on.pointercancel={release(event)}
+    ></canvas>
     <p class="viewpoint">
       <Icon name={if @is_true_scene { icons.sun } else { icons.eye }}/>
       if @is_true_scene { "What's really there" } else { "What you see" }
     </p>
   </div>
+}
+
+fn press(event: PointerEvent) {
+  if event.button != 0 { return }
+  if game.play.phase != :aiming { return game.dive() }
+
+  point = lens.world_point(event.x, event.y, event.width)
+  offset = game.play.aim.eye().x - point.x
+  purpose: Purpose = if point.y > 0.0 {
+    :aim
+  } else {
+    :swim(if offset.abs() < 120.0 { offset } else { 0.0 })
+  }
+
+  @drag = Drag { pointer: event.id, purpose }
+  follow(event)
+}
+
+fn follow(event: PointerEvent) {
+  held = @drag else return
+  if held.pointer != event.id { return }
+
+  point = lens.world_point(event.x, event.y, event.width)
+  game.set_aim(match held.purpose {
+    :aim => handle.pulled_to(game.play.aim, point)
+    :swim(offset) => handle.swum_to(game.play.aim, point.x + offset)
+  })
+}
+
+fn release(event: PointerEvent) {
+  if @drag?.pointer == event.id { @drag = none }
 }
 
 // This tells someone who can't see the canvas as much as it would, and no more.

@@ -1,18 +1,107 @@
-import test_tabs { BrowserTab, TestColor, css, wait }
-import ./player { open_game, shoot }
+import test_tabs { BrowserTab, TestColor, css, open_blank_tab, wait }
+import ./player { open_game, readings, set_aim, shoot, tally, wait_for_turn }
 
 with test_tabs
 
-// The canvas's color at a place in the world, which it shows from x = -700 and y = 780.
-fn color_at(tab: BrowserTab, x: F64, y: F64) -> TestColor {
+// The pixel for a place in the world, which the canvas shows from x = -700 and y = 780.
+fn pixel(tab: BrowserTab, x: F64, y: F64) -> (F64, F64) {
   scale = tab.bounding_box(css("canvas")).width / 1400.0
-  tab.color_at(css("canvas"), (x + 700.0) * scale, (780.0 - y) * scale)
+  ((x + 700.0) * scale, (780.0 - y) * scale)
 }
+
+fn color_at(tab: BrowserTab, x: F64, y: F64) -> TestColor {
+  wait(300ms)
+  (across, down) = pixel(tab, x, y)
+  tab.color_at(css("canvas"), across, down)
+}
+
+fn point_at(tab: BrowserTab, x: F64, y: F64) {
+  (across, down) = pixel(tab, x, y)
+  tab.point_at(css("canvas"), across, down)
+}
+
+// A fly's middle is darker than any leaf or sky.
+fn has_fly(tab: BrowserTab, x: F64, y: F64) -> Bool { color_at(tab, x, y + 5.0).g < 90 }
 
 test "the sky is a fan while you aim, and fills the true scene after a spit" {
   tab = open_game()
-  wait(1s)
   expect color_at(tab, -550.0, 170.0).r < 60
   shoot(tab, 0, 20, 50)
   expect color_at(tab, -550.0, 170.0).r > 180
+}
+
+test "an insect is drawn only at its image while you aim, and at its place after a spit" {
+  // By Snell's law the light from (-310, 300) comes 29.2° off the vertical and crosses at x = -50,
+  // after 397 mm in the air.
+  tab = open_game()
+  expect has_fly(tab, -244.0, 346.0) and not has_fly(tab, -310.0, 300.0)
+
+  // From right underneath, there's no illusion.
+  set_aim(tab, -31, 40, 50)
+  expect has_fly(tab, -310.0, 300.0) and not has_fly(tab, -244.0, 346.0)
+
+  shoot(tab, 0, 20, 50)
+  expect has_fly(tab, -310.0, 300.0) and not has_fly(tab, -244.0, 346.0)
+}
+
+test "an insect that's been eaten is no longer drawn" {
+  tab = open_game()
+  shoot(tab, -31, 0, 40)
+  expect not has_fly(tab, -310.0, 300.0) and has_fly(tab, 330.0, 350.0)
+}
+
+test "the surface has the color of the fish that would win there" {
+  // From the far left, you need 2.0 s to reach x = 300 and Moss needs 1.6.
+  tab = open_game()
+  set_aim(tab, -48, 0, 50)
+  expect color_at(tab, -200.0, -5.5) == TestColor { r: 255, g: 212, b: 94, a: 255 }
+  expect color_at(tab, 300.0, -5.5) == TestColor { r: 159, g: 208, b: 122, a: 255 }
+}
+
+test "a drag in the air aims, even when it strays into the water, and ends when it's let go" {
+  tab = open_game()
+
+  // This is 500 mm from the eye, at the angle of a 3-4-5 triangle.
+  point_at(tab, 300.0, 310.0)
+  tab.pointer_down()
+  expect readings(tab) == ["middle", "37° right", "58%"]
+  point_at(tab, -450.0, -90.0)
+  tab.pointer_up()
+  point_at(tab, 0.0, 600.0)
+  expect readings(tab) == ["middle", "65° left", "50%"]
+}
+
+test "a drag in the water swims, and a fish that's taken by its side doesn't jump" {
+  tab = open_game()
+  point_at(tab, 60.0, -150.0)
+  tab.pointer_down()
+  expect readings(tab)[0] == "middle"
+  point_at(tab, 260.0, 200.0)
+  tab.pointer_up()
+  expect readings(tab) == ["20 cm right", "straight up", "50%"]
+
+  point_at(tab, -300.0, -150.0)
+  tab.pointer_down()
+  expect readings(tab)[0] == "30 cm left"
+}
+
+test "a click on the true scene dives again, and leaves the aim alone" {
+  tab = open_game()
+  shoot(tab, 0, 20, 50)
+  point_at(tab, -300.0, 300.0)
+  tab.pointer_down()
+  wait_for_turn(tab)
+  point_at(tab, -200.0, 300.0)
+  expect tab.is_visible("What you see") and readings(tab) == ["middle", "20° right", "50%"]
+}
+
+test "a finger aims until the browser cancels its touch" {
+  tab = open_blank_tab()
+  tab.add_touch_screen()
+  tab.visit("/")
+  (across, down) = pixel(tab, 300.0, 310.0)
+  tab.finger_down(css("canvas"), across, down)
+  tab.cancel_touch()
+  point_at(tab, -300.0, 500.0)
+  expect readings(tab) == ["middle", "37° right", "58%"] and tally(tab).last() == "8 spits left"
 }

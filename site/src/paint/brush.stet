@@ -76,3 +76,30 @@ pub fn through(pen: Pen, lens: Lens, place: Vector, paint: fn()) {
 pub fn scatter(seed: Int, low: F64, high: F64) -> F64 {
   low + (high - low) * ((F64(seed) * 12.9898).sin() * 43758.5453).floor_mod(1.0)
 }
+
+pub fn stroke_dots(pen: Pen, points: [Vector], color: Str, width: F64) {
+  pen.set_line_dash([0.0, 16.0])
+  stroke_line(pen, points, color, width)
+  pen.set_line_dash(List<F64>())
+}
+
+// Writes on a dark tag, which is kept on the canvas, and is large enough to read on a small one.
+pub fn label(pen: Pen, words: Str, center: Vector, color: Str, size: F64 = 1.0) {
+  height = size * max(20.0, 10.0 * lens.width / F64(max(pen.canvas.client_width, 200)))
+  pen.save()
+  pen.font = "600 {height.round()}px system-ui, sans-serif"
+  half = pen.measure_text(words).width / 2.0 + height * 0.45
+  pen.translate(
+    center.x.clamp(lens.left + half, -lens.left - half),
+    center.y.clamp(lens.bottom + height, lens.top - height),
+  )
+  pen.scale(1, -1)
+  pen.begin_path()
+  pen.round_rect(-half, -height * 0.72, half * 2.0, height * 1.44, height)
+  pen.fill_style = "rgb(7 26 36 / 0.68)"
+  pen.fill()
+  pen.text_align = :center
+  pen.fill_style = color
+  pen.fill_text(words, 0, height * 0.34)
+  pen.restore()
+}

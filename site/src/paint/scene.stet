@@ -4,11 +4,13 @@ import ../rules/play { Play }
 import ../rules/replay
 import ../rules/shot { Shot }
 import ../rules/vector { at }
-import ./brush { Pen, fill_disc, scatter, through }
+import ./brush { Pen, fill_disc, label, scatter, through }
 import ./fish
+import ./guides
 import ./insects
 import ./lens { Lens }
 import ./spray
+import ./traces
 
 pub fn lens_of(play: Play) -> Lens {
   Lens { eye_x: play.aim.eye().x, distortion: play.distortion() }
@@ -18,12 +20,24 @@ pub fn lens_of(play: Play) -> Lens {
 pub fn paint(pen: Pen, play: Play, time: F64) {
   sight = lens_of(play)
   paint_bubbles(pen, time)
+  guides.paint_territories(pen, play.shown.pool.swimmers(play.aim.position))
   paint_perched(pen, sight, play, time)
-  paint_fishes(pen, play, time)
   if play.phase != :aiming and play.last_shot is some(shot) {
+    faded(pen, 1.0 - sight.distortion, () => traces.paint(pen, sight, shot, play.shot_seconds))
     paint_loose_insect(pen, sight, shot, play.shot_seconds)
     spray.paint(pen, sight, shot, play.shot_seconds)
   }
+
+  paint_fishes(pen, play, time)
+  if play.phase is :aiming | :diving {
+    faded(pen, sight.distortion.powi(4), () => guides.paint(pen, sight, play))
+  }
+}
+
+fn faded(pen: Pen, alpha: F64, paint_it: fn()) {
+  pen.global_alpha = alpha
+  paint_it()
+  pen.global_alpha = 1
 }
 
 fn paint_bubbles(pen: Pen, time: F64) {
@@ -76,5 +90,8 @@ fn paint_fishes(pen: Pen, play: Play, time: F64) {
   is_racing = play.phase == :watching and play.perched().size < play.shown.perched.size
   for i, pose in reverse play.poses() {
     fish.paint(pen, pose, time * (if is_racing { 24.0 } else { 5.0 }) + F64(i) * 2.0)
+    if pose.fish != :you {
+      label(pen, pose.fish.label, pose.eye + at(0.0, 48.0), fish.color(pose.fish))
+    }
   }
 }

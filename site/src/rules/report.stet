@@ -81,15 +81,21 @@ pub fn seeming_angle(aim: Aim, perch: Perch) -> Int {
 
 fn whole_degrees(direction: Vector) -> Int { direction.lean().round().to_int_clamped(-180, 180) }
 
-// The insect that was struck, or else the one that the jet's line came nearest to.
+// The insect that was struck, or else the one that was most likely meant.
 pub fn target(shot: Shot) -> Perch {
   match shot.outcome {
     :fell(fall) => fall.perch
     :held(perch, _) => perch
-    :missed | :blocked => shot.perched.min_by(perch => {
-      shot.aim.jet_at(nearest_seconds(shot.aim, perch)).distance_to(perch.place())
-    }) else panic("a shot is only taken while there are insects")
+    :missed | :blocked => shot.perched.min_by(perch => wideness(shot.aim, perch))
+      else panic("a shot is only taken while there are insects")
   }
+}
+
+// How far the jet's line is from an insect. Pointing at its image counts for something too, since
+// that's how a beginner misses.
+fn wideness(aim: Aim, perch: Perch) -> F64 {
+  aim.jet_at(nearest_seconds(aim, perch)).distance_to(perch.place())
+    + 5.0 * F64((seeming_angle(aim, perch) - aim.angle).abs())
 }
 
 // When the jet would have been nearest to an insect, had nothing stopped it. A weak jet's way back

@@ -1,4 +1,5 @@
 import ./pool { Pool, Rival }
+import ./pools
 import ./vector { at }
 import ./wood { Wood }
 
@@ -29,6 +30,11 @@ test "a shot at the image is told how far above it went, and why" {
 test "a jet that passes the insect and then meets a trunk is a miss" {
   report = report_on(Aim { angle: 55, strength: 100 })
   expect report.headline == "A miss" and report.sentences[0].ends_with("below the fly.")
+}
+
+test "a shot at one insect's image is about that insect, though it passes nearer another" {
+  pool = pools.all[0]
+  expect target(Shot(Aim { position: -20, angle: 36 }, pool, pool.perches)).x == 330
 }
 
 test "a steep miss is to one side" {

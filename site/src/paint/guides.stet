@@ -1,0 +1,49 @@
+// What's drawn over the fish's view to help with a shot. None of it shows where anything really is.
+import browser
+import ../rules/handle
+import ../rules/jet { Aim }
+import ../rules/play { Play }
+import ../rules/race
+import ../rules/vector { at }
+import ./brush { Pen, fill_disc, label, stroke_dots, stroke_line }
+import ./fish
+import ./lens { Lens }
+
+const gold = "#ffd45e"
+const shadow = "rgb(7 26 36 / 0.55)"
+
+pub fn paint(pen: Pen, sight: Lens, play: Play) {
+  if play.last_shot is some(shot) {
+    path = shot.jet_path(shot.flight.seconds).map(point => sight.see(point))
+    stroke_dots(pen, path, "rgb(30 120 180 / 0.7)", 5.0)
+  }
+
+  for perch in play.perched() {
+    label(pen, "grip {perch.insect.grip}", sight.see(perch.place()) + at(0.0, 68.0), "#ffffff")
+  }
+
+  paint_arrow(pen, play.aim)
+  if play.last_shot is none and play.aim == Aim {} {
+    label(pen, "Drag up here to aim", handle.place(play.aim) - at(0.0, 130.0), gold)
+    label(pen, "Drag down here to swim", at(-270.0, -130.0), gold)
+  }
+}
+
+fn paint_arrow(pen: Pen, aim: Aim) {
+  start = aim.eye() + aim.direction() * 45.0
+  end = handle.place(aim)
+  stroke_dots(pen, [end, end + aim.direction() * 1400.0], shadow, 6.5)
+  stroke_dots(pen, [end, end + aim.direction() * 1400.0], gold, 3.5)
+  stroke_line(pen, [start, end], shadow, 8.0)
+  fill_disc(pen, end, 13.0, shadow)
+  stroke_line(pen, [start, end], gold, 4.0)
+  fill_disc(pen, end, 10.5, gold)
+}
+
+// Each stretch of the surface has the color of the fish that would get there first.
+pub fn paint_territories(pen: Pen, swimmers: [race.Swimmer]) {
+  for area in race.territories(swimmers) {
+    pen.fill_style = fish.color(area.fish)
+    pen.fill_rect(F64(area.from) - 0.5, -9, area.to - area.from + 1, 7)
+  }
+}
