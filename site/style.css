@@ -64,6 +64,28 @@ canvas {
   pointer-events: none;
 }
 
+.ending {
+  position: absolute;
+  top: 0.5rem;
+  left: 50%;
+  translate: -50%;
+  width: max-content;
+  padding: 0.9rem 2rem 1rem;
+  border-radius: 14px;
+  background: var(--background);
+  box-shadow: 0 6px 30px rgb(0 0 0 / 0.35);
+  text-align: center;
+  animation: arrive 0.5s ease-out;
+}
+
+.ending h3 { font-size: 1.5rem }
+.ending .stars { font-size: 1.9rem }
+.stars { display: inline-flex; gap: 0.15em; color: #5b7d89 }
+.stars svg { width: 1em; height: 1em }
+.stars .earned { color: var(--gold); fill: currentColor }
+
+@keyframes arrive { from { opacity: 0; scale: 0.85 } }
+
 /* The panel */
 
 .panel {
@@ -109,8 +131,29 @@ canvas {
 .sliders small { color: var(--muted-foreground); font-size: 0.78rem }
 
 .actions { display: flex; gap: 0.5rem }
-.actions button { height: 2.9rem }
+.actions button { height: 2.9rem; min-width: 2.9rem }
 #go { flex: 1; font-size: 1.1rem; font-weight: 700 }
+
+/* The dialogs */
+
+.pools { display: grid; grid-template-columns: repeat(auto-fill, minmax(8.5rem, 1fr)); gap: 0.6rem }
+
+.pools button {
+  display: grid;
+  gap: 0.4rem;
+  justify-items: start;
+  padding: 2.4rem 0.75rem 0.7rem;
+  border-radius: var(--radius);
+  background: linear-gradient(var(--zenith), var(--horizon) 1.8rem, #12414d 1.8rem, #0b2c38);
+  font-weight: 600;
+}
+
+.pools button:hover { filter: brightness(1.15) }
+.pools [aria-current="true"] { box-shadow: 0 0 0 2px var(--gold) }
+.afternoon { --zenith: #5cb2d6; --horizon: #fff0bd }
+.sunset { --zenith: #b8719f; --horizon: #ffdf8a }
+.dusk { --zenith: #3b3f85; --horizon: #f7a889 }
+.night { --zenith: #172452; --horizon: #6d9fb8 }
 
 /* On a narrow or upright screen the panel goes under the pool, with the controls at its top. */
 
@@ -124,4 +167,6 @@ canvas {
   .panel { padding: 0.75rem 1rem 1.5rem }
   .panel h2 { font-size: 1.2rem }
   .note { order: 1 }
+  .ending { top: 0.25rem; padding: 0.4rem 1rem 0.5rem; font-size: 0.85rem }
+  .ending h3, .ending .stars { font-size: 1.1rem }
 }

@@ -1,14 +1,20 @@
 // The page's frame.
+import icons { Icon }
+import widgets/tooltips
 import ./controls { Controls }
 import ./game
 import ./panel { Note, Tally }
+import ./results { PoolPicker }
 import ./rules/pools
 import ./stage { Stage }
 
 view Page() {
+  var is_picking = false
+
   <div class="game dark">
     <header>
       <h1>"The Archerfish's Supper"</h1>
+      <button class="ghost" on.click={@is_picking = true}><Icon name={icons.map}/>"Pools"</button>
     </header>
     <main>
       <Stage/>
@@ -22,5 +28,7 @@ view Page() {
         <Controls/>
       </section>
     </main>
+    if @is_picking { <PoolPicker on.close={@is_picking = false}/> }
+    <tooltips.Tooltips/>
   </div>
 }

@@ -1,4 +1,5 @@
 // The sliders that set the aim, and the buttons under them.
+import icons { Icon }
 import ./game
 import ./rules/jet { Aim, furthest_position, least_strength, widest_angle }
 import ./rules/report
@@ -7,15 +8,18 @@ pub view Controls() {
   <Sliders/>
   <div class="actions">
     // It's never disabled outright, so that it keeps the focus from one shot to the next.
-    <button
-      id="go"
-      class="primary"
-      aria-disabled={game.play.phase is :watching | :diving}
-      on.click={game.go_on()}
-    >
-      if game.play.phase is :aiming | :diving { "Spit" } else { "Dive again" }
+    <button id="go" class="primary" aria-disabled={game.is_waiting} on.click={press_main(event)}>
+      {game.move.label}
+    </button>
+    <button class="icon" aria-label="Start over" data-tip="Start over" on.click={game.start_over()}>
+      <Icon name={icons.rotate_ccw}/>
     </button>
   </div>
+}
+
+// The second half of a double click on "Next pool" would waste a spit there.
+fn press_main(event: PointerEvent) {
+  if event.click_count < 2 { game.make_move() }
 }
 
 view Sliders() {

@@ -1,10 +1,33 @@
 // The state of the page, and all the ways to change it.
+import storage
 import ./rules/jet { Aim }
 import ./rules/play { Play }
 import ./rules/pools
+import ./rules/progress { Progress }
 
-pub var pool_number = 0
-pub var play = Play(pools.all[0])
+// What the main button does.
+pub table Move | label: Str {
+  spit         | "Spit"
+  dive         | "Dive again"
+  next_pool    | "Next pool"
+  try_again    | "Try again"
+}
+
+live saved = storage.slot("progress", Progress {})
+pub live earned = @saved.value
+
+pub var pool_number = @earned.next_pool()
+pub var play = Play(pools.all[@pool_number])
+
+pub live is_waiting = @play.phase is :watching | :diving
+
+pub live move: Move = if @play.is_finished() {
+  if @play.shown.stars() > 0 { :next_pool } else { :try_again }
+} else if @play.phase is :aiming | :diving {
+  :spit
+} else {
+  :dive
+}
 
 task keep_time {
   run while @play.phase != :aiming
@@ -14,20 +37,37 @@ task keep_time {
     now = await Window.next_frame()
 
     // A hidden tab gets no frames, so a long gap counts as a short one.
-    @play.advance(min(now - last_frame, 250.0) / 1000.0)
+    advance(min(now - last_frame, 250.0) / 1000.0)
     last_frame = now
   }
 }
 
+fn advance(seconds: F64) {
+  was_finished = @play.is_finished()
+  @play.advance(seconds)
+  if @play.is_finished() and not was_finished { record_stars() }
+}
+
+fn record_stars() {
+  name = @play.shown.pool.name
+  stars = @play.shown.stars()
+  @saved.change(it => it.record(name, stars))
+}
+
 pub fn set_aim(aim: Aim) { @play.set_aim(aim) }
-
 pub fn dive() { @play.dive() }
+pub fn start_over() { @play = Play(@play.shown.pool) }
 
-// Does what the main button says.
-pub fn go_on() {
-  match @play.phase {
-    :aiming => @play.spit()
-    :reviewing => @play.dive()
-    :watching | :diving => return
+pub fn visit(number: Int) {
+  @pool_number = number
+  @play = Play(pools.all[number])
+}
+
+pub fn make_move() {
+  match @move {
+    :spit => @play.spit()
+    :dive => @play.dive()
+    :next_pool => visit((@pool_number + 1) % pools.all.size)
+    :try_again => start_over()
   }
 }

@@ -33,3 +33,15 @@ pub fn shoot(tab: BrowserTab, position: Int, angle: Int, strength: Int) {
 pub fn tally(tab: BrowserTab) -> List<Text> { tab.texts(css(".tally li, .spits")) }
 pub fn headline(tab: BrowserTab) -> List<Text> { tab.texts(css(".note h3")) }
 pub fn readings(tab: BrowserTab) -> List<Text> { tab.texts(css(".reading")) }
+
+pub fn pool_name(tab: BrowserTab) -> List<Text> { tab.texts(css("#pool-name")) }
+
+pub fn visit_pool(tab: BrowserTab, name: Str) {
+  tab.click("Pools")
+  tab.click(css(".pools button", showing: name))
+}
+
+// Shoots straight up from under each insect of the first pool.
+pub fn clear_first_pool(tab: BrowserTab) {
+  for position in [-31, 4, 33] { shoot(tab, position, 0, 30) }
+}

@@ -6,6 +6,7 @@ import ./paint/backdrop { Backdrop }
 import ./paint/brush
 import ./paint/lens
 import ./paint/scene
+import ./results { Ending }
 import ./rules/handle
 import ./rules/report
 
@@ -33,6 +34,7 @@ pub view Stage() {
       <Icon name={if @is_true_scene { icons.sun } else { icons.eye }}/>
       if @is_true_scene { "What's really there" } else { "What you see" }
     </p>
+    if game.play.is_finished() { <Ending/> }
   </div>
 }
 

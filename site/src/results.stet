@@ -1,0 +1,55 @@
+// The stars: those for the supper that has just ended, and the best for each pool.
+import icons { Icon }
+import widgets/dialog
+import ./game
+import ./rules/pools
+import ./rules/supper { Stars }
+
+table verdict(stars: Stars) -> (Str, Str) {
+  0    => ("Still hungry", "Eat half of them for a star.")
+  1    => ("A fair supper", "Eat them all for two stars.")
+  2    => ("A feast", "Waste no spit for three stars.")
+  else => ("A perfect supper", "Not a drop was wasted.")
+}
+
+pub view Ending() {
+  live supper = game.play.shown
+
+  <div class="ending" role="alert">
+    (title, goal) = verdict(@supper.stars())
+    <StarRow stars={@supper.stars()}/>
+    <h3>{title}</h3>
+    <p>"You ate {@supper.meals_of(:you)} of {@supper.pool.perches.size}. {goal}"</p>
+  </div>
+}
+
+view StarRow(stars: Stars) {
+  <span class="stars" role="img" aria-label={stars.with_noun("star", "stars")}>
+    for i in 0..3 { <Icon name={icons.star} class.earned={i < stars}/> }
+  </span>
+}
+
+pub view PoolPicker(on.close) {
+  <dialog.Dialog aria-label="Pools" on.close={on.close()}>
+    <header>
+      <h2>"Pools"</h2>
+      <p class="muted total">"{game.earned.total()} of {pools.all.size * 3} stars"</p>
+    </header>
+    <div class="pools">
+      for number, pool in pools.all key number {
+        <button
+          class="plain {pool.light.name}"
+          aria-current={number == game.pool_number}
+          on.click={
+            game.visit(number)
+            on.close()
+          }
+        >
+          <span>"{number + 1}. {pool.name}"</span>
+          <StarRow stars={game.earned.stars(pool.name)}/>
+        </button>
+      }
+    </div>
+    <footer><button on.click={on.close()}>"Close"</button></footer>
+  </dialog.Dialog>
+}

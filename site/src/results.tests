@@ -1,0 +1,72 @@
+import test_tabs { BrowserTab, css, wait }
+import ./player { clear_first_pool, open_game, pool_name, shoot, tally, visit_pool }
+
+with test_tabs
+
+fn ending(tab: BrowserTab) -> List<Text> {
+  [tab.attribute(css(".ending .stars"), "aria-label") else ""]
+    + tab.texts(css(".ending :is(h3, p)"))
+}
+
+fn total(tab: BrowserTab) -> List<Text> {
+  tab.click("Pools")
+  texts = tab.texts(css(".total"))
+  tab.click("Close")
+  texts
+}
+
+test "a perfect supper earns three stars, which are there after a reload" {
+  tab = open_game()
+  clear_first_pool(tab)
+  expect ending(tab) == ["3 stars", "A perfect supper", "You ate 3 of 3. Not a drop was wasted."]
+  expect tab.count(css(".ending .earned")) == 3
+  tab.reload()
+  expect pool_name(tab) == ["The Low Bough"] and total(tab) == ["3 of 27 stars"]
+}
+
+test "a wasted spit costs a star, and a double click on Next pool doesn't waste another" {
+  tab = open_game()
+  shoot(tab, 0, 20, 50)
+  clear_first_pool(tab)
+  expect ending(tab) == ["2 stars", "A feast", "You ate 3 of 3. Waste no spit for three stars."]
+  tab.double_click("Next pool")
+  expect pool_name(tab) == ["The Low Bough"] and tab.is_visible("Pool 2 of 9")
+  expect tally(tab) == ["You 0", "Moss 0", "8 spits left"]
+}
+
+test "a worse supper doesn't take stars away" {
+  tab = open_game()
+  clear_first_pool(tab)
+  tab.click("Start over")
+  shoot(tab, -48, 57, 60)
+  for position in [-31, 4] { shoot(tab, position, 0, 30) }
+  expect ending(tab) == ["1 star", "A fair supper", "You ate 2 of 3. Eat them all for two stars."]
+  expect total(tab) == ["3 of 27 stars"]
+}
+
+test "running out of spits ends the supper, and offers another try" {
+  tab = open_game()
+  visit_pool(tab, "Hard Shells")
+  for _ in 0..6 { shoot(tab, 48, 0, 100) }
+  expect ending(tab) == ["0 stars", "Still hungry", "You ate 0 of 3. Eat half of them for a star."]
+  expect tally(tab).last() == "0 spits left"
+  tab.click("Try again")
+  expect pool_name(tab) == ["Hard Shells"] and tally(tab).last() == "6 spits left"
+}
+
+test "leaving while a shot is in the air drops that shot" {
+  tab = open_game()
+  tab.click("Spit")
+  wait(500ms)
+  visit_pool(tab, "Sly")
+  wait(5s)
+  expect tab.is_visible("What you see")
+  expect tally(tab) == ["You 0", "Sly 0", "Moss 0", "7 spits left"]
+}
+
+test "saved stars that can't be read count as none" {
+  tab = open_game()
+  tab.store(:local, "progress", `{"best":{"First Bite":9}}`)
+  tab.reload()
+  expect pool_name(tab) == ["First Bite"] and total(tab) == ["0 of 27 stars"]
+}
