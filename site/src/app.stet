@@ -3,6 +3,7 @@ import icons { Icon }
 import widgets/tooltips
 import ./controls { Controls }
 import ./game
+import ./keys
 import ./panel { Note, Tally }
 import ./results { PoolPicker }
 import ./rules/pools
@@ -11,8 +12,14 @@ import ./stage { Stage }
 view Page() {
   var is_picking = false
 
-  <div class="game dark">
-    <header>
+  fn close_dialog() {
+    @is_picking = false
+    await next_draw()
+    keys.focus_main_button()
+  }
+
+  <div class="game dark" on.keydown={keys.press(event)}>
+    <header on.keydown={keys.press_in_buttons(event)}>
       <h1>"The Archerfish's Supper"</h1>
       <button class="ghost" on.click={@is_picking = true}><Icon name={icons.map}/>"Pools"</button>
     </header>
@@ -28,7 +35,7 @@ view Page() {
         <Controls/>
       </section>
     </main>
-    if @is_picking { <PoolPicker on.close={@is_picking = false}/> }
+    if @is_picking { <PoolPicker on.close={await close_dialog()}/> }
     <tooltips.Tooltips/>
   </div>
 }

@@ -1,5 +1,5 @@
 import test_tabs { css, wait }
-import ./player { headline, open_game, readings, set_aim, shoot, tally, wait_for_turn }
+import ./player { headline, open_game, readings, set_aim, shoot, tally, visit_pool, wait_for_turn }
 
 with test_tabs
 
@@ -62,4 +62,23 @@ test "the canvas is described by where things look, and not where they are" {
     == "The pool as you see it."
       + " A fly with a grip of 30 looks 29° left. A moth with a grip of 20 looks 3° right."
       + " A fly with a grip of 30 looks 28° right. Moss: 18 cm right."
+}
+
+test "a hint gives a place and a strength that win, and lasts until its insect has gone" {
+  tab = open_game()
+  visit_pool(tab, "The Low Bough")
+  tab.type("Angle", "5")
+  tab.click("Hint")
+  expect headline(tab) == ["Try the ringed fly"]
+  expect readings(tab) == ["12 cm right", "5° right", "60%"]
+  expect tab.is_visible("Position: 12 cm right. Strength: about 60%. The angle is up to you.")
+
+  shoot(tab, 12, 5, 60)
+  tab.click("Dive again")
+  expect headline(tab) == ["Try the ringed fly"]
+  wait_for_turn(tab)
+  shoot(tab, 12, -37, 60)
+  expect headline(tab) == ["You ate the fly"]
+  tab.click("Dive again")
+  expect headline(tab).is_empty()
 }

@@ -1,17 +1,35 @@
 // The sliders that set the aim, and the buttons under them.
 import icons { Icon }
 import ./game
+import ./keys
 import ./rules/jet { Aim, furthest_position, least_strength, widest_angle }
 import ./rules/report
 
 pub view Controls() {
   <Sliders/>
-  <div class="actions">
+  <div class="actions" on.keydown={keys.press_in_buttons(event)}>
     // It's never disabled outright, so that it keeps the focus from one shot to the next.
     <button id="go" class="primary" aria-disabled={game.is_waiting} on.click={press_main(event)}>
       {game.move.label}
     </button>
-    <button class="icon" aria-label="Start over" data-tip="Start over" on.click={game.start_over()}>
+    <button
+      disabled={game.play.phase != :aiming}
+      on.click={
+        game.ask_for_hint()
+        keys.focus_main_button()
+      }
+    >
+      <Icon name={icons.lightbulb}/>"Hint"
+    </button>
+    <button
+      class="icon"
+      aria-label="Start over"
+      data-tip="Start over"
+      on.click={
+        game.start_over()
+        keys.focus_main_button()
+      }
+    >
       <Icon name={icons.rotate_ccw}/>
     </button>
   </div>
@@ -25,7 +43,12 @@ fn press_main(event: PointerEvent) {
 view Sliders() {
   live aim = game.play.aim
 
-  <fieldset class="sliders" aria-label="Aim" disabled={game.play.phase != :aiming}>
+  <fieldset
+    class="sliders"
+    aria-label="Aim"
+    on.keydown={keys.press_in_sliders(event)}
+    disabled={game.play.phase != :aiming}
+  >
     <Slider
       label="Position"
       low={-furthest_position}

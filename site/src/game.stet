@@ -1,7 +1,9 @@
 // The state of the page, and all the ways to change it.
 import storage
+import ./rules/coach { Opening }
 import ./rules/jet { Aim }
 import ./rules/play { Play }
+import ./rules/pool { Pool }
 import ./rules/pools
 import ./rules/progress { Progress }
 
@@ -18,6 +20,15 @@ pub live earned = @saved.value
 
 pub var pool_number = @earned.next_pool()
 pub var play = Play(pools.all[@pool_number])
+
+// A hint is kept until its insect has gone, since it may take more than one try.
+var opening: Opening? = none
+
+pub live hint = if @opening is some(opening) and @play.shown.perched.has(opening.perch) {
+  @opening
+} else {
+  none
+}
 
 pub live is_waiting = @play.phase is :watching | :diving
 
@@ -56,11 +67,24 @@ fn record_stars() {
 
 pub fn set_aim(aim: Aim) { @play.set_aim(aim) }
 pub fn dive() { @play.dive() }
-pub fn start_over() { @play = Play(@play.shown.pool) }
+pub fn start_over() { sit_down(@play.shown.pool) }
 
 pub fn visit(number: Int) {
   @pool_number = number
-  @play = Play(pools.all[number])
+  sit_down(pools.all[number])
+}
+
+fn sit_down(take pool: Pool) {
+  @play = Play(pool)
+  @opening = none
+}
+
+// This takes you to a good place with a good strength, and leaves the angle to you.
+pub fn ask_for_hint() {
+  if @play.phase != :aiming { return }
+  found = coach.best_opening(@play.shown.pool, @play.shown.perched) else return
+  set_aim(Aim { ..found.aim, angle: @play.aim.angle })
+  @opening = found
 }
 
 pub fn make_move() {

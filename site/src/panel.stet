@@ -28,6 +28,12 @@ pub view Note() {
   <div class="note" role="status">
     if game.play.phase == :reviewing and game.play.last_shot is some(shot) {
       <ShotReport account={report.of(shot)}/>
+    } else if game.hint is some(hint) {
+      <h3>"Try the ringed {hint.perch.insect.label}"</h3>
+      <p>
+        "Position: {report.position_words(hint.aim.position)}. Strength: about {hint.aim.strength}%."
+        " The angle is up to you."
+      </p>
     } else {
       <p>{game.play.shown.pool.advice}</p>
     }

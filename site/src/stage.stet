@@ -90,6 +90,6 @@ fn animate(canvas: HTMLCanvasElement) {
     pixels = F64(canvas.client_width) * min(window.device_pixel_ratio, 2.0)
     pen = brush.pen_for(canvas, pixels.round().to_int_clamped(4, 2400)) else return
     scenery.paint(pen, game.play.shown.pool, scene.lens_of(game.play))
-    scene.paint(pen, game.play, now / 1000.0)
+    scene.paint(pen, game.play, game.hint?.perch, now / 1000.0)
   }
 }

@@ -1,10 +1,11 @@
 // What's drawn over the fish's view to help with a shot. None of it shows where anything really is.
 import browser
 import ../rules/handle
+import ../rules/insect { Perch }
 import ../rules/jet { Aim }
 import ../rules/play { Play }
 import ../rules/race
-import ../rules/vector { at }
+import ../rules/vector { at, leaning }
 import ./brush { Pen, fill_disc, label, stroke_dots, stroke_line }
 import ./fish
 import ./lens { Lens }
@@ -12,7 +13,13 @@ import ./lens { Lens }
 const gold = "#ffd45e"
 const shadow = "rgb(7 26 36 / 0.55)"
 
-pub fn paint(pen: Pen, sight: Lens, play: Play) {
+pub fn paint(pen: Pen, sight: Lens, play: Play, hinted: Perch?) {
+  if hinted is some(perch) {
+    ring = List.filled_by(37, i => sight.see(perch.place()) + leaning(F64(i) * 10.0) * 48.0)
+    stroke_line(pen, ring, shadow, 9.0)
+    stroke_line(pen, ring, gold, 5.0)
+  }
+
   if play.last_shot is some(shot) {
     path = shot.jet_path(shot.flight.seconds).map(point => sight.see(point))
     stroke_dots(pen, path, "rgb(30 120 180 / 0.7)", 5.0)

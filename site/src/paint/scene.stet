@@ -1,5 +1,6 @@
 // All that moves, painted over the backdrop.
 import browser
+import ../rules/insect { Perch }
 import ../rules/play { Play }
 import ../rules/replay
 import ../rules/shot { Shot }
@@ -17,7 +18,7 @@ pub fn lens_of(play: Play) -> Lens {
 }
 
 // `time` is in seconds, and only drives idle motion such as fins and bubbles.
-pub fn paint(pen: Pen, play: Play, time: F64) {
+pub fn paint(pen: Pen, play: Play, hinted: Perch?, time: F64) {
   sight = lens_of(play)
   paint_bubbles(pen, time)
   guides.paint_territories(pen, play.shown.pool.swimmers(play.aim.position))
@@ -30,7 +31,7 @@ pub fn paint(pen: Pen, play: Play, time: F64) {
 
   paint_fishes(pen, play, time)
   if play.phase is :aiming | :diving {
-    faded(pen, sight.distortion.powi(4), () => guides.paint(pen, sight, play))
+    faded(pen, sight.distortion.powi(4), () => guides.paint(pen, sight, play, hinted))
   }
 }
 

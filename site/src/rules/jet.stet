@@ -22,6 +22,15 @@ pub type Strength = Int where least_strength <= it <= 100
 
 pub data Aim { position: Position = 0, angle: Angle = 0, strength: Strength = 50 }
 
+// Each setting is changed by so much, but stops at its limit.
+pub fn Aim.nudged(self, position: Int, angle: Int, strength: Int) -> Aim {
+  Aim {
+    position: (@position + position).clamp(-furthest_position, furthest_position),
+    angle: (@angle + angle).clamp(-widest_angle, widest_angle),
+    strength: (@strength + strength).clamp(least_strength, 100),
+  }
+}
+
 pub fn Aim.eye(self) -> Vector { optics.eye_at(F64(@position) * 10.0) }
 pub fn Aim.direction(self) -> Vector { leaning(F64(@angle)) }
 pub fn Aim.speed(self) -> F64 { 900.0 + 14.0 * F64(@strength) }

@@ -20,3 +20,10 @@ test "no insect is inside a bough, and no fish is in a pool twice" {
 
   expect Set.of(pool.rivals.map(rival => rival.fish)).size == pool.rivals.size
 }
+
+test "the insects can be won in any order, so there's always a hint to give" {
+  pool = all[each(0..all.size)]
+  for it in pool.perches {
+    expect coach.best_opening_at(it, pool, pool.perches) is not none
+  }
+}
