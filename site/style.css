@@ -97,9 +97,9 @@ canvas {
   background: var(--card);
 }
 
-.panel hgroup { display: flex; flex-flow: row-reverse; align-items: baseline; justify-content: space-between }
+.panel hgroup { display: flex; flex-flow: row-reverse; align-items: baseline }
 .panel hgroup p { color: var(--muted-foreground); font-size: 0.85rem }
-.panel h2 { font-size: 1.5rem }
+.panel h2 { flex: 1; font-size: 1.5rem }
 
 .tally, .tally ul { display: flex; flex-wrap: wrap; align-items: center; gap: 0.35rem }
 .tally ul { display: contents; list-style: none }

@@ -6,6 +6,7 @@ import ./rules/play { Play }
 import ./rules/pool { Pool }
 import ./rules/pools
 import ./rules/progress { Progress }
+import ./rules/wild
 
 // What the main button does.
 pub table Move | label: Str {
@@ -18,8 +19,9 @@ pub table Move | label: Str {
 live saved = storage.slot("progress", Progress {})
 pub live earned = @saved.value
 
-pub var pool_number = @earned.next_pool()
-pub var play = Play(pools.all[@pool_number])
+// This is none in a wild pool.
+pub var pool_number: Int? = @earned.next_pool()
+pub var play = Play(pools.all[@earned.next_pool()])
 
 // A hint is kept until its insect has gone, since it may take more than one try.
 var opening: Opening? = none
@@ -60,6 +62,7 @@ fn advance(seconds: F64) {
 }
 
 fn record_stars() {
+  if @pool_number is none { return }
   name = @play.shown.pool.name
   stars = @play.shown.stars()
   @saved.change(it => it.record(name, stars))
@@ -72,6 +75,19 @@ pub fn start_over() { sit_down(@play.shown.pool) }
 pub fn visit(number: Int) {
   @pool_number = number
   sit_down(pools.all[number])
+}
+
+pub fn visit_wild() {
+  @pool_number = none
+  sit_down(wild.grow(Random.below(1_000_000_000)))
+}
+
+fn visit_next() {
+  if @pool_number is some(number) and number + 1 < pools.all.size {
+    visit(number + 1)
+  } else {
+    visit_wild()
+  }
 }
 
 fn sit_down(take pool: Pool) {
@@ -91,7 +107,7 @@ pub fn make_move() {
   match @move {
     :spit => @play.spit()
     :dive => @play.dive()
-    :next_pool => visit((@pool_number + 1) % pools.all.size)
+    :next_pool => visit_next()
     :try_again => start_over()
   }
 }

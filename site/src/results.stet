@@ -50,6 +50,16 @@ pub view PoolPicker(on.close) {
         </button>
       }
     </div>
-    <footer><button on.click={on.close()}>"Close"</button></footer>
+    <footer>
+      <button
+        on.click={
+          game.visit_wild()
+          on.close()
+        }
+      >
+        <Icon name={icons.dices}/>"Find a wild pool"
+      </button>
+      <button on.click={on.close()}>"Close"</button>
+    </footer>
   </dialog.Dialog>
 }

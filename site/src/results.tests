@@ -1,5 +1,7 @@
 import test_tabs { BrowserTab, css, wait }
 import ./player { clear_first_pool, open_game, pool_name, shoot, tally, visit_pool }
+import ./rules/coach
+import ./rules/supper { Supper }
 
 with test_tabs
 
@@ -69,4 +71,33 @@ test "saved stars that can't be read count as none" {
   tab.store(:local, "progress", `{"best":{"First Bite":9}}`)
   tab.reload()
   expect pool_name(tab) == ["First Bite"] and total(tab) == ["0 of 27 stars"]
+}
+
+test "a wild pool is new each time, but starting over keeps it" {
+  tab = open_game()
+  var seen = List<Text?>()
+  for _ in 0..2 {
+    tab.click("Pools")
+    tab.click("Find a wild pool")
+    seen.push(tab.attribute(css("canvas"), "aria-label"))
+  }
+
+  expect pool_name(tab) == ["Wild Water"] and seen[0] != seen[1]
+  tab.click("Start over")
+  expect tab.attribute(css("canvas"), "aria-label") == seen[1]
+}
+
+test "the last pool leads on to a wild one" {
+  tab = open_game()
+  visit_pool(tab, "Lanterns")
+  var rest = Supper(pools.all[8])
+  while coach.best_opening(rest.pool, rest.perched) is some(opening) {
+    aim = copy opening.aim
+    shoot(tab, aim.position, aim.angle, aim.strength)
+    _ = rest.spit(aim)
+  }
+
+  expect ending(tab)[2] == "You ate 5 of 5. Not a drop was wasted."
+  tab.click("Next pool")
+  expect pool_name(tab) == ["Wild Water"]
 }

@@ -1,0 +1,79 @@
+// Pools that are made up by chance, for when the evening's nine are done.
+import random { Rng }
+import ./coach
+import ./insect { Insect, Perch }
+import ./pool { Light, Pool, Rival }
+import ./race { Fish }
+import ./vector { at }
+import ./wood { Wood, bank }
+
+const insect_count = 4
+
+// An insect has to be winnable at this many angles, from some place and at some strength.
+const least_leeway = 4
+
+pub fn grow(seed: Int) -> Pool {
+  var rng = random.new(seed)
+  loop {
+    if attempt(edit rng) is some(pool) { return pool }
+  }
+}
+
+// Chance proposes each insect, and the coach decides whether it's fair.
+fn attempt(edit rng: Rng) -> Pool? {
+  var pool = Pool {
+    name: "Wild Water",
+    advice: "Nobody has fished here before, but there's a way to win every insect.",
+    light: try rng.choice(Light.all),
+    perches: [],
+    boughs: [-1.0, 1.0].map(side => random_bough(edit rng, side)),
+    rivals: random_rivals(edit rng),
+  }
+
+  for _ in 0..30 {
+    perch = Perch {
+      insect: try rng.choice(Insect.all),
+      x: rng.between(-400, 400),
+      y: rng.between(280, 480),
+    }
+
+    if not has_room(perch, pool) { continue }
+    perches = pool.perches + [perch]
+    if perches.reversed().all(it => is_fair(it, pool, perches)) { pool.perches = perches }
+    if pool.perches.size == insect_count { return pool }
+  }
+
+  none
+}
+
+fn has_room(perch: Perch, pool: Pool) -> Bool {
+  pool.perches.all(other => (other.x - perch.x).abs() >= 140)
+    and not pool.boughs.any(bough => bough.touches(perch.place(), 80.0))
+}
+
+fn is_fair(perch: Perch, pool: Pool, perches: [Perch]) -> Bool {
+  coach.best_opening_at(perch, pool, perches) is some(opening) and opening.leeway >= least_leeway
+}
+
+// It always slopes, so that no insect comes to rest on it.
+fn random_bough(edit rng: Rng, side: F64) -> Wood {
+  tip = at(side * F64(rng.between(130, 420)), F64(rng.between(170, 240)))
+  rise = if rng.chance(0.5) { 130.0 } else { -110.0 }
+  Wood { from: at(side * bank, tip.y + rise), to: tip, radius: 15.0 }
+}
+
+fn random_rivals(edit rng: Rng) -> List<Rival> {
+  var rivals = List<Rival>()
+  for i, fish in rng.sample([Fish.moss, :pip, :duchess, :sly], 2) {
+    side = if i == 0 { -1 } else { 1 }
+    rivals.push(
+      if fish == :sly {
+        Rival { fish, post: :follows(side * rng.between(110, 190)) }
+      } else {
+        Rival { fish, post: :waits_at(side * rng.between(100, 520)) }
+      }
+    )
+  }
+
+  rivals
+}
