@@ -118,6 +118,12 @@ canvas {
 
 .note h3 { font-size: 1.2rem; color: var(--gold) }
 
+.note small { color: var(--muted-foreground); font-size: 0.78rem }
+
+.form { margin-top: 0.25rem; padding: 0; list-style: none; font-size: 0.85rem; color: var(--muted-foreground) }
+.form li { margin: 0; padding-left: 0.6rem; border-left: 4px solid var(--fish) }
+.form b { display: inline-block; width: 4.4rem; color: var(--fish) }
+
 .race { display: grid; grid-template-columns: auto 1fr auto; gap: 0.1rem 0.6rem; padding: 0; font-size: 0.85rem }
 .race li { display: grid; grid-column: span 3; grid-template-columns: subgrid; align-items: center; margin: 0 }
 .race li:first-child { font-weight: 700 }
@@ -135,6 +141,12 @@ canvas {
 #go { flex: 1; font-size: 1.1rem; font-weight: 700 }
 
 /* The dialogs */
+
+.help { width: min(38rem, 100vw - 2rem) }
+.help h2 { outline: none }
+.help h3 { margin: 1rem 0 0.25rem; color: var(--gold) }
+.help h3 + p { margin-top: 0 }
+.help .shortcuts { display: block; columns: 2; column-gap: 2rem }
 
 .pools { display: grid; grid-template-columns: repeat(auto-fill, minmax(8.5rem, 1fr)); gap: 0.6rem }
 

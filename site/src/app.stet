@@ -3,26 +3,26 @@ import icons { Icon }
 import widgets/tooltips
 import ./controls { Controls }
 import ./game
+import ./help { Help }
 import ./keys
 import ./panel { Note, Tally }
 import ./results { PoolPicker }
 import ./rules/pools
 import ./stage { Stage }
 
+type Overlay = picker | help
+
+var overlay: Overlay? = none
+
+fn close_overlay() {
+  @overlay = none
+  await next_draw()
+  keys.focus_main_button()
+}
+
 view Page() {
-  var is_picking = false
-
-  fn close_dialog() {
-    @is_picking = false
-    await next_draw()
-    keys.focus_main_button()
-  }
-
   <div class="game dark" on.keydown={keys.press(event)}>
-    <header on.keydown={keys.press_in_buttons(event)}>
-      <h1>"The Archerfish's Supper"</h1>
-      <button class="ghost" on.click={@is_picking = true}><Icon name={icons.map}/>"Pools"</button>
-    </header>
+    <TopBar/>
     <main>
       <Stage/>
       <section class="panel" aria-labelledby="pool-name">
@@ -35,7 +35,22 @@ view Page() {
         <Controls/>
       </section>
     </main>
-    if @is_picking { <PoolPicker on.close={await close_dialog()}/> }
+    if @overlay == :picker { <PoolPicker on.close={await close_overlay()}/> }
+    if @overlay == :help { <Help on.close={await close_overlay()}/> }
     <tooltips.Tooltips/>
   </div>
+}
+
+view TopBar() {
+  <header on.keydown={keys.press_in_buttons(event)}>
+    <h1>"The Archerfish's Supper"</h1>
+    <button class="ghost" aria-label="Pools" on.click={@overlay = :picker}>
+      <Icon name={icons.map}/>
+      <span class="wide-only">"Pools"</span>
+    </button>
+    <button class="ghost" aria-label="How to play" on.click={@overlay = :help}>
+      <Icon name={icons.circle_help}/>
+      <span class="wide-only">"How to play"</span>
+    </button>
+  </header>
 }

@@ -82,3 +82,20 @@ test "a hint gives a place and a strength that win, and lasts until its insect h
   tab.click("Dive again")
   expect headline(tab).is_empty()
 }
+
+test "each fish's reaction and speed are listed" {
+  tab = open_game()
+  visit_pool(tab, "The Duchess")
+  expect tab.texts(css(".form b")) == ["You", "Duchess"]
+  expect tab.texts(css(".form span"))
+    == ["off in 0.50 s, then 52 cm/s", "off in 0.85 s, then 110 cm/s"]
+}
+
+test "the help lists the keys, and leaves the game as it was" {
+  tab = open_game()
+  set_aim(tab, 10, 20, 30)
+  tab.click("How to play")
+  expect tab.is_visible("Swim left")
+  tab.click("Back to the water")
+  expect not tab.is_visible("Swim left") and readings(tab) == ["10 cm right", "20° right", "30%"]
+}

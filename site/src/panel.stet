@@ -5,9 +5,10 @@ import ./paint/fish as fish_paint
 import ./rules/race { Fish }
 import ./rules/report { Report }
 
+live diners = [Fish.you] + game.play.shown.pool.rivals.map(rival => rival.fish)
+
 pub view Tally() {
   live supper = game.play.shown
-  live diners = [Fish.you] + @supper.pool.rivals.map(rival => rival.fish)
 
   <div class="tally">
     <ul aria-label="Insects eaten">
@@ -36,8 +37,24 @@ pub view Note() {
       </p>
     } else {
       <p>{game.play.shown.pool.advice}</p>
+      <Form/>
     }
   </div>
+}
+
+// How each fish races.
+view Form() {
+  <ul class="form">
+    for fish in @diners {
+      <li style.--fish={fish_paint.color(fish)}>
+        <b>"{fish.label} "</b>
+        <span>
+          "off in {(F64(fish.reaction_ms) / 1000.0).to_fixed(2)} s, then {fish.speed / 10} cm/s"
+        </span>
+      </li>
+    }
+  </ul>
+  <small>"The line along the surface shows who'd be first to a splash there."</small>
 }
 
 view ShotReport(account: Report) {

@@ -15,8 +15,8 @@ fn bough(from_x: F64, from_y: F64, to_x: F64, to_y: F64) -> Wood {
 pub const all: List<Pool> = [
   Pool {
     name: "First Bite",
-    advice: "The surface bends light, but it doesn't bend your jet. Whatever is straight overhead"
-      + " is just where it looks. Everything else is lower.",
+    advice: "You're the gold fish. Spit an insect off its leaf, and beat Moss to the splash. But the"
+      + " surface bends light: unless it's straight overhead, your supper is lower than it looks.",
     light: :afternoon,
     perches: [perch(:fly, -310, 300), perch(:moth, 40, 430), perch(:fly, 330, 350)],
     rivals: [waiting(:moss, 180)],

@@ -1,0 +1,34 @@
+import widgets/dialog
+import widgets/shortcuts
+import ./keys
+
+pub view Help(on.close) {
+  <dialog.Dialog class="help" aria-label="How to play" on.close={on.close()}>
+    <h2 tabindex="-1" autofocus>"How to play"</h2>
+    <p>
+      "You're the gold fish. Drag in the water to swim. Drag in the air to aim, and pull further for"
+      " a stronger jet. Then spit."
+    </p>
+    <h3>"Nothing is where it looks"</h3>
+    <p>
+      "Light bends as it enters the water, so the whole sky is squeezed into a fan above you. The"
+      " further to one side an insect is, the more it's lifted. Your jet isn't bent, though it"
+      " does droop. Blue dots show where the last one went."
+    </p>
+    <h3>"Push has to beat grip"</h3>
+    <p>
+      "An insect falls only if the jet's push exceeds its grip. It flies the way that the jet was"
+      " going, and further the more push there was to spare. Wood stops jets and bounces insects."
+    </p>
+    <h3>"The first fish there eats"</h3>
+    <p>
+      "Everyone dashes for the splash, you included. The line along the surface has the color of"
+      " the fish that would get there first, so drop your supper on the gold."
+    </p>
+    <div class="wide-only">
+      <h3>"Keys"</h3>
+      <shortcuts.Sheet commands={keys.commands}/>
+    </div>
+    <footer><button class="primary" on.click={on.close()}>"Back to the water"</button></footer>
+  </dialog.Dialog>
+}
