@@ -8,6 +8,7 @@ import ./keys
 import ./panel { Note, Tally }
 import ./results { PoolPicker }
 import ./rules/pools
+import ./sound
 import ./stage { Stage }
 
 type Overlay = picker | help
@@ -42,6 +43,8 @@ view Page() {
 }
 
 view TopBar() {
+  live sound_label = if sound.is_muted { "Turn sound on" } else { "Turn sound off" }
+
   <header on.keydown={keys.press_in_buttons(event)}>
     <h1>"The Archerfish's Supper"</h1>
     <button class="ghost" aria-label="Pools" on.click={@overlay = :picker}>
@@ -51,6 +54,14 @@ view TopBar() {
     <button class="ghost" aria-label="How to play" on.click={@overlay = :help}>
       <Icon name={icons.circle_help}/>
       <span class="wide-only">"How to play"</span>
+    </button>
+    <button
+      class="ghost icon"
+      aria-label={@sound_label}
+      data-tip={@sound_label}
+      on.click={sound.toggle()}
+    >
+      <Icon name={if sound.is_muted { icons.volume_x } else { icons.volume_2 }}/>
     </button>
   </header>
 }

@@ -99,3 +99,10 @@ test "the help lists the keys, and leaves the game as it was" {
   tab.click("Back to the water")
   expect not tab.is_visible("Swim left") and readings(tab) == ["10 cm right", "20° right", "30%"]
 }
+
+test "the sound stays off after a reload" {
+  tab = open_game()
+  tab.click("Turn sound off")
+  tab.reload()
+  expect tab.is_visible("Turn sound on") and not tab.is_visible("Turn sound off")
+}

@@ -6,7 +6,9 @@ import ./rules/play { Play }
 import ./rules/pool { Pool }
 import ./rules/pools
 import ./rules/progress { Progress }
+import ./rules/replay
 import ./rules/wild
+import ./sound
 
 // What the main button does.
 pub table Move | label: Str {
@@ -57,7 +59,12 @@ task keep_time {
 
 fn advance(seconds: F64) {
   was_finished = @play.is_finished()
+  before = @play.shot_seconds
   @play.advance(seconds)
+  if @play.last_shot is some(shot) {
+    for cue in replay.cues(shot, before, @play.shot_seconds) { sound.play(cue) }
+  }
+
   if @play.is_finished() and not was_finished { record_stars() }
 }
 
@@ -104,6 +111,7 @@ pub fn ask_for_hint() {
 }
 
 pub fn make_move() {
+  sound.wake()
   match @move {
     :spit => @play.spit()
     :dive => @play.dive()

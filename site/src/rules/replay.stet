@@ -41,6 +41,22 @@ pub fn end(shot: Shot) -> F64 {
   if shot.outcome is :fell(fall) { gulp(shot, fall) } else { impact(shot) + 0.4 }
 }
 
+// Something that can be heard.
+pub type Cue = spit | knock | thud | splash | eaten | stolen
+
+// What's heard after `from`, and up to `to`.
+pub fn cues(shot: Shot, from: F64, to: F64) -> List<Cue> {
+  var all: List<(F64, Cue)> = [(launch, :spit)]
+  if shot.outcome is :blocked | :held(_, _) { all.push((impact(shot), :thud)) }
+  if shot.outcome is :fell(fall) {
+    all.push((impact(shot), :knock))
+    all.push((splash(shot, fall), :splash))
+    all.push((gulp(shot, fall), if fall.eater.fish == :you { :eaten } else { :stolen }))
+  }
+
+  all.filter(((time, _)) => from < time <= to).map(((_, cue)) => cue)
+}
+
 // Where the insect is between letting go and being eaten.
 pub fn loose_insect(shot: Shot, now: F64) -> Vector? {
   :fell(fall) = shot.outcome else return none
