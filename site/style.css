@@ -6,6 +6,11 @@
   --font-heading: "Iowan Old Style", "Palatino Linotype", Palatino, Georgia, serif;
   --font-size: 15px;
   --radius: 10px;
+}
+
+/* The page is always dark, in the colors of deep water. */
+
+:root.dark {
   --background: #071a24;
   --card: #0d2733;
   --popover: #0d2733;
@@ -18,6 +23,7 @@
 }
 
 h1, h2, h3, p, ul, ol { margin: 0 }
+h2, h3 { font-family: var(--font-heading) }
 
 /* The frame. On a wide screen the pool is as large as the window's height allows. */
 
@@ -32,6 +38,7 @@ h1, h2, h3, p, ul, ol { margin: 0 }
 }
 
 .game > header { display: flex; align-items: center; gap: 0.25rem; height: 3.75rem }
+.game > header button { color: var(--foreground) }
 h1 { margin-right: auto; font-size: 1.6rem; font-style: italic; font-weight: 600; color: var(--gold) }
 main { display: grid; grid-template-columns: var(--stage-width) var(--panel-width); gap: 1rem }
 
@@ -51,8 +58,7 @@ canvas {
 .viewpoint {
   position: absolute;
   top: 0.75rem;
-  left: 50%;
-  translate: -50%;
+  left: 0.75rem;
   display: flex;
   align-items: center;
   gap: 0.4rem;
@@ -142,18 +148,19 @@ canvas {
 
 /* The dialogs */
 
-.help { width: min(38rem, 100vw - 2rem) }
+.help, .picker { width: min(38rem, 100vw - 2rem) }
+:is(.help, .picker) h2 { font-size: 1.5rem }
 .help h2 { outline: none }
-.help h3 { margin: 1rem 0 0.25rem; color: var(--gold) }
+.help h3 { margin: 1rem 0 0.25rem; font-size: 1.15rem; color: var(--gold) }
 .help h3 + p { margin-top: 0 }
 .help .shortcuts { display: block; columns: 2; column-gap: 2rem }
 
-.pools { display: grid; grid-template-columns: repeat(auto-fill, minmax(8.5rem, 1fr)); gap: 0.6rem }
+.pools { display: grid; grid-template-columns: repeat(auto-fill, minmax(min(10rem, 45%), 1fr)); gap: 0.6rem }
 
 .pools button {
   display: grid;
   gap: 0.4rem;
-  justify-items: start;
+  justify-items: center;
   padding: 2.4rem 0.75rem 0.7rem;
   border-radius: var(--radius);
   background: linear-gradient(var(--zenith), var(--horizon) 1.8rem, #12414d 1.8rem, #0b2c38);
@@ -167,15 +174,22 @@ canvas {
 .dusk { --zenith: #3b3f85; --horizon: #f7a889 }
 .night { --zenith: #172452; --horizon: #6d9fb8 }
 
+/* On a low screen, the controls come before the words so that they're still in sight. */
+
+@media (max-height: 38rem) {
+  .game { align-content: start }
+  .note { order: 1 }
+}
+
 /* On a narrow or upright screen the panel goes under the pool, with the controls at its top. */
 
 @media (max-width: 44rem), (max-aspect-ratio: 1) {
   .game { grid-template-columns: min(100%, 80dvh); align-content: start; padding: 0 }
-  .game > header { height: 3rem; padding: 0 0.25rem 0 0.75rem }
+  .game > header { height: 3rem; gap: 0; padding: 0 0.25rem 0 0.75rem }
   h1 { font-size: 1.15rem }
   main { grid-template-columns: 100%; gap: 0 }
   canvas, .panel { border-radius: 0 }
-  .viewpoint { top: 0.35rem; padding-block: 0.1rem; font-size: 0.75rem }
+  .viewpoint { top: 0.35rem; left: 0.35rem; padding-block: 0.1rem; font-size: 0.75rem }
   .panel { padding: 0.75rem 1rem 1.5rem }
   .panel h2 { font-size: 1.2rem }
   .note { order: 1 }

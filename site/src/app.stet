@@ -22,7 +22,7 @@ fn close_overlay() {
 }
 
 view Page() {
-  <div class="game dark" on.keydown={keys.press(event)}>
+  <div class="game" on.keydown={keys.press(event)}>
     <TopBar/>
     <main>
       <Stage/>

@@ -106,3 +106,17 @@ test "the sound stays off after a reload" {
   tab.reload()
   expect tab.is_visible("Turn sound on") and not tab.is_visible("Turn sound off")
 }
+
+test "the pool and the main button both fit the screen" {
+  (width, height) = each((360, 640), (844, 390), (820, 1180), (1280, 640))
+  tab = open_game()
+  tab.resize(width, height)
+  visit_pool(tab, "Lanterns")
+  expect not tab.overflows_horizontally(css("html"))
+  for part in ["canvas", "#go"] {
+    box = tab.bounding_box(css(part))
+    expect box.y >= 0.0 and box.y + box.height <= F64(height)
+  }
+}
+
+test "nothing that a player does at random breaks the page" { open_game().run_random_steps(60) }

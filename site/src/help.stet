@@ -6,7 +6,7 @@ pub view Help(on.close) {
   <dialog.Dialog class="help" aria-label="How to play" on.close={on.close()}>
     <h2 tabindex="-1" autofocus>"How to play"</h2>
     <p>
-      "You're the gold fish. Drag in the water to swim. Drag in the air to aim, and pull further for"
+      "You're the golden fish. Drag in the water to swim. Drag in the air to aim, and pull further for"
       " a stronger jet. Then spit."
     </p>
     <h3>"Nothing is where it looks"</h3>

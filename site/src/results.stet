@@ -30,7 +30,7 @@ view StarRow(stars: Stars) {
 }
 
 pub view PoolPicker(on.close) {
-  <dialog.Dialog aria-label="Pools" on.close={on.close()}>
+  <dialog.Dialog class="picker" aria-label="Pools" on.close={on.close()}>
     <header>
       <h2>"Pools"</h2>
       <p class="muted total">"{game.earned.total()} of {pools.all.size * 3} stars"</p>

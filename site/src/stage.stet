@@ -18,8 +18,6 @@ type Drag { pointer: Int, purpose: Purpose }
 var drag: Drag? = none
 
 pub view Stage() {
-  live is_true_scene = game.play.phase is :watching | :reviewing
-
   <div class="stage">
     <canvas
       role="img"
@@ -30,11 +28,13 @@ pub view Stage() {
       on.pointerup={release(event)}
       on.pointercancel={release(event)}
     ></canvas>
-    <p class="viewpoint">
-      <Icon name={if @is_true_scene { icons.sun } else { icons.eye }}/>
-      if @is_true_scene { "What's really there" } else { "What you see" }
-    </p>
-    if game.play.is_finished() { <Ending/> }
+    if game.play.is_finished() {
+      <Ending/>
+    } else if game.play.phase is :watching | :reviewing {
+      <p class="viewpoint"><Icon name={icons.sun}/>"What's really there"</p>
+    } else {
+      <p class="viewpoint"><Icon name={icons.eye}/>"What you see"</p>
+    }
   </div>
 }
 
@@ -90,6 +90,7 @@ fn animate(canvas: HTMLCanvasElement) {
     pixels = F64(canvas.client_width) * min(window.device_pixel_ratio, 2.0)
     pen = brush.pen_for(canvas, pixels.round().to_int_clamped(4, 2400)) else return
     scenery.paint(pen, game.play.shown.pool, scene.lens_of(game.play))
-    scene.paint(pen, game.play, game.hint?.perch, now / 1000.0)
+    is_calm = Window.matches_media("(prefers-reduced-motion: reduce)")
+    scene.paint(pen, game.play, game.hint?.perch, if is_calm { 0.0 } else { now / 1000.0 })
   }
 }

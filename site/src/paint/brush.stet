@@ -83,6 +83,12 @@ pub fn stroke_dots(pen: Pen, points: [Vector], color: Str, width: F64) {
   pen.set_line_dash(List<F64>())
 }
 
+// Dots with a pale rim, which show against both day and night.
+pub fn stroke_trail(pen: Pen, points: [Vector], color: Str) {
+  stroke_dots(pen, points, "rgb(255 255 255 / 0.7)", 8.0)
+  stroke_dots(pen, points, color, 5.0)
+}
+
 // Writes on a dark tag, which is kept on the canvas, and is large enough to read on a small one.
 pub fn label(pen: Pen, words: Str, center: Vector, color: Str, size: F64 = 1.0) {
   height = size * max(20.0, 10.0 * lens.width / F64(max(pen.canvas.client_width, 200)))

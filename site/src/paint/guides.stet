@@ -4,11 +4,13 @@ import ../rules/handle
 import ../rules/insect { Perch }
 import ../rules/jet { Aim }
 import ../rules/play { Play }
+import ../rules/pools
 import ../rules/race
 import ../rules/vector { at, leaning }
 import ./brush { Pen, fill_disc, label, stroke_dots, stroke_line }
 import ./fish
 import ./lens { Lens }
+import ./spray
 
 const gold = "#ffd45e"
 const shadow = "rgb(7 26 36 / 0.55)"
@@ -20,19 +22,16 @@ pub fn paint(pen: Pen, sight: Lens, play: Play, hinted: Perch?) {
     stroke_line(pen, ring, gold, 5.0)
   }
 
-  if play.last_shot is some(shot) {
-    path = shot.jet_path(shot.flight.seconds).map(point => sight.see(point))
-    stroke_dots(pen, path, "rgb(30 120 180 / 0.7)", 5.0)
-  }
+  if play.last_shot is some(shot) { spray.paint_trail(pen, sight, shot, shot.flight.seconds) }
 
   for perch in play.perched() {
     label(pen, "grip {perch.insect.grip}", sight.see(perch.place()) + at(0.0, 68.0), "#ffffff")
   }
 
   paint_arrow(pen, play.aim)
-  if play.last_shot is none and play.aim == Aim {} {
+  if play.shown.pool.name == pools.all[0].name and play.last_shot is none and play.aim == Aim {} {
     label(pen, "Drag up here to aim", handle.place(play.aim) - at(0.0, 130.0), gold)
-    label(pen, "Drag down here to swim", at(-270.0, -130.0), gold)
+    label(pen, "Drag down here to swim", at(-340.0, -130.0), gold)
   }
 }
 

@@ -10,6 +10,7 @@ import ./fish
 import ./guides
 import ./insects
 import ./lens { Lens }
+import ./sky
 import ./spray
 import ./traces
 
@@ -20,6 +21,7 @@ pub fn lens_of(play: Play) -> Lens {
 // `time` is in seconds, and only drives idle motion such as fins and bubbles.
 pub fn paint(pen: Pen, play: Play, hinted: Perch?, time: F64) {
   sight = lens_of(play)
+  if sight.distortion > 0.0 { paint_reflections(pen, sight, play, time) }
   paint_bubbles(pen, time)
   guides.paint_territories(pen, play.shown.pool.swimmers(play.aim.position))
   paint_perched(pen, sight, play, time)
@@ -39,6 +41,17 @@ fn faded(pen: Pen, alpha: F64, paint_it: fn()) {
   pen.global_alpha = alpha
   paint_it()
   pen.global_alpha = 1
+}
+
+// The fish show faintly in the mirror on each side of the fan.
+fn paint_reflections(pen: Pen, sight: Lens, play: Play, time: F64) {
+  pen.save()
+  brush.trace(pen, sky.level(sight, 0.0) + [at(3000.0, 0.0), at(-3000.0, 0.0)])
+  pen.clip()
+  pen.scale(1, -1)
+  pen.global_alpha = 0.13
+  for pose in play.poses() { fish.paint(pen, pose, time * 5.0) }
+  pen.restore()
 }
 
 fn paint_bubbles(pen: Pen, time: F64) {

@@ -4,7 +4,7 @@ import math
 import ../rules/replay
 import ../rules/shot { Shot }
 import ../rules/vector { Vector, at, leaning }
-import ./brush { Pen, fill_disc, scatter, stroke_line }
+import ./brush { Pen, fill_disc, scatter, stroke_line, stroke_trail }
 import ./lens { Lens }
 
 // The fish goes on spitting for this long, so the jet has a length.
@@ -21,6 +21,12 @@ pub fn paint(pen: Pen, lens: Lens, shot: Shot, now: F64) {
     paint_drops(pen, lens, fall.tumble.splash(), now - replay.splash(shot, fall), 32.0)
     paint_ripples(pen, F64(fall.splash), now - replay.splash(shot, fall), 130.0)
   }
+}
+
+// Dots along the jet's first so many seconds.
+pub fn paint_trail(pen: Pen, lens: Lens, shot: Shot, seconds: F64) {
+  path = List.filled_by(41, i => lens.see(shot.aim.jet_at(seconds * F64(i) / 40.0)))
+  stroke_trail(pen, path, "#1f86cc")
 }
 
 // The jet's tail catches up with its head, so that it strikes as one blob.

@@ -5,20 +5,20 @@ import ../rules/replay
 import ../rules/report
 import ../rules/shot { Shot }
 import ../rules/vector { Vector, at }
-import ./brush { Pen, label, stroke_dots, stroke_line }
+import ./brush { Pen, label, stroke_dots, stroke_line, stroke_trail }
 import ./fish
 import ./insects
 import ./lens { Lens }
+import ./spray
 
 pub fn paint(pen: Pen, sight: Lens, shot: Shot, now: F64) {
   paint_illusion(pen, sight, shot)
-  jet = shot.jet_path((now - replay.launch).clamp(0.0, shot.flight.seconds))
-  stroke_dots(pen, jet.map(point => sight.see(point)), "rgb(30 120 180 / 0.9)", 6.0)
+  spray.paint_trail(pen, sight, shot, (now - replay.launch).clamp(0.0, shot.flight.seconds))
 
   :fell(fall) = shot.outcome else return
   airborne = (now - replay.impact(shot)).clamp(0.0, fall.tumble.seconds())
   path = List.filled_by(81, i => sight.see(fall.tumble.place_at(airborne * F64(i) / 80.0)))
-  stroke_dots(pen, path, "rgb(214 84 50 / 0.85)", 5.0)
+  stroke_trail(pen, path, "#d65432")
   if now >= replay.gulp(shot, fall) {
     rise = 30.0 + 35.0 * replay.ease(now - replay.gulp(shot, fall), 0.0, 0.4)
     words = if fall.eater.fish == :you { "Gulp!" } else { "Stolen!" }

@@ -15,7 +15,7 @@ fn bough(from_x: F64, from_y: F64, to_x: F64, to_y: F64) -> Wood {
 pub const all: List<Pool> = [
   Pool {
     name: "First Bite",
-    advice: "You're the gold fish. Spit an insect off its leaf, and beat Moss to the splash. But the"
+    advice: "You're the golden fish. Spit an insect off its leaf, and beat Moss to the splash. But the"
       + " surface bends light: unless it's straight overhead, your supper is lower than it looks.",
     light: :afternoon,
     perches: [perch(:fly, -310, 300), perch(:moth, 40, 430), perch(:fly, 330, 350)],

@@ -4,7 +4,6 @@ import ./jet { Aim, Flight }
 import ./pool { Pool }
 import ./race { Across, Swimmer }
 import ./tumble { Tumble }
-import ./vector { Vector }
 
 // `splash` is where the tumble ends, to the nearest millimeter.
 pub data Fall { perch: Perch, push: Int, tumble: Tumble, splash: Across, eater: Swimmer }
@@ -52,11 +51,6 @@ pub fn Shot.new(aim: Aim, pool: Pool, perched: [Perch]) -> Shot {
   }
 
   Shot { aim, perched, swimmers, flight, outcome }
-}
-
-// Places along the jet's first so many seconds.
-pub fn Shot.jet_path(self, seconds: F64) -> List<Vector> {
-  List.filled_by(41, i => @aim.jet_at(seconds * F64(i) / 40.0))
 }
 
 spec fn is_strike_on(perch: Perch, push: Int, flight: Flight, perched: [Perch]) -> Bool {
