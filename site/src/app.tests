@@ -15,11 +15,11 @@ test "a catch is counted, with the times of the race" {
   tab = open_game()
   expect tally(tab) == ["You 0", "Moss 0", "8 spits left"]
 
-  // The moth drops straight back. You have 90 mm to go at 520 a second, and Moss has 236 at 290.
+  // The moth drops straight back. You have 90 mm to go at 330 a second, and Moss has 236 at 180.
   shoot(tab, 4, 0, 30)
   expect headline(tab) == ["You ate the moth"]
   expect tab.is_visible("Your push of 43 broke its grip of 20, and the race was on.")
-  expect tab.texts(css(".race .number")) == ["0.674 s", "1.614 s"]
+  expect tab.texts(css(".race .number")) == ["1.073 s", "2.612 s"]
   expect tally(tab) == ["You 1", "Moss 0", "7 spits left"]
 }
 
@@ -88,7 +88,7 @@ test "each fish's reaction and speed are listed" {
   visit_pool(tab, "The Duchess")
   expect tab.texts(css(".form b")) == ["You", "Duchess"]
   expect tab.texts(css(".form span"))
-    == ["off in 0.50 s, then 52 cm/s", "off in 0.85 s, then 110 cm/s"]
+    == ["off in 0.80 s, then 33 cm/s", "off in 1.35 s, then 70 cm/s"]
 }
 
 test "the help lists the keys, and leaves the game as it was" {

@@ -51,7 +51,7 @@ test "an insect that's been eaten is no longer drawn" {
 }
 
 test "the surface has the color of the fish that would win there" {
-  // From the far left, you need 2.0 s to reach x = 300 and Moss needs 1.6.
+  // From the far left, you need 3.2 s to reach x = 300 and Moss needs 2.5.
   tab = open_game()
   set_aim(tab, -48, 0, 50)
   expect color_at(tab, -200.0, -5.5) == TestColor { r: 255, g: 212, b: 94, a: 255 }

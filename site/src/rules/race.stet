@@ -4,11 +4,11 @@ import ./vector { Vector, at }
 // A fish sets off `reaction_ms` after the insect lets go, and swims `speed` millimeters a second.
 // You're slow off the mark, since you've just spat.
 pub table Fish | label: Str | reaction_ms: Int | speed: Int | depth: Int {
-  you          | "You"      | 500              | 520        | 90
-  moss         | "Moss"     | 800              | 290        | 190
-  pip          | "Pip"      | 100              | 310        | 130
-  duchess      | "Duchess"  | 850              | 1100       | 200
-  sly          | "Sly"      | 350              | 540        | 150
+  you          | "You"      | 800              | 330        | 90
+  moss         | "Moss"     | 1300             | 180        | 190
+  pip          | "Pip"      | 150              | 190        | 130
+  duchess      | "Duchess"  | 1350             | 700        | 200
+  sly          | "Sly"      | 550              | 340        | 150
 }
 
 // Millimeters to the right of the pool's middle.

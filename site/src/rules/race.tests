@@ -1,12 +1,12 @@
 fn you(x: Across) -> Swimmer { Swimmer { fish: :you, x } }
 
 test "a fish arrives after its reaction and its swim" {
-  // 120 across and 90 up is 150 mm, which takes 288.5 ms at 520 mm a second.
-  expect you(0).arrival_ms(120) == 789
-  expect you(0).arrival_ms(-120) == 789
+  // 120 across and 90 up is 150 mm, which takes 454.5 ms at 330 mm a second.
+  expect you(0).arrival_ms(120) == 1255
+  expect you(0).arrival_ms(-120) == 1255
 
-  // 150 across and 200 up is 250 mm, which takes 227.3 ms at 1100 mm a second.
-  expect Swimmer { fish: :duchess, x: 50 }.arrival_ms(200) == 1078
+  // 150 across and 200 up is 250 mm, which takes 357.1 ms at 700 mm a second.
+  expect Swimmer { fish: :duchess, x: 50 }.arrival_ms(200) == 1708
 }
 
 test "Pip wins a short race from the same spot, and loses a long one" {

@@ -57,10 +57,10 @@ test "a weak hit gives the push and the grip" {
 }
 
 test "a fall lists the fish in the order that they arrive" {
-  // Pip has 130 mm to go at 310 a second, you have 90 at 520, and Duchess has 250 at 1100.
+  // Pip has 130 mm to go at 190 a second, you have 90 at 330, and Duchess has 250 at 700.
   report = report_on(Aim { position: -20, strength: 100 })
   expect report.headline == "Pip stole the beetle"
-  expect report.race.map(it => (it.fish, it.ms)) == [(:pip, 520), (:you, 674), (:duchess, 1078)]
+  expect report.race.map(it => (it.fish, it.ms)) == [(:pip, 835), (:you, 1073), (:duchess, 1708)]
 }
 
 test "every shot has a report" (aim: Aim) { expect not report_on(aim).sentences.is_empty() }
