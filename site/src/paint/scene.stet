@@ -104,6 +104,9 @@ fn paint_fishes(pen: Pen, play: Play, time: F64) {
   is_racing = play.phase == :watching and play.perched().size < play.shown.perched.size
   for i, pose in reverse play.poses() {
     fish.paint(pen, pose, time * (if is_racing { 24.0 } else { 5.0 }) + F64(i) * 2.0)
+  }
+
+  for pose in play.poses() {
     if pose.fish != :you {
       label(pen, pose.fish.label, pose.eye + at(0.0, 48.0), fish.color(pose.fish))
     }

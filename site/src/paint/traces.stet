@@ -20,7 +20,7 @@ pub fn paint(pen: Pen, sight: Lens, shot: Shot, now: F64) {
   path = List.filled_by(81, i => sight.see(fall.tumble.place_at(airborne * F64(i) / 80.0)))
   stroke_trail(pen, path, "#d65432")
   if now >= replay.gulp(shot, fall) {
-    rise = 30.0 + 35.0 * replay.ease(now - replay.gulp(shot, fall), 0.0, 0.4)
+    rise = 60.0 + 35.0 * replay.ease(now - replay.gulp(shot, fall), 0.0, 0.4)
     words = if fall.eater.fish == :you { "Gulp!" } else { "Stolen!" }
     label(pen, words, at(F64(fall.splash), rise), fish.color(fall.eater.fish), size: 1.5)
   }

@@ -86,17 +86,20 @@ pub fn pose(swimmer: Swimmer, shot: Shot, now: F64) -> Pose {
 fn dash(start: Pose, swimmer: Swimmer, shot: Shot, fall: Fall, now: F64) -> Pose {
   sets_off = impact(shot) + F64(swimmer.fish.reaction_ms) / 1000.0
   course = at(F64(fall.splash), 0.0) - swimmer.place()
-  swum = max(min(now, arrival(shot, fall)) - sets_off, 0.0) * F64(swimmer.fish.speed)
+  raced_until = min(now, arrival(shot, fall))
+  swum = max(raced_until - sets_off, 0.0) * F64(swimmer.fish.speed)
   stop = course.length() - (if swimmer == fall.eater { snout } else { snout * 3.5 })
 
   // A fish's lips are ahead of its eye, so its eye has a little less far to go.
   gone = min(swum * (1.0 - snout / course.length()), max(stop, 0.0))
-  turned = ease(now, sets_off - 0.1, sets_off + 0.15)
+  turned = ease(raced_until, sets_off - 0.1, sets_off + 0.15)
   rising = if swimmer == fall.eater { ease(gone, stop - 90.0, stop) } else { 0.0 }
-  heading = course.lean() * (1.0 - 0.4 * rising)
-  Pose {
-    ..start,
-    eye: start.eye + course.direction() * gone - at(0.0, 8.0 * rising),
-    lean: start.lean + (heading - start.lean) * turned,
-  }
+  eye = start.eye + course.direction() * gone - at(0.0, 8.0 * rising)
+  heading = clear_of_bed(course.lean() * (1.0 - 0.4 * rising), eye)
+  Pose { ..start, eye, lean: start.lean + (heading - start.lean) * turned }
+}
+
+// A fish that's deep can't stand on its tail, which would be in the sand.
+fn clear_of_bed(lean: F64, eye: Vector) -> F64 {
+  max(lean.abs(), (-110.0 - eye.y) * 0.75).copysign(lean)
 }
