@@ -120,3 +120,11 @@ test "the pool and the main button both fit the screen" {
 }
 
 test "nothing that a player does at random breaks the page" { open_game().run_random_steps(60) }
+
+test "starting over takes the hint away" {
+  tab = open_game()
+  tab.click("Hint")
+  expect headline(tab) == ["Try the ringed fly"]
+  tab.click("Start over")
+  expect headline(tab).is_empty()
+}

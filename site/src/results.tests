@@ -101,3 +101,11 @@ test "the last pool leads on to a wild one" {
   tab.click("Next pool")
   expect pool_name(tab) == ["Wild Water"]
 }
+
+test "a wild pool's supper isn't saved" {
+  tab = open_game()
+  tab.click("Pools")
+  tab.click("Find a wild pool")
+  for _ in 0..7 { shoot(tab, 48, 65, 100) }
+  expect tab.is_visible("Still hungry") and tab.stored(:local, "progress") is none
+}

@@ -105,3 +105,48 @@ test "a finger aims until the browser cancels its touch" {
   point_at(tab, -300.0, 500.0)
   expect readings(tab) == ["middle", "37° right", "58%"] and tally(tab).last() == "8 spits left"
 }
+
+test "the arrow's handle is drawn where it was dragged to" {
+  tab = open_game()
+  point_at(tab, -180.0, 150.0)
+  tab.pointer_down()
+  expect color_at(tab, -180.0, 150.0) == TestColor { r: 255, g: 212, b: 94, a: 255 }
+}
+
+test "a grip's tag is over the image, and doesn't give the true place away" {
+  // These are on the dark rim of where each tag would be.
+  tab = open_game()
+  expect color_at(tab, -244.0 - 20.0, 346.0 + 80.0).g < 120
+  expect color_at(tab, -310.0 - 20.0, 300.0 + 80.0).g > 180
+}
+
+test "after a miss, a ghost is left where the insect looked to be" {
+  tab = open_game()
+  shoot(tab, 0, -28, 100)
+  expect 120 < color_at(tab, -244.0, 351.0).g < 190
+}
+
+fn has_blue_dot_near(tab: BrowserTab, x: F64, y: F64) -> Bool {
+  (across, down) = pixel(tab, x, y)
+  for dx in -4..=4 by 2 {
+    for dy in -6..=6 {
+      color = tab.color_at(css("canvas"), across + F64(dx), down + F64(dy))
+      if color.r < 90 and color.b > 180 { return true }
+    }
+  }
+
+  false
+}
+
+test "the last jet's trail is refracted like everything else" {
+  tab = open_game()
+  shoot(tab, -15, 0, 50)
+  expect has_blue_dot_near(tab, -150.0, 300.0)
+
+  // Now that place is 310 mm to the left, as the fly was from the middle.
+  tab.click("Dive again")
+  wait_for_turn(tab)
+  set_aim(tab, 16, 30, 50)
+  wait(300ms)
+  expect has_blue_dot_near(tab, 160.0 - 244.0, 346.0) and not has_blue_dot_near(tab, -150.0, 300.0)
+}

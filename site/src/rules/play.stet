@@ -40,6 +40,7 @@ pub fn Play.set_aim(edit self, aim: Aim) {
 }
 
 pub fn Play.spit(edit self) {
+  claim @aim == old @aim
   claim if old @phase != :aiming { identical(self, old self) }
 
   if @phase != :aiming { return }
@@ -49,6 +50,8 @@ pub fn Play.spit(edit self) {
 }
 
 pub fn Play.dive(edit self) {
+  claim @aim == old @aim
+
   if @phase != :reviewing or @supper.is_over() { return }
   @dive_seconds = 0.0
   @phase = :diving

@@ -41,3 +41,10 @@ test "a follower keeps its distance from you" {
   followed = Pool { ..test_pool, rivals: [Rival { fish: :sly, post: :follows(-150) }] }
   expect Shot(Aim { position: 30 }, followed, [spider]).swimmers.map(it => it.x) == [300, 150]
 }
+
+test "an insect that's only just knocked off drops close to its leaf" {
+  // The jet comes some 277 mm, which leaves 1 to spare. The spider sets off at 98 mm a second, of
+  // which a third is sideways, and falls for a second.
+  aim = Aim { position: -15, angle: 21, strength: 52 }
+  expect outcome_of(aim) is :fell(fall) and fall.push == 81 and 20 < fall.splash < 40
+}
