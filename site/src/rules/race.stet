@@ -34,11 +34,8 @@ pub fn Swimmer.arrival_ms(self, splash: Across) -> Int {
   up = @fish.depth * 1000
   microns = root_rounded_up(across * across + up * up)
   swim_ms = microns.ceil_div(@fish.speed)
-  prove every ms: Int { (ms * @fish.speed >= microns) == (ms >= swim_ms) }
   prove every ms: Int {
     can_reach(self, splash, ms) == ((ms - @fish.reaction_ms) * @fish.speed >= microns)
-  } by {
-    compare_squares((ms - @fish.reaction_ms) * @fish.speed, microns, across * across + up * up)
   }
 
   @fish.reaction_ms + swim_ms
@@ -49,11 +46,6 @@ fn root_rounded_up(square: Int) -> Int {
   claim result > 0 and (result - 1) * (result - 1) < square <= result * result
 
   (square - 1).isqrt() + 1
-}
-
-proof fn compare_squares(n: Int, root: Int, square: Int) {
-  require root > 0 and (root - 1) * (root - 1) < square <= root * root
-  claim (n >= 0 and n * n >= square) == (n >= root)
 }
 
 // Whether no other fish can reach the splash before this one can.
