@@ -39,7 +39,15 @@ h2, h3 { font-family: var(--font-heading) }
 
 .game > header { display: flex; align-items: center; gap: 0.25rem; height: 3.75rem }
 .game > header button { color: var(--foreground) }
-h1 { margin-right: auto; font-size: 1.6rem; font-style: italic; font-weight: 600; color: var(--gold) }
+
+h1 {
+  margin-right: auto;
+  font-size: 1.6rem;
+  font-style: italic;
+  font-weight: 600;
+  color: var(--gold);
+}
+
 main { display: grid; grid-template-columns: var(--stage-width) var(--panel-width); gap: 1rem }
 
 .stage { position: relative; align-self: start }
@@ -126,20 +134,55 @@ canvas {
 
 .note small { color: var(--muted-foreground); font-size: 0.78rem }
 
-.form { margin-top: 0.25rem; padding: 0; list-style: none; font-size: 0.85rem; color: var(--muted-foreground) }
+.form {
+  margin-top: 0.25rem;
+  padding: 0;
+  list-style: none;
+  font-size: 0.85rem;
+  color: var(--muted-foreground);
+}
+
 .form li { margin: 0; padding-left: 0.6rem; border-left: 4px solid var(--fish) }
 .form b { display: inline-block; width: 4.4rem; color: var(--fish) }
 
-.race { display: grid; grid-template-columns: auto 1fr auto; gap: 0.1rem 0.6rem; padding: 0; font-size: 0.85rem }
-.race li { display: grid; grid-column: span 3; grid-template-columns: subgrid; align-items: center; margin: 0 }
+.race {
+  display: grid;
+  grid-template-columns: auto 1fr auto;
+  gap: 0.1rem 0.6rem;
+  padding: 0;
+  font-size: 0.85rem;
+}
+
+.race li {
+  display: grid;
+  grid-column: span 3;
+  grid-template-columns: subgrid;
+  align-items: center;
+  margin: 0;
+}
+
 .race li:first-child { font-weight: 700 }
 .race .bar { height: 0.4rem; border-radius: 1rem; background: var(--fish) }
 
 .sliders { display: grid; gap: 0.35rem; margin: 0; padding: 0; border: 0 }
 .sliders:disabled { opacity: 0.55 }
-.sliders label { display: grid; grid-template-columns: 4.2rem 1fr 5.2rem; align-items: center; gap: 0.5rem }
+
+.sliders label {
+  display: grid;
+  grid-template-columns: 4.2rem 1fr 5.2rem;
+  align-items: center;
+  gap: 0.5rem;
+}
+
 .sliders input { grid-area: 1 / 2; width: 100%; min-width: 0 }
-.sliders .reading { grid-area: 1 / 3; text-align: right; font-variant-numeric: tabular-nums; font-weight: 400 }
+
+.sliders .reading {
+  grid-area: 1 / 3;
+  text-align: right;
+  font-variant-numeric: tabular-nums;
+  font-weight: 400;
+}
+
 .sliders small { color: var(--muted-foreground); font-size: 0.78rem }
 
 .actions { display: flex; gap: 0.5rem }
@@ -155,7 +198,11 @@ canvas {
 .help h3 + p { margin-top: 0 }
 .help .shortcuts { display: block; columns: 2; column-gap: 2rem }
 
-.pools { display: grid; grid-template-columns: repeat(auto-fill, minmax(min(10rem, 45%), 1fr)); gap: 0.6rem }
+.pools {
+  display: grid;
+  grid-template-columns: repeat(auto-fill, minmax(min(10rem, 45%), 1fr));
+  gap: 0.6rem;
+}
 
 .pools button {
   display: grid;

@@ -59,7 +59,10 @@ view TopBar() {
       class="ghost icon"
       aria-label={@sound_label}
       data-tip={@sound_label}
-      on.click={sound.toggle()}
+      on.click={
+        sound.toggle()
+        keys.focus_main_button()
+      }
     >
       <Icon name={if sound.is_muted { icons.volume_x } else { icons.volume_2 }}/>
     </button>

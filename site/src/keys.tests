@@ -54,13 +54,14 @@ test "Space presses the button that has the focus, and doesn't spit behind a dia
   expect tally(tab).last() == "8 spits left" and readings(tab)[1] == "straight up"
 }
 
-test "Space spits after a pool has been chosen, or a hint asked for" {
+test "Space spits after a pool has been chosen, or another button pressed" {
   tab = open_game()
   visit_pool(tab, "Hard Shells")
   tab.press("space")
   expect tally(tab).last() == "5 spits left"
   tab.click("Start over")
   tab.click("Hint")
+  tab.click("Turn sound off")
   tab.press("space")
   expect tally(tab).last() == "5 spits left"
 }

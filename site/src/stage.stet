@@ -78,8 +78,8 @@ fn description() -> Text {
     "A {perch.insect.label} with a grip of {perch.insect.grip} looks {angle}."
   })
 
-  rivals = game.play.shown.pool.swimmers(aim.position)[1..]
-    .map(rival => { "{rival.fish.label}: {report.position_words(rival.x / 10)}." })
+  swimmers = game.play.shown.pool.swimmers(aim.position)
+  rivals = swimmers[1..].map(it => "{it.fish.label}: {report.position_words(it.x / 10)}.")
   "The pool as you see it. {(insects + rivals).join(" ")}"
 }
 

@@ -11,8 +11,8 @@ const window_microns = 102_051
 // The sine of the angle between the vertical and a ray that goes so far across and so far up.
 fn sine(across: F64, up: F64) -> F64 { across / (across * across + up * up).sqrt() }
 
-// Snell's law says that sin(air) = index × sin(water). This is how far a ray is from keeping it, if
-// it goes through the surface so many microns out from the eye.
+// Snell's law says that sin(air) = index × sin(water). This is how far a ray is from keeping it,
+// if it goes through the surface so many microns out from the eye.
 spec fn snell_error(microns: Int, across: F64, height: F64) -> F64 {
   out = F64(microns) / 1000.0
   in_water = out / (out * out + eye_depth * eye_depth).sqrt()
