@@ -25,6 +25,11 @@ pub type Shot {
   claim if @outcome is :fell(fall) {
     @swimmers.has(fall.eater) and race.is_first(fall.eater, @swimmers, fall.splash)
   }
+  // You lead the list, and you never lose an insect that you could reach as soon as anyone.
+  claim not @swimmers.is_empty()
+  claim if @outcome is :fell(fall) and race.is_first(@swimmers[0], @swimmers, fall.splash) {
+    fall.eater.fish == :you
+  }
 
 pub fn Shot.new(aim: Aim, pool: Pool, perched: [Perch]) -> Shot {
   claim result.aim == aim and result.swimmers == pool.swimmers(aim.position)
