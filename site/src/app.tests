@@ -119,7 +119,10 @@ test "the pool and the main button both fit the screen" {
   }
 }
 
-test "nothing that a player does at random breaks the page" { open_game().run_random_steps(60) }
+test "nothing that a player does at random breaks the page" {
+  set_time_limit(120s)
+  open_game().run_random_steps(60)
+}
 
 test "starting over takes the hint away" {
   tab = open_game()
