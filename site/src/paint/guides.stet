@@ -22,7 +22,7 @@ pub fn paint(pen: Pen, sight: Lens, play: Play, hinted: Perch?) {
     stroke_line(pen, ring, gold, 5.0)
   }
 
-  if play.last_shot is some(shot) { spray.paint_trail(pen, sight, shot, shot.flight.seconds) }
+  if play.last_shot is some(shot) { spray.paint_trail(pen, sight, shot, shot.flight.seconds()) }
 
   for perch in play.perched() {
     label(pen, "grip {perch.insect.grip}", sight.see(perch.place()) + at(0.0, 68.0), "#ffffff")

@@ -14,7 +14,7 @@ pub fn paint(pen: Pen, lens: Lens, shot: Shot, now: F64) {
   paint_jet(pen, lens, shot, now - replay.launch)
   paint_ripples(pen, shot.aim.muzzle().x, now - replay.launch, 50.0)
   if shot.flight.ending != :nothing {
-    paint_drops(pen, lens, shot.aim.jet_at(shot.flight.seconds), now - replay.impact(shot), 180.0)
+    paint_drops(pen, lens, shot.aim.jet_at(shot.flight.seconds()), now - replay.impact(shot), 180.0)
   }
 
   if shot.outcome is :fell(fall) {
@@ -31,7 +31,7 @@ pub fn paint_trail(pen: Pen, lens: Lens, shot: Shot, seconds: F64) {
 
 // The jet's tail catches up with its head, so that it strikes as one blob.
 fn paint_jet(pen: Pen, lens: Lens, shot: Shot, seconds: F64) {
-  head = min(seconds, shot.flight.seconds)
+  head = min(seconds, shot.flight.seconds())
   tail = max(seconds - spitting_seconds, 0.0)
   if tail >= head { return }
 

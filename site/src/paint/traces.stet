@@ -13,7 +13,7 @@ import ./spray
 
 pub fn paint(pen: Pen, sight: Lens, shot: Shot, now: F64) {
   paint_illusion(pen, sight, shot)
-  spray.paint_trail(pen, sight, shot, (now - replay.launch).clamp(0.0, shot.flight.seconds))
+  spray.paint_trail(pen, sight, shot, (now - replay.launch).clamp(0.0, shot.flight.seconds()))
 
   :fell(fall) = shot.outcome else return
   airborne = (now - replay.impact(shot)).clamp(0.0, fall.tumble.seconds())

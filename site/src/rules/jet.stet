@@ -53,12 +53,23 @@ pub fn Aim.jet_velocity(self, seconds: F64) -> Vector {
 // The jet's push in millinewtons. It breaks up as it goes, and has half of its push left after a
 // meter.
 pub fn Aim.push_after(self, millimeters: F64) -> Int {
+  claim is_push_after(result, @strength, millimeters)
+
   (2.0 * F64(@strength) * 1000.0 / (1000.0 + millimeters)).round().to_int_clamped(0, 200)
+}
+
+// The push starts at 2 mN for each percent of strength, and is rounded to a whole number.
+spec fn is_push_after(push: Int, strength: Strength, millimeters: F64) -> Bool {
+  if 0.0 <= millimeters <= 1e9 {
+    (F64(push) - 2000.0 * F64(strength) / (1000.0 + millimeters)).abs() <= 0.500001
+  }
 }
 
 // A jet that meets nothing falls back into the water, or is lost in the treetops.
 pub type Ending = nothing | wood | insect(index: Int, push: Int)
-pub data Flight { seconds: F64, ending: Ending }
+pub data Flight { steps: Int, ending: Ending }
+
+pub fn Flight.seconds(self) -> F64 { F64(@steps) * step_seconds }
 
 const jet_radius = 5.0
 const treetops = 800.0
@@ -68,27 +79,86 @@ const step_seconds = 1.0 / 300.0
 
 pub fn fly(aim: Aim, boughs: [Wood], perches: [Perch]) -> Flight {
   claim if result.ending is :insect(index, _) { 0 <= index < perches.size }
+  claim is_flight_of(result, aim, boughs, perches)
 
-  var head = aim.muzzle(), traveled = 0.0, seconds = 0.0
+  var head = aim.muzzle(), traveled = 0.0, steps = 0
   while 0.0 <= head.y <= treetops {
-    seconds += step_seconds
-    next = aim.jet_at(seconds)
+    invariant steps >= 0 and identical(head, head_at(aim, steps))
+    invariant identical(traveled, length_of(aim, steps))
+    invariant every step in 1..steps { is_in_air(head_at(aim, step)) }
+    invariant every step in 1..=steps { meets_nothing(head_at(aim, step), boughs, perches) }
+
+    steps += 1
+    next = aim.jet_at(F64(steps) * step_seconds)
     traveled += head.distance_to(next)
     head = next
+    prove identical(head, head_at(aim, steps)) and identical(traveled, length_of(aim, steps))
     if is_in_wood(head, boughs) or is_in_wood(head, trunks) {
-      return Flight { seconds, ending: :wood }
+      return Flight { steps, ending: :wood }
     }
 
     if perches.find_where(perch => is_struck(perch, head)) is some(index) {
-      return Flight { seconds, ending: :insect(index, aim.push_after(traveled)) }
+      return Flight { steps, ending: :insect(index, aim.push_after(traveled)) }
     }
   }
 
-  Flight { seconds, ending: :nothing }
+  Flight { steps, ending: :nothing }
 }
 
 fn is_in_wood(head: Vector, woods: [Wood]) -> Bool { woods.any(wood => wood.touches(head, 0.0)) }
 
 fn is_struck(perch: Perch, head: Vector) -> Bool {
+  claim result == meets_insect(head, perch)
+
   perch.place().distance_to(head) < perch.insect.radius + jet_radius
+}
+
+// The jet goes on until it meets something, and its ending says what that was. An insect gets the
+// push that's left after the way that the jet has come.
+pub spec fn is_flight_of(flight: Flight, aim: Aim, boughs: [Wood], perches: [Perch]) -> Bool {
+  head = head_at(aim, flight.steps)
+  flight.steps >= 1
+    and every step in 1..flight.steps {
+      is_in_air(head_at(aim, step)) and meets_nothing(head_at(aim, step), boughs, perches)
+    }
+    and match flight.ending {
+      :nothing => not is_in_air(head) and meets_nothing(head, boughs, perches)
+      :wood => meets_wood(head, boughs)
+      :insect(index, push) => perches.get(index) is some(perch)
+        and meets_insect(head, perch)
+        and not meets_wood(head, boughs)
+        and is_push_after(push, aim.strength, length_of(aim, flight.steps))
+    }
+}
+
+spec fn head_at(aim: Aim, step: Int) -> Vector {
+  if step == 0 { aim.muzzle() } else { aim.jet_at(F64(step) * step_seconds) }
+}
+
+spec fn length_of(aim: Aim, steps: Int) -> F64 {
+  if not (0 < steps <= Int.max_value()) { return 0.0 }
+  length_of(aim, steps - 1) + gap(head_at(aim, steps - 1), head_at(aim, steps))
+}
+
+spec fn gap(from: Vector, to: Vector) -> F64 {
+  (across, up) = (to.x - from.x, to.y - from.y)
+  (across * across + up * up).sqrt()
+}
+
+spec fn is_in_air(head: Vector) -> Bool { 0.0 <= head.y <= 800.0 }
+
+// The jet is a centimeter wide.
+spec fn meets_insect(head: Vector, perch: Perch) -> Bool {
+  opaque
+
+  gap(at(F64(perch.x), F64(perch.y)), head) < perch.insect.radius + 5.0
+}
+
+spec fn meets_wood(head: Vector, boughs: [Wood]) -> Bool {
+  (any bough in boughs { bough.touches(head, 0.0) })
+    or (any trunk in trunks { trunk.touches(head, 0.0) })
+}
+
+spec fn meets_nothing(head: Vector, boughs: [Wood], perches: [Perch]) -> Bool {
+  not meets_wood(head, boughs) and every perch in perches { not meets_insect(head, perch) }
 }

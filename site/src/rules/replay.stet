@@ -25,7 +25,7 @@ pub fn ease(now: F64, start: F64, end: F64) -> F64 {
 }
 
 // When the jet meets whatever stops it.
-pub fn impact(shot: Shot) -> F64 { launch + shot.flight.seconds }
+pub fn impact(shot: Shot) -> F64 { launch + shot.flight.seconds() }
 
 pub fn splash(shot: Shot, fall: Fall) -> F64 { impact(shot) + fall.tumble.seconds() }
 

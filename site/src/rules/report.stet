@@ -39,7 +39,7 @@ fn of_fall(shot: Shot, fall: Fall) -> Report {
 fn of_miss(shot: Shot) -> Report {
   perch = target(shot)
   seconds = nearest_seconds(shot.aim, perch)
-  if shot.outcome is :blocked and shot.flight.seconds < seconds {
+  if shot.outcome is :blocked and shot.flight.seconds() < seconds {
     return Report {
       headline: "The wood was in the way",
       sentences: ["Swim to where you have a clear line.", illusion(shot.aim, perch)],

@@ -48,7 +48,7 @@ pub fn Shot.new(aim: Aim, pool: Pool, perched: [Perch]) -> Shot {
     :insect(index, push) if push <= perched[index].insect.grip => :held(perched[index], push)
     :insect(index, push) => {
       perch = perched[index]
-      direction = aim.jet_velocity(flight.seconds).direction()
+      direction = aim.jet_velocity(flight.seconds()).direction()
       tumble = Tumble(perch, direction, push - perch.insect.grip, pool.boughs)
       splash = tumble.splash().x.round().to_int_clamped(-700, 700)
       :fell(Fall { perch, push, tumble, splash, eater: race.winner(swimmers, splash) })
