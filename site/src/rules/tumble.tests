@@ -23,7 +23,7 @@ test "it bounces back off a trunk" {
 test "it reaches the water even from a level bough" {
   shelf = Wood { from: at(-200.0, 250.0), to: at(200.0, 250.0), radius: 15.0 }
   tumble = Tumble(beetle, at(0.0, 1.0), 1, [shelf])
-  expect tumble.splash() == at(0.0, 0.0) and tumble.seconds() < 5.5
+  expect tumble.splash() == at(0.0, 0.0) and 4.0 < tumble.seconds() < 5.5
 }
 
 type Degrees = Int where -180 <= it <= 180
@@ -38,4 +38,38 @@ test "it goes from its leaf to the water, between the trunks" (
   expect tumble.place_at(-1.0) == at(400.0, 500.0)
   expect tumble.place_at(99.0).distance_to(tumble.splash()) < 1e-9
   expect tumble.splash().y == 0.0 and tumble.splash().x.abs() < 650.0
+}
+
+test "a bough that's close to a trunk can't shove an insect into that trunk" {
+  side = each(-1, 1)
+  root = Wood { from: at(F64(side) * 625.0, 0.0), to: at(F64(side) * 625.0, 200.0), radius: 15.0 }
+  tumble = Tumble(Perch { ..beetle, x: side * 636, y: 60 }, at(0.0, -1.0), 30, [root])
+  expect tumble.path.all(place => place.x.abs() < 650.0)
+}
+
+test "a sloping bough turns it downhill" {
+  side = each(-1.0, 1.0)
+  slope = Wood { from: at(-100.0 * side, 250.0), to: at(100.0 * side, 150.0), radius: 15.0 }
+  expect Tumble(beetle, at(0.0, -1.0), 1, [slope]).splash().x * side > 200.0
+}
+
+type Across = Int where -690 <= it <= 690
+type Height = Int where 0 <= it <= 700
+type Boughs = List<(Across, Height, Across, Height)> where it.size <= 4
+
+test "it lands within ten seconds, wherever the boughs are" (
+  insect: Insect,
+  degrees: Degrees,
+  spare: Spare,
+  ends: Boughs,
+) {
+  boughs = ends.map(it => {
+    Wood { from: at(F64(it.0), F64(it.1)), to: at(F64(it.2), F64(it.3)), radius: 15.0 }
+  })
+
+  tumble = Tumble(Perch { insect, x: -400, y: 500 }, leaning(F64(degrees)), spare, boughs)
+  expect tumble.seconds() < 10.0
+
+  // It has fallen to the surface, and wasn't just put there.
+  expect tumble.path[tumble.path.size - 2].y < 30.0
 }
