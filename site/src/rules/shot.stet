@@ -4,8 +4,8 @@ import ./jet { Aim, Flight }
 import ./pool { Pool }
 import ./race { Across, Swimmer }
 import ./tumble { Tumble }
+import ./vector { at }
 
-// `splash` is where the tumble ends, to the nearest millimeter.
 pub data Fall { perch: Perch, push: Int, tumble: Tumble, splash: Across, eater: Swimmer }
 
 pub type Outcome = missed | blocked | held(perch: Perch, push: Int) | fell(Fall)
@@ -21,6 +21,8 @@ pub type Shot {
   // An insect that's struck falls if the push exceeds its grip, and not otherwise.
   claim if @outcome is :fell(fall) { fall.push > fall.perch.insect.grip }
   claim if @outcome is :held(perch, push) { push <= perch.insect.grip }
+  // It tumbles from its leaf, and the fish race for where that ends, to the nearest millimeter.
+  claim if @outcome is :fell(fall) { is_from_leaf_to_splash(fall) }
   // It feeds one of the fish that are there, and no other could have reached it sooner.
   claim if @outcome is :fell(fall) {
     @swimmers.has(fall.eater) and race.is_first(fall.eater, @swimmers, fall.splash)
@@ -32,13 +34,7 @@ pub type Shot {
   }
 
 pub fn Shot.new(aim: Aim, pool: Pool, perched: [Perch]) -> Shot {
-  claim result.aim == aim and result.swimmers == pool.swimmers(aim.position)
-  claim match result.outcome {
-    :missed => result.flight.ending == :nothing
-    :blocked => result.flight.ending == :wood
-    :held(perch, push) => is_strike_on(perch, push, result.flight, perched)
-    :fell(fall) => is_strike_on(fall.perch, fall.push, result.flight, perched)
-  }
+  claim is_taken_with(result, aim, pool, perched)
 
   swimmers = pool.swimmers(aim.position)
   flight = jet.fly(aim, pool.boughs, perched)
@@ -50,12 +46,40 @@ pub fn Shot.new(aim: Aim, pool: Pool, perched: [Perch]) -> Shot {
       perch = perched[index]
       direction = aim.jet_velocity(flight.seconds()).direction()
       tumble = Tumble(perch, direction, push - perch.insect.grip, pool.boughs)
-      splash = tumble.splash().x.round().to_int_clamped(-700, 700)
+      splash = nearest_millimeter(tumble.splash().x)
       :fell(Fall { perch, push, tumble, splash, eater: race.winner(swimmers, splash) })
     }
   }
 
   Shot { aim, perched, swimmers, flight, outcome }
+}
+
+fn nearest_millimeter(x: F64) -> Across {
+  proved require x.abs() < 650.0
+  claim (F64(result) - x).abs() <= 0.500001 and -650 <= result <= 650
+
+  x.round().to_int_clamped(-700, 700)
+}
+
+// Whether this is the shot that an aim gives, while those insects are on their leaves.
+pub spec fn is_taken_with(shot: Shot, aim: Aim, pool: Pool, perched: [Perch]) -> Bool {
+  shot.aim == aim
+    and shot.perched == perched
+    and shot.swimmers == pool.swimmers(aim.position)
+    and jet.is_flight_of(shot.flight, aim, pool.boughs, perched)
+    and match shot.outcome {
+      :missed => shot.flight.ending == :nothing
+      :blocked => shot.flight.ending == :wood
+      :held(perch, push) => is_strike_on(perch, push, shot.flight, perched)
+      :fell(fall) => is_strike_on(fall.perch, fall.push, shot.flight, perched)
+    }
+}
+
+spec fn is_from_leaf_to_splash(fall: Fall) -> Bool {
+  path = fall.tumble.path
+  identical(path[0], at(F64(fall.perch.x), F64(fall.perch.y)))
+    and (F64(fall.splash) - path[path.size - 1].x).abs() <= 0.500001
+    and -650 <= fall.splash <= 650
 }
 
 spec fn is_strike_on(perch: Perch, push: Int, flight: Flight, perched: [Perch]) -> Bool {

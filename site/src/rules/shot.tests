@@ -1,4 +1,5 @@
 import ./pool { Rival }
+import ./wood { Wood }
 
 // A spider, whose grip is 80 mN, with Pip waiting a little to its right.
 const spider = Perch { insect: :spider, x: 0, y: 280 }
@@ -47,4 +48,21 @@ test "an insect that's only just knocked off drops close to its leaf" {
   // which a third is sideways, and falls for a second.
   aim = Aim { position: -15, angle: 21, strength: 52 }
   expect outcome_of(aim) is :fell(fall) and fall.push == 81 and 20 < fall.splash < 40
+}
+
+test "a pool's bough bounces the insect, and the race is for where it then lands" {
+  // This slopes down toward Pip, and is above the jet but under the spider's way down.
+  slope = Wood { from: at(-10.0, 190.0), to: at(120.0, 150.0), radius: 15.0 }
+  aim = Aim { position: -15, angle: 21, strength: 52 }
+  expect outcome_of(aim) is :fell(fall) and fall.eater.fish == :you
+  shot = Shot(aim, Pool { ..test_pool, boughs: [slope] }, [spider])
+  expect shot.outcome is :fell(fall) and fall.splash > 150 and fall.eater.fish == :pip
+}
+
+test "an insect flies the way that the jet was going when it struck, and not the way it was aimed" {
+  // The jet leaves at 60° from the vertical, and has drooped to 82° by the time that it strikes.
+  moth = Perch { insect: :moth, x: 434, y: 266 }
+  shot = Shot(Aim { position: -48, angle: 60, strength: 25 }, test_pool, [moth])
+  :fell(fall) = shot.outcome else panic("it didn't fall")
+  expect (fall.tumble.path[1] - moth.place()).lean().is_near(84.0, 3.0)
 }

@@ -32,7 +32,7 @@ pub fn Supper.meals_of(self, fish: Fish) -> Size { @meals.count(meal => meal.eat
 
 pub fn Supper.spit(edit self, aim: Aim) -> Shot {
   require not @is_over()
-  claim result.aim == aim and result.swimmers == @pool.swimmers(aim.position)
+  claim identical(@pool, old @pool) and shot.is_taken_with(result, aim, @pool, old @perched)
   claim @spits_left() == old @spits_left() - 1
   claim if result.outcome is :fell(fall) {
     @meals == old @meals + [Meal { perch: fall.perch, eater: fall.eater.fish }]
