@@ -22,23 +22,50 @@ pub type Supper {
   claim @pool.perches.size == @perched.size + @meals.size
   claim 0 <= @wasted_spits <= @perched.size + @pool.spare_spits
 
-pub fn Supper.new(take pool: Pool) -> Supper { Supper { perched: pool.perches, pool } }
+pub fn Supper.new(take pool: Pool) -> Supper {
+  claim identical(result.pool, old pool) and result.perched == result.pool.perches
+  claim result.meals.is_empty() and result.wasted_spits == 0
+
+  Supper { perched: pool.perches, pool }
+}
 
 // There's a spit for each insect, and a few to spare.
-pub fn Supper.spits_left(self) -> Int { @perched.size + @pool.spare_spits - @wasted_spits }
+pub fn Supper.spits_left(self) -> Int {
+  claim result == @pool.perches.size + @pool.spare_spits - (@meals.size + @wasted_spits)
 
-pub fn Supper.is_over(self) -> Bool { @perched.is_empty() or @spits_left() == 0 }
+  @perched.size + @pool.spare_spits - @wasted_spits
+}
+
+pub fn Supper.is_over(self) -> Bool {
+  claim result == (@meals.size == @pool.perches.size or @spits_left() <= 0)
+
+  @perched.is_empty() or @spits_left() == 0
+}
+
 pub fn Supper.meals_of(self, fish: Fish) -> Size { @meals.count(meal => meal.eater == fish) }
+
+// Whether a shot was taken at the supper `before`, and left it as `after`. A shot that fells an
+// insect makes one meal of it, and any other is wasted.
+pub spec fn leads_to(before: Supper, taken: Shot, after: Supper) -> Bool {
+  shot.is_taken_with(taken, taken.aim, before.pool, before.perched)
+    and identical(after.pool, before.pool)
+    and if taken.outcome is :fell(fall) {
+      after.meals == before.meals + [Meal { perch: fall.perch, eater: fall.eater.fish }]
+        and after.wasted_spits == before.wasted_spits
+    } else {
+      after.meals == before.meals
+        and after.perched == before.perched
+        and after.wasted_spits == before.wasted_spits + 1
+    }
+}
 
 pub fn Supper.spit(edit self, aim: Aim) -> Shot {
   require not @is_over()
-  claim identical(@pool, old @pool) and shot.is_taken_with(result, aim, @pool, old @perched)
+  claim result.aim == aim and leads_to(old self, result, self)
   claim @spits_left() == old @spits_left() - 1
-  claim if result.outcome is :fell(fall) {
-    @meals == old @meals + [Meal { perch: fall.perch, eater: fall.eater.fish }]
-  } else {
-    @meals == old @meals and @perched == old @perched
-  }
+
+  // Playing on never costs a star that's been earned.
+  claim @stars() >= old @stars()
 
   taken = Shot(aim, @pool, @perched)
   if taken.outcome is :fell(fall) and taken.flight.ending is :insect(index, _) {
@@ -53,6 +80,16 @@ pub fn Supper.spit(edit self, aim: Aim) -> Shot {
 // One star is for eating half of the insects, two for eating them all, and three for doing that
 // without a wasted spit.
 pub fn Supper.stars(self) -> Stars {
+  spec yours = @meals.count(meal => meal.eater == :you)
+  claim (result >= 1) == (yours >= @pool.perches.size - yours)
+  claim (result >= 2) == (@perched.is_empty() and every meal in @meals { meal.eater == :you })
+  claim (result == 3) == (result >= 2 and @wasted_spits == 0)
+
+  // No star is ever given for what the other fish ate.
+  claim if result > 0 and not @pool.perches.is_empty() {
+    any meal in @meals { meal.eater == :you }
+  }
+
   eaten = @meals_of(:you)
   if eaten == @pool.perches.size {
     return if @wasted_spits == 0 { 3 } else { 2 }

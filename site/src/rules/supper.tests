@@ -53,3 +53,9 @@ test "the fishes' meals add up to the insects that have gone" (aims: List<Aim>) 
     expect Fish.all.sum(fish => supper.meals_of(fish)) == 3 - supper.perched.size
   }
 }
+
+test "exactly half of the insects is enough for a star" {
+  two = Supper(Pool { ..three_flies().pool, perches: three_flies().perched[1..] })
+  expect after([30], supper: two).stars() == 0
+  expect after([30, -20], supper: two).stars() == 1
+}
