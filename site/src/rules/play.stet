@@ -23,18 +23,27 @@ pub type Play {
 }
   claim if @phase != :watching { identical(@shown, @supper) }
   claim if @phase is :aiming | :diving { not @supper.is_over() }
+  // The shot that's played back has the aim that's set, and it's all that the score has yet to
+  // show.
+  claim if @phase != :aiming { @last_shot is some(taken) and taken.aim == @aim }
+  claim if @phase == :watching and @last_shot is some(taken) {
+    supper.leads_to(@shown, taken, @supper)
+  }
 
 pub fn Play.new(take pool: Pool) -> Play {
   require not pool.perches.is_empty()
+  claim result.phase == :aiming and identical(result.shown.pool, old pool)
+  claim result.shown.meals.is_empty() and result.shown.wasted_spits == 0
 
-  supper = Supper(pool)
-  Play { supper, shown: supper }
+  fresh = Supper(pool)
+  Play { supper: fresh, shown: fresh }
 }
 
 // The aim can only be changed in the fish's view.
 pub fn Play.set_aim(edit self, aim: Aim) {
   claim if @phase == :aiming { @aim == aim }
   claim @aim == old @aim or @distortion() == 1.0
+  claim identical(self, Play { ..old self, aim: @aim })
 
   if @phase == :aiming { @aim = aim }
 }
@@ -42,6 +51,18 @@ pub fn Play.set_aim(edit self, aim: Aim) {
 pub fn Play.spit(edit self) {
   claim @aim == old @aim
   claim if old @phase != :aiming { identical(self, old self) }
+
+  // In the fish's view it always takes one shot, with the aim that was set, and shows it from the
+  // start.
+  claim if old @phase == :aiming {
+    @last_shot is some(taken)
+      and taken.aim == old @aim
+      and supper.leads_to(old @supper, taken, @supper)
+      and @phase == :watching
+      and @shot_seconds == 0.0
+  }
+
+  claim identical(@shown, old @shown)
 
   if @phase != :aiming { return }
   @last_shot = @supper.spit(@aim)
@@ -51,6 +72,11 @@ pub fn Play.spit(edit self) {
 
 pub fn Play.dive(edit self) {
   claim @aim == old @aim
+  claim if old @phase == :reviewing and not @shown.is_over() {
+    identical(self, Play { ..old self, phase: :diving, dive_seconds: 0.0 })
+  } else {
+    identical(self, old self)
+  }
 
   if @phase != :reviewing or @supper.is_over() { return }
   @dive_seconds = 0.0
@@ -59,6 +85,17 @@ pub fn Play.dive(edit self) {
 
 pub fn Play.advance(edit self, seconds: F64) {
   claim @aim == old @aim
+
+  // Time never takes a shot or changes what came of one. The score shows a shot once it has ended.
+  claim identical(@supper, old @supper) and identical(@last_shot, old @last_shot)
+  claim match old @phase {
+    :aiming | :reviewing => @phase == old @phase
+    :watching => @last_shot is some(taken)
+      and @phase == (if @shot_seconds >= replay.end(taken) { :reviewing } else { :watching })
+    :diving => @phase is :diving | :aiming
+  }
+
+  claim if @phase == :watching { identical(@shown, old @shown) }
 
   shot = @last_shot else return
 
@@ -79,6 +116,8 @@ pub fn Play.is_finished(self) -> Bool { @phase == :reviewing and @shown.is_over(
 
 // This is 1 for the fish's view, and 0 for the true scene.
 pub fn Play.distortion(self) -> F64 {
+  claim if @phase == :aiming { result == 1.0 }
+
   match @phase {
     :aiming => 1.0
     :watching | :reviewing => 1.0 - ease(@shot_seconds, 0.0, unfolding_seconds)
