@@ -25,6 +25,12 @@ pub data Pool {
 pub fn Pool.swimmers(self, position: Position) -> List<Swimmer> {
   claim result.size == @rivals.size + 1 and result[0] == Swimmer { fish: :you, x: position * 10 }
   claim every i, rival in @rivals { result[i + 1].fish == rival.fish }
+  claim every i, rival in @rivals {
+    match rival.post {
+      :waits_at(x) => result[i + 1].x == x
+      :follows(offset) => result[i + 1].x - result[0].x == offset
+    }
+  }
 
   you = Swimmer { fish: :you, x: position * 10 }
   [you] + @rivals.map(rival => rival.swimmer(position))

@@ -57,11 +57,19 @@ pub spec fn is_first(swimmer: Swimmer, swimmers: [Swimmer], splash: Int) -> Bool
   }
 }
 
+// Whether a fish is first to the splash, and no fish that's listed before it is there as soon.
+pub spec fn wins(swimmer: Swimmer, swimmers: [Swimmer], splash: Int) -> Bool {
+  is_first(swimmer, swimmers, splash) and any i in 0..swimmers.size {
+    swimmers[i] == swimmer and every j in 0..i { not is_first(swimmers[j], swimmers, splash) }
+  }
+}
+
 // A dead heat goes to the fish that's listed first.
 pub fn winner(swimmers: [Swimmer], splash: Across) -> Swimmer {
   require not swimmers.is_empty()
   claim swimmers.has(result) and is_first(result, swimmers, splash)
   claim if is_first(swimmers[0], swimmers, splash) { result == swimmers[0] }
+  claim wins(result, swimmers, splash)
 
   first = swimmers.min_by(swimmer => swimmer.arrival_ms(splash)) else panic("there are no fish")
   prove can_reach(first, splash, first.arrival_ms(splash))
@@ -72,6 +80,16 @@ pub fn winner(swimmers: [Swimmer], splash: Across) -> Swimmer {
 pub data Territory { fish: Fish, from: Across, to: Across }
 
 pub fn territories(swimmers: [Swimmer]) -> List<Territory> {
+  require not swimmers.is_empty()
+
+  // They run from one end of the surface to the other, with no gap and no overlap.
+  claim result.first()?.from == -700 and result.last()?.to == 700
+  claim every i in 1..result.size { result[i].from == result[i - 1].to + 1 }
+  claim every area in result {
+    area.from <= area.to
+      and every x in area.from..=area.to { winner(swimmers, x).fish == area.fish }
+  }
+
   var found = List<Territory>()
   for x in -700..=700 {
     fish = winner(swimmers, x).fish

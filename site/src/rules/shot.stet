@@ -27,6 +27,8 @@ pub type Shot {
   claim if @outcome is :fell(fall) {
     @swimmers.has(fall.eater) and race.is_first(fall.eater, @swimmers, fall.splash)
   }
+  // A dead heat goes to the fish that's listed first.
+  claim if @outcome is :fell(fall) { race.wins(fall.eater, @swimmers, fall.splash) }
   // You lead the list, and you never lose an insect that you could reach as soon as anyone.
   claim not @swimmers.is_empty()
   claim if @outcome is :fell(fall) and race.is_first(@swimmers[0], @swimmers, fall.splash) {
