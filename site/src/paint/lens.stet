@@ -14,8 +14,12 @@ pub const bottom: F64 = top - height
 pub data Lens { eye_x: F64, distortion: F64 }
 
 pub fn Lens.see(self, point: Vector) -> Vector {
+  claim if @distortion == 0.0 { identical(result, point) }
+  claim if @distortion == 1.0 { identical(result, optics.apparent(@eye_x, point)) }
+
   if @distortion == 0.0 { return point }
-  point.toward(optics.apparent(@eye_x, point), @distortion)
+  image = optics.apparent(@eye_x, point)
+  if @distortion == 1.0 { image } else { point.toward(image, @distortion) }
 }
 
 // A straight line looks curved, so it's seen at many points along its length.

@@ -15,6 +15,9 @@ import ./spray
 import ./traces
 
 pub fn lens_of(play: Play) -> Lens {
+  claim if play.phase == :aiming { result.distortion == 1.0 }
+  claim result.eye_x == F64(play.aim.position) * 10.0
+
   Lens { eye_x: play.aim.eye().x, distortion: play.distortion() }
 }
 

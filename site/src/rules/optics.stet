@@ -60,15 +60,36 @@ pub fn apparent(eye_x: F64, point: Vector) -> Vector {
   require eye_x.abs() <= 1e4, point.x.abs() <= 1e4, point.y <= 1e4
   claim if point.y < 0.0 { identical(result, point) }
   claim if point.y >= 0.0 { is_in_line(eye_x, crossing(eye_x, point).x, result) }
+  claim if point.y >= 0.0 { is_as_far(crossing(eye_x, point).x, point, result) }
 
   if point.y < 0.0 { return point }
   through = crossing(eye_x, point)
-  sight = through - eye_at(eye_x)
-  through + sight * (through.distance_to(point) / sight.length())
+  distance = through.distance_to(point)
+  prove (distance * distance - squared_gap(through.x, point)).abs() <= 1e-5
+  through + stretched(through - eye_at(eye_x), distance)
+}
+
+// A look from the eye up to the surface, made so long.
+fn stretched(sight: Vector, distance: F64) -> Vector {
+  proved require sight.x.abs() <= 103.0, sight.y == eye_depth, 0.0 <= distance <= 3e4
+  claim result.x.abs() <= 4e4 and 0.0 <= result.y <= 4e4
+  claim (result.x * result.x + result.y * result.y - distance * distance).abs() <= 1e-5
+
+  sight * (distance / sight.length())
 }
 
 // Whether a straight look from the eye, through the surface at `through_x`, comes to the image.
 spec fn is_in_line(eye_x: F64, through_x: F64, image: Vector) -> Bool {
   image.y >= 0.0
     and (through_x + (through_x - eye_x) * image.y / eye_depth - image.x).abs() <= 0.001
+}
+
+// Whether the image is as far beyond the surface at `through_x` as the point is. These are squares,
+// so the two distances are within a hundredth of a millimeter.
+spec fn is_as_far(through_x: F64, point: Vector, image: Vector) -> Bool {
+  (squared_gap(through_x, image) - squared_gap(through_x, point)).abs() <= 0.0001
+}
+
+spec fn squared_gap(surface_x: F64, point: Vector) -> F64 {
+  (point.x - surface_x) * (point.x - surface_x) + point.y * point.y
 }
