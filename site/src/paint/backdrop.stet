@@ -15,6 +15,9 @@ pub fn Backdrop.new() -> Backdrop { Backdrop { sheet: document.create_element("c
 
 // Covers the whole of the pen's canvas.
 pub fn Backdrop.paint(edit self, pen: Pen, pool: Pool, lens: Lens) {
+  // No part of the scenery has a lens of its own.
+  claim before Lens.see(used, _) { identical(used, lens) }
+
   if @sheet.width != pen.canvas.width or @painted != (pool, lens) {
     repaint(brush.pen_for(@sheet, pen.canvas.width) else return, pool, lens)
     @painted = (pool, lens)

@@ -4,7 +4,7 @@ import ../rules/insect { Perch }
 import ../rules/play { Play }
 import ../rules/replay
 import ../rules/shot { Shot }
-import ../rules/vector { at }
+import ../rules/vector { Vector, at }
 import ./brush { Pen, fill_disc, label, scatter, through }
 import ./fish
 import ./guides
@@ -23,6 +23,16 @@ pub fn lens_of(play: Play) -> Lens {
 
 // `time` is in seconds, and only drives idle motion such as fins and bubbles.
 pub fn paint(pen: Pen, play: Play, hinted: Perch?, time: F64) {
+  // Nothing has a lens of its own, and what shows the true scene isn't painted while you aim.
+  claim before Lens.see(used, _) { identical(used, lens_of(play)) }
+  claim if play.phase == :aiming { traces.paint never called and spray.paint never called }
+
+  // A shot's traces are painted until you aim again, and so is its insect until it's eaten.
+  claim if play.phase != :aiming and play.last_shot is some(shot) {
+    traces.paint called
+      and if replay.loose_insect(shot, play.shot_seconds) is some(loose) { is_painted_at(loose) }
+  }
+
   sight = lens_of(play)
   if sight.distortion > 0.0 { paint_reflections(pen, sight, play, time) }
   paint_bubbles(pen, time)
@@ -38,6 +48,10 @@ pub fn paint(pen: Pen, play: Play, hinted: Perch?, time: F64) {
   if play.phase is :aiming | :diving {
     faded(pen, sight.distortion.powi(4), () => guides.paint(pen, sight, play, hinted))
   }
+}
+
+spec fn is_painted_at(loose: Vector) -> Bool {
+  any through(_, _, place, _) returned _ { identical(place, loose) }
 }
 
 fn faded(pen: Pen, alpha: F64, paint_it: fn()) {

@@ -12,6 +12,16 @@ import ./lens { Lens }
 import ./spray
 
 pub fn paint(pen: Pen, sight: Lens, shot: Shot, now: F64) {
+  // The result is told once the insect has been eaten and not before, and it's the true one.
+  spec eater = if shot.outcome is :fell(fall) and now >= replay.gulp(shot, fall) {
+    some(fall.eater.fish)
+  } else {
+    none
+  }
+
+  claim (label(words: "Gulp!") called) == (eater == :you)
+  claim (label(words: "Stolen!") called) == (eater is some(fish) and fish != :you)
+
   paint_illusion(pen, sight, shot)
   spray.paint_trail(pen, sight, shot, (now - replay.launch).clamp(0.0, shot.flight.seconds()))
 
