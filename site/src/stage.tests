@@ -1,27 +1,13 @@
-import test_tabs { BrowserTab, TestColor, css, open_blank_tab, wait }
+import test_tabs { BrowserTab, css, open_blank_tab, wait }
+import ./pixels { color_at, gold, has_fly, moss_green, pixel }
 import ./player { open_game, readings, set_aim, shoot, tally, wait_for_turn }
 
 with test_tabs
-
-// The pixel for a place in the world, which the canvas shows from x = -700 and y = 780.
-fn pixel(tab: BrowserTab, x: F64, y: F64) -> (F64, F64) {
-  scale = tab.bounding_box(css("canvas")).width / 1400.0
-  ((x + 700.0) * scale, (780.0 - y) * scale)
-}
-
-fn color_at(tab: BrowserTab, x: F64, y: F64) -> TestColor {
-  wait(300ms)
-  (across, down) = pixel(tab, x, y)
-  tab.color_at(css("canvas"), across, down)
-}
 
 fn point_at(tab: BrowserTab, x: F64, y: F64) {
   (across, down) = pixel(tab, x, y)
   tab.point_at(css("canvas"), across, down)
 }
-
-// A fly's middle is darker than any leaf or sky.
-fn has_fly(tab: BrowserTab, x: F64, y: F64) -> Bool { color_at(tab, x, y + 5.0).g < 90 }
 
 test "the sky is a fan while you aim, and fills the true scene after a spit" {
   tab = open_game()
@@ -54,8 +40,8 @@ test "the surface has the color of the fish that would win there" {
   // From the far left, you need 3.2 s to reach x = 300 and Moss needs 2.5.
   tab = open_game()
   set_aim(tab, -48, 0, 50)
-  expect color_at(tab, -200.0, -5.5) == TestColor { r: 255, g: 212, b: 94, a: 255 }
-  expect color_at(tab, 300.0, -5.5) == TestColor { r: 159, g: 208, b: 122, a: 255 }
+  expect color_at(tab, -200.0, -5.5) == gold
+  expect color_at(tab, 300.0, -5.5) == moss_green
 }
 
 test "a drag in the air aims, even when it strays into the water, and ends when it's let go" {
@@ -110,7 +96,7 @@ test "the arrow's handle is drawn where it was dragged to" {
   tab = open_game()
   point_at(tab, -180.0, 150.0)
   tab.pointer_down()
-  expect color_at(tab, -180.0, 150.0) == TestColor { r: 255, g: 212, b: 94, a: 255 }
+  expect color_at(tab, -180.0, 150.0) == gold
 }
 
 test "a grip's tag is over the image, and doesn't give the true place away" {

@@ -1,0 +1,19 @@
+import test_tabs
+import ../pixels { colors_at, image_of }
+import ../player { open_game, set_aim, visit_pool }
+
+with test_tabs
+
+test "the hint's ring is round the insect's image, and follows it as you swim" {
+  fly = at(-300.0, 400.0)
+  sides = [at(-48.0, 0.0), at(0.0, -48.0), at(48.0, 0.0)]
+  tab = open_game()
+  visit_pool(tab, "The Low Bough")
+  tab.click("Hint")
+  for position in [12, 40] {
+    set_aim(tab, position, 0, 60)
+    image = image_of(fly, position)
+    expect colors_at(tab, sides.map(side => image + side)).all(color => color == pixels.gold)
+    expect colors_at(tab, sides.map(side => fly + side)).all(color => color != pixels.gold)
+  }
+}
