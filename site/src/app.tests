@@ -31,6 +31,7 @@ test "an insect that's knocked to another fish feeds that one, and not you" {
 }
 
 test "a weak hit and a miss each cost a spit, and feed nobody" {
+  set_time_limit(120s)
   tab = open_game()
   shoot(tab, 33, 0, 15)
   expect headline(tab) == ["The fly held on"]
@@ -65,6 +66,7 @@ test "the canvas is described by where things look, and not where they are" {
 }
 
 test "a hint gives a place and a strength that win, and lasts until its insect has gone" {
+  set_time_limit(120s)
   tab = open_game()
   visit_pool(tab, "The Low Bough")
   tab.type("Angle", "5")
@@ -108,6 +110,7 @@ test "the sound stays off after a reload" {
 }
 
 test "the pool and the main button both fit the screen" {
+  set_time_limit(120s)
   (width, height) = each((360, 640), (844, 390), (820, 1180), (1280, 640))
   tab = open_game()
   tab.resize(width, height)

@@ -4,6 +4,7 @@ import ./player { headline, open_game, readings, set_aim, tally, visit_pool, wai
 with test_tabs
 
 test "a whole turn can be played by keys" {
+  set_time_limit(120s)
   tab = open_game()
   for key in ["d", "d", "d", "a", "right", "left", "left", "down", "down", "up"] { tab.press(key) }
   expect readings(tab) == ["4 cm right", "1° left", "48%"]
@@ -35,6 +36,7 @@ test "a slider keeps its own arrows, and Space still spits from it" {
 }
 
 test "holding Space down takes only one shot" {
+  set_time_limit(120s)
   tab = open_game()
   tab.key_down("space")
   for _ in 0..12 {

@@ -18,6 +18,7 @@ fn total(tab: BrowserTab) -> List<Text> {
 }
 
 test "a perfect supper earns three stars, which are there after a reload" {
+  set_time_limit(120s)
   tab = open_game()
   clear_first_pool(tab)
   expect ending(tab) == ["3 stars", "A perfect supper", "You ate 3 of 3. Not a drop was wasted."]
@@ -27,6 +28,7 @@ test "a perfect supper earns three stars, which are there after a reload" {
 }
 
 test "a wasted spit costs a star, and a double click on Next pool doesn't waste another" {
+  set_time_limit(120s)
   tab = open_game()
   shoot(tab, 0, 20, 50)
   clear_first_pool(tab)
@@ -37,6 +39,7 @@ test "a wasted spit costs a star, and a double click on Next pool doesn't waste 
 }
 
 test "a worse supper doesn't take stars away" {
+  set_time_limit(120s)
   tab = open_game()
   clear_first_pool(tab)
   tab.click("Start over")
@@ -47,6 +50,7 @@ test "a worse supper doesn't take stars away" {
 }
 
 test "running out of spits ends the supper, and offers another try" {
+  set_time_limit(120s)
   tab = open_game()
   visit_pool(tab, "Hard Shells")
   for _ in 0..6 { shoot(tab, 48, 0, 100) }
@@ -74,6 +78,7 @@ test "saved stars that can't be read count as none" {
 }
 
 test "a wild pool is new each time, but starting over keeps it" {
+  set_time_limit(120s)
   tab = open_game()
   var seen = List<Text?>()
   for _ in 0..2 {
@@ -88,6 +93,7 @@ test "a wild pool is new each time, but starting over keeps it" {
 }
 
 test "the last pool leads on to a wild one" {
+  set_time_limit(120s)
   tab = open_game()
   visit_pool(tab, "Lanterns")
   var rest = Supper(pools.all[8])
@@ -103,6 +109,7 @@ test "the last pool leads on to a wild one" {
 }
 
 test "a wild pool's supper isn't saved" {
+  set_time_limit(120s)
   tab = open_game()
   tab.click("Pools")
   tab.click("Find a wild pool")

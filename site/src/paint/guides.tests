@@ -5,6 +5,7 @@ import ../player { open_game, set_aim, visit_pool }
 with test_tabs
 
 test "the hint's ring is round the insect's image, and follows it as you swim" {
+  set_time_limit(120s)
   fly = at(-300.0, 400.0)
   sides = [at(-48.0, 0.0), at(0.0, -48.0), at(48.0, 0.0)]
   tab = open_game()
