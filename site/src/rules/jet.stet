@@ -67,7 +67,7 @@ spec fn is_push_after(push: Int, strength: Strength, millimeters: F64) -> Bool {
 
 // A jet that meets nothing falls back into the water, or is lost in the treetops.
 pub type Ending = nothing | wood | insect(index: Int, push: Int)
-pub data Flight { steps: Int, ending: Ending }
+pub data Flight { steps: Size, ending: Ending }
 
 pub fn Flight.seconds(self) -> F64 { F64(@steps) * step_seconds }
 

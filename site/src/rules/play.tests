@@ -46,6 +46,19 @@ test "the fish that eats is the one that's seen at the splash, and no other is a
   }
 }
 
+test "at each moment of a shot, an insect is on its leaf, loose or eaten, and only one of those" {
+  // You wait for the first insect to land, and the second has to wait for Moss.
+  var play = after_spit(each(at_moth, Aim { position: -48, angle: 57, strength: 60 }))
+  shot = copy play.last_shot else panic("there was no shot")
+  for _ in 0..500 {
+    play.advance(0.02)
+    loose = if replay.loose_insect(shot, play.shot_seconds) is none { 0 } else { 1 }
+    expect play.perched().size + loose + play.shown.meals.size == 3
+  }
+
+  expect play.shown.meals.size == 1
+}
+
 type Step = aim(Aim) | spit | dive | wait_a_little | wait_a_while
 
 test "whatever the player does, a spit is only taken in the fish's view" (steps: List<Step>) {

@@ -34,10 +34,18 @@ fn arrival(shot: Shot, fall: Fall) -> F64 {
   impact(shot) + F64(fall.eater.arrival_ms(fall.splash)) / 1000.0
 }
 
-pub fn gulp(shot: Shot, fall: Fall) -> F64 { max(splash(shot, fall) + 0.1, arrival(shot, fall)) }
+pub fn gulp(shot: Shot, fall: Fall) -> F64 {
+  // An insect is eaten no sooner than a moment after it lands, or than its eater can get there.
+  claim result >= impact(shot) + fall.tumble.seconds() + 0.1
+  claim result >= impact(shot) + F64(fall.eater.arrival_ms(fall.splash)) / 1000.0
+
+  max(splash(shot, fall) + 0.1, arrival(shot, fall))
+}
 
 // When there's no more to wait for.
 pub fn end(shot: Shot) -> F64 {
+  claim if shot.outcome is :fell(fall) { result == gulp(shot, fall) }
+
   if shot.outcome is :fell(fall) { gulp(shot, fall) } else { impact(shot) + 0.4 }
 }
 

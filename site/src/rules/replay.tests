@@ -17,3 +17,16 @@ test "each thing that happens is heard once, in order" {
   expect heard(Aim { position: 33, strength: 15 }) == [:spit, :thud]
   expect heard(Aim { position: -15 }) == [:spit]
 }
+
+test "a fish is seen to wait out its reaction time, and then to swim at its own speed" {
+  pool = pools.all[0]
+  shot = Shot(Aim { position: -48, angle: 57, strength: 60 }, pool, pool.perches)
+
+  // Moss sets off after 1.3 s at 180 mm a second, and an eye goes a little slower than the lips.
+  moss = shot.swimmers[1]
+  swum = [1.29, 2.3].map(seconds => {
+    pose(moss, shot, impact(shot) + seconds).eye.distance_to(moss.place())
+  })
+
+  expect swum[0] == 0.0 and 165.0 < swum[1] < 180.0
+}
