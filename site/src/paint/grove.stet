@@ -5,12 +5,15 @@ import ../rules/pool { Pool }
 import ../rules/vector { Vector, at }
 import ../rules/wood { Wood }
 import ./brush { Pen, fill_shape, scatter, stroke_line, through }
-import ./lens { Lens }
+import ./lens { Lens, are_seen }
 import ./palette { Color, Palette }
 
 const canopy = 820.0
 
 pub fn paint(pen: Pen, lens: Lens, colors: Palette, pool: Pool) {
+  // The outline of every trunk and bough goes through the lens, point by point.
+  claim before fill_shape(_, points, _) { are_seen(points) }
+
   for i in 0..6 { paint_far_tree(pen, lens, colors, i) }
   for i, perch in pool.perches { paint_vine(pen, lens, colors, perch, i) }
   for bough in pool.boughs { paint_sprigs(pen, lens, colors, bough) }

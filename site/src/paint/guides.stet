@@ -16,6 +16,9 @@ const gold = "#ffd45e"
 const shadow = "rgb(7 26 36 / 0.55)"
 
 pub fn paint(pen: Pen, sight: Lens, play: Play, hinted: Perch?) {
+  // Each insect's tag gives the grip that a push has to exceed.
+  claim every perch in play.perched() { label(words: "grip {perch.insect.grip}") called }
+
   if hinted is some(perch) {
     ring = List.filled_by(37, i => sight.see(perch.place()) + leaning(F64(i) * 10.0) * 48.0)
     stroke_line(pen, ring, shadow, 9.0)

@@ -22,6 +22,15 @@ pub fn Lens.see(self, point: Vector) -> Vector {
   if @distortion == 1.0 { image } else { point.toward(image, @distortion) }
 }
 
+// Whether each of these points has come out of a lens.
+pub spec fn are_seen(points: [Vector]) -> Bool {
+  every point in points { is_seen(point) }
+}
+
+pub spec fn is_seen(point: Vector) -> Bool {
+  any Lens.see returned image { identical(image, point) }
+}
+
 // A straight line looks curved, so it's seen at many points along its length.
 pub fn Lens.see_line(self, from: Vector, to: Vector) -> List<Vector> {
   pieces = (from.distance_to(to) / 25.0).ceil().to_int_clamped(1, 200)

@@ -3,7 +3,7 @@
 import browser
 import ../rules/vector { Vector, at, leaning }
 import ./brush { Pen, fill_disc, fill_glow, fill_oval, fill_shape, scatter, through }
-import ./lens { Lens }
+import ./lens { Lens, are_seen, is_seen }
 import ./palette { Color, Palette }
 
 const band_count = 32
@@ -55,6 +55,8 @@ fn paint_bands(pen: Pen, lens: Lens, colors: Palette) {
 }
 
 fn paint_stars(pen: Pen, lens: Lens) {
+  claim before fill_disc(_, center, _, _) { is_seen(center) }
+
   for i in 0..140 {
     place = at(scatter(i, -1400.0, 1400.0), scatter(i + 500, 220.0, 780.0))
     color = "rgb(255 255 255 / {(place.y / 900.0).to_fixed(2)})"
@@ -70,6 +72,8 @@ fn paint_sun(pen: Pen, lens: Lens, colors: Palette) {
 }
 
 fn paint_cloud(pen: Pen, lens: Lens, colors: Palette, number: Int) {
+  claim before fill_shape(_, points, _) { are_seen(points) }
+
   middle = at(F64(number - 4) * 310.0 - 60.0, scatter(number + 43, 230.0, 600.0))
   length = scatter(number + 70, 110.0, 200.0)
   color = colors.sun.css(alpha: if colors.has_stars { 0.08 } else { 0.26 })

@@ -11,6 +11,9 @@ import ./lens { Lens }
 const spitting_seconds = 0.22
 
 pub fn paint(pen: Pen, lens: Lens, shot: Shot, now: F64) {
+  // The ripples spread from the spot that the fish race for.
+  claim if shot.outcome is :fell(fall) { paint_ripples(x: F64(fall.splash)) called }
+
   paint_jet(pen, lens, shot, now - replay.launch)
   paint_ripples(pen, shot.aim.muzzle().x, now - replay.launch, 50.0)
   if shot.flight.ending != :nothing {

@@ -35,3 +35,11 @@ test "your catch gets a short gold word, and a rival's gets a longer one in that
   expect gulp.has(pixels.gold) and not gulp.has(pixels.moss_green)
   expect stolen.has(pixels.moss_green) and not stolen.has(pixels.gold)
 }
+
+test "red dots are left along the way that the insect fell" {
+  // The fly is knocked straight up from a height of 300 mm, and the dots are 16 mm apart.
+  tab = open_game()
+  shoot(tab, -31, 0, 30)
+  column = List.filled_by(16, i => at(-310.0, 305.0 + F64(i)))
+  expect colors_at(tab, column).any(color => color.r > 200 and color.g < 100)
+}
