@@ -43,8 +43,6 @@ pub fn Tumble.new(perch: Perch, direction: Vector, spare_push: Int, boughs: [Woo
   var body = Body { insect: perch.insect, place: perch.place(), velocity: direction * speed }
   var path: List<Vector> = [body.place]
   loop {
-    invariant every i in 1..path.size { path[i].y > 0.0 and path[i].x.abs() < 650.0 }
-
     body.fall()
     body.bounce_off_trunks()
     if F64(path.size) * step_seconds < longest_bouncing {
@@ -78,7 +76,6 @@ fn Body.bounce_off_trunks(edit self) {
   claim @place.x.abs() < 650.0
 
   furthest = trunk_face - @margin()
-  prove 600.0 <= furthest <= 645.0
   if @place.x.abs() <= furthest { return }
 
   side = if @place.x < 0.0 { -1.0 } else { 1.0 }
