@@ -117,6 +117,7 @@ pub fn Play.is_finished(self) -> Bool { @phase == :reviewing and @shown.is_over(
 // This is 1 for the fish's view, and 0 for the true scene.
 pub fn Play.distortion(self) -> F64 {
   claim if @phase == :aiming { result == 1.0 }
+  claim if @phase is :watching | :reviewing and @shot_seconds >= 0.7 { result == 0.0 }
 
   match @phase {
     :aiming => 1.0
