@@ -49,35 +49,67 @@ needs Node 22.15 or later, and its page tests need Chromium.
 
 ## The rules, and how they're kept
 
-**Apparent positions always follow one law of refraction** (rules/optics.stet).
+**Apparent positions always follow one law of refraction** (rules/optics.stet, paint/).
 - Proved: the light from a point in the air is taken to cross the surface within a micron of where
   Snell's law holds, with an index of 4/3. The image lies on the straight line from the eye through
-  that crossing. Whatever is under the water is seen where it is.
-- Only tested: how far along that line the image is, and that the canvas draws things there.
+  that crossing, as far beyond it as the point is, to a hundredth of a millimeter. Whatever is under
+  the water is seen where it is.
+- Proved: while you aim, the lens gives exactly that image, from where your fish is. The canvas has
+  two layers, the still scenery and all that moves, and each uses just one lens. The outlines of the
+  wood and the clouds, and the places of the stars, all come out of it.
+- Only tested: that both layers get the same lens, and that the scenery is repainted when that
+  changes. Pixels show that the insects, their leaves and tags, the wood, the hint's ring and the
+  last jet's trail are at their images and not at their true places, and that nothing of the air
+  shows in a patch outside the fan.
+- Not checked: where the far shore, the sun, the canopy and the marks on the bark are drawn.
 
-**An insect falls only if the jet's push exceeds its grip** (rules/shot.stet, rules/supper.stet).
-- Proved: an insect that's struck falls if the push is greater than its grip, and holds on if it's
-  equal or less. A spit that fells nothing leaves every insect where it was.
-- Only tested: what the jet strikes, how hard, and where the insect tumbles to.
+**An insect falls only if the jet's push exceeds its grip** (rules/jet.stet, rules/shot.stet).
+- Proved: a jet is followed in steps of 1/300 s, and ends at the first step at which it touches wood
+  or an insect, or has left the air. An insect that's struck is one that it touches there. The push
+  is what's left after the way that the jet has come, to the nearest millinewton.
+- Proved: that insect falls if that push is greater than its grip, and holds on if it's equal or
+  less. A spit that fells nothing leaves every insect where it was.
+- Only tested, against plain models: the jet's arc and the shape of the wood, which those proofs
+  take as given, and that a jet can only graze something between two steps.
 
-**Each fallen insect feeds exactly one fish, the first that can reach it** (rules/race.stet,
-rules/supper.stet).
+**Each fallen insect feeds exactly one fish, the first that can reach it** (rules/tumble.stet,
+rules/race.stet, rules/supper.stet).
+- Proved: a tumble starts at the insect's leaf, then stays between the trunks, and ends on the
+  surface. The fish race for that spot, to the nearest millimeter, from where the pool puts them.
 - Proved: a fall adds one meal, for one of the fish in the pool. No other fish could have reached
-  the splash in fewer milliseconds, and a dead heat is yours. Every insect is either on its leaf or
-  in one meal, so none is lost or eaten twice.
-- Only tested: that the animation, the score, the race times and the line along the surface show
-  that result.
+  the splash in fewer milliseconds, and a dead heat is yours, or else the first listed rival's.
+  Every insect is either on its leaf or in one meal, so none is lost or eaten twice.
+- Proved: each millimeter of the line along the surface is given to the fish that would win there.
+  The replay has no insect eaten before it has landed and its eater has had time to get there. Only
+  then does the canvas write "Gulp!" if it's yours, or "Stolen!" if it isn't.
+- Only tested: how an insect flies and bounces on its way, and that every jet and tumble comes to an
+  end. So is what you see of it all: the jet, the tumbling insect, the fishes' dash, the line's
+  colors, the score and the race times.
 
 **You only aim in the fish's view** (rules/play.stet).
 - Proved: the aim can't be changed, and a spit does nothing, unless the view is fully distorted.
-- Only tested: that the true places aren't drawn or described while you aim.
+  There a spit always takes one shot, with the aim that was set, at the insects that are left. The
+  view is the true scene by 0.7 s into its replay, and the meal is counted when the replay ends.
+- Proved: the jet, its splash and the ghost of an image aren't painted while you aim.
+- Only tested: that the pointer, the keys and the sliders set that aim and spit, and that the true
+  places aren't described while you aim.
 
-It's also proved that recording a supper never lowers a pool's saved stars.
+**Stars** (rules/supper.stet, rules/progress.stet).
+- Proved: a supper has a star or more just when you've eaten at least half of the pool's insects,
+  two or more just when you've eaten them all, and three just when every spit also felled one.
+  Playing on never costs a star, and recording a supper never lowers a pool's saved stars.
+- Only tested: that the page shows and saves those stars.
+
+The proofs about what's painted say which drawing calls are made, and not which pixels result. They
+assume that Stet's page runtime behaves as its model says. A few conditions are checked as the game
+runs, wherever they aren't proved: a pool has an insect, a race has a fish, and a point that's
+refracted is no more than ten meters out or up.
 
 Tests show that each of the nine pools can be won with three stars. A random pool's insects are only
 kept once a winning shot has been found for each. Page tests play by pointer, touch, keys and
-sliders, and read back the words and some of the canvas's pixels. Which sounds are cued is tested,
-but not how they sound.
+sliders, and read back the words and some of the canvas's pixels. They work out where an image
+should be by hand, or with a ray tracer of their own in pixels.tests. Which sounds are cued is
+tested, but not how they sound.
 
 ## The code
 
