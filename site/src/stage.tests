@@ -136,3 +136,18 @@ test "the last jet's trail is refracted like everything else" {
   wait(300ms)
   expect has_blue_dot_near(tab, 160.0 - 244.0, 346.0) and not has_blue_dot_near(tab, -150.0, 300.0)
 }
+
+test "the trail of a jet that fell back in ends at the edge of the fan, and not at its true place" {
+  set_time_limit(120s)
+
+  // This goes up past the fly, and comes down at x = -134. From 45 cm right, that's seen at the
+  // horizon, and the straight line between the two goes through (-97, 104).
+  tab = open_game()
+  shoot(tab, -30, 3, 10)
+  tab.click("Dive again")
+  wait_for_turn(tab)
+  set_aim(tab, 45, 3, 10)
+  wait(300ms)
+  expect has_blue_dot_near(tab, -17.0, 345.0)
+  expect not has_blue_dot_near(tab, -97.0, 104.0)
+}

@@ -55,3 +55,19 @@ test "nothing of the air shows outside the fan, though that's where much of it r
 
   expect colors_at(tab, rows + [at(680.0, 600.0), at(680.0, 750.0)]).all(is_mirror)
 }
+
+test "no mark on a stump's bark runs out of the fan to where the stump really stands" {
+  set_time_limit(120s)
+
+  // Both pools are at dusk, and only The Thicket has a stump, whose foot is at x = -50.
+  row = List.filled_by(40, i => at(F64(i - 60), 30.0))
+  tab = open_game()
+  var mirrors = List<List<TestColor>>()
+  for name in ["Off the Trunk", "The Thicket"] {
+    visit_pool(tab, name)
+    set_aim(tab, 48, 0, 50)
+    mirrors.push(colors_at(tab, row))
+  }
+
+  expect mirrors[0] == mirrors[1]
+}
