@@ -33,6 +33,8 @@ fn paint_far_tree(pen: Pen, lens: Lens, colors: Palette, number: Int) {
 }
 
 fn paint_wood(pen: Pen, lens: Lens, colors: Palette, piece: Wood) {
+  claim before stroke_line(_, points, _, _) { are_seen(points) }
+
   paint_rod(pen, lens, piece, colors.bark.mix(colors.deep, 0.25))
   lit = at(-0.25, 0.3) * piece.radius
   inner = Wood { from: piece.from + lit, to: piece.to + lit, radius: piece.radius * 0.55 }

@@ -17,6 +17,10 @@ pub fn Lens.see(self, point: Vector) -> Vector {
   claim if @distortion == 0.0 { identical(result, point) }
   claim if @distortion == 1.0 { identical(result, optics.apparent(@eye_x, point)) }
 
+  // In the fish's view nothing comes out of the lens but in the fan, so a line through such points
+  // can't stray across the mirror.
+  claim if @distortion == 1.0 { optics.is_in_fan(@eye_x, result) }
+
   if @distortion == 0.0 { return point }
   image = optics.apparent(@eye_x, point)
   if @distortion == 1.0 { image } else { point.toward(image, @distortion) }

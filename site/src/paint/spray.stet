@@ -5,7 +5,7 @@ import ../rules/replay
 import ../rules/shot { Shot }
 import ../rules/vector { Vector, at, leaning }
 import ./brush { Pen, fill_disc, scatter, stroke_line, stroke_trail }
-import ./lens { Lens }
+import ./lens { Lens, are_seen }
 
 // The fish goes on spitting for this long, so the jet has a length.
 const spitting_seconds = 0.22
@@ -28,6 +28,8 @@ pub fn paint(pen: Pen, lens: Lens, shot: Shot, now: F64) {
 
 // Dots along the jet's first so many seconds.
 pub fn paint_trail(pen: Pen, lens: Lens, shot: Shot, seconds: F64) {
+  claim before stroke_trail(_, points, _) { are_seen(points) }
+
   path = List.filled_by(41, i => lens.see(shot.aim.jet_at(seconds * F64(i) / 40.0)))
   stroke_trail(pen, path, "#1f86cc")
 }

@@ -61,6 +61,7 @@ pub fn apparent(eye_x: F64, point: Vector) -> Vector {
   claim if point.y < 0.0 { identical(result, point) }
   claim if point.y >= 0.0 { is_in_line(eye_x, crossing(eye_x, point).x, result) }
   claim if point.y >= 0.0 { is_as_far(crossing(eye_x, point).x, point, result) }
+  claim if point.y >= 0.0 { is_in_fan(eye_x, result) }
 
   if point.y < 0.0 { return point }
   through = crossing(eye_x, point)
@@ -82,6 +83,12 @@ fn stretched(sight: Vector, distance: F64) -> Vector {
 spec fn is_in_line(eye_x: F64, through_x: F64, image: Vector) -> Bool {
   image.y >= 0.0
     and (through_x + (through_x - eye_x) * image.y / eye_depth - image.x).abs() <= 0.001
+}
+
+// Whether an image is above the surface, and within the critical angle of the vertical. That
+// angle's sine is 3/4, so its tangent is just under 1.134.
+pub spec fn is_in_fan(eye_x: F64, image: Vector) -> Bool {
+  image.y >= 0.0 and (image.x - eye_x).abs() <= 1.134 * (image.y + eye_depth)
 }
 
 // Whether the image is as far beyond the surface at `through_x` as the point is. These are squares,
