@@ -64,20 +64,16 @@ fn paint_sprigs(pen: Pen, lens: Lens, colors: Palette, bough: Wood) {
 fn paint_rod(pen: Pen, lens: Lens, piece: Wood, color: Color) {
   heading = (piece.to - piece.from).lean()
   side = vector.leaning(heading + 90.0) * piece.radius
-  edge = lens.see_line(above_water(piece.from - side), piece.to - side)
+  edge = lens.see_line(piece.from - side, piece.to - side)
     + round_end(lens, piece.to, piece.radius, heading)
-    + lens.see_line(piece.to + side, above_water(piece.from + side))
+    + lens.see_line(piece.to + side, piece.from + side)
     + round_end(lens, piece.from, piece.radius, heading + 180.0)
   fill_shape(pen, edge, color.css())
 }
 
 fn round_end(lens: Lens, center: Vector, radius: F64, heading: F64) -> List<Vector> {
-  List.filled_by(9, i => {
-    lens.see(above_water(center + vector.leaning(heading + F64(i - 4) * 22.5) * radius))
-  })
+  List.filled_by(9, i => lens.see(center + vector.leaning(heading + F64(i - 4) * 22.5) * radius))
 }
-
-fn above_water(point: Vector) -> Vector { at(point.x, max(point.y, 0.0)) }
 
 // A creeper hangs from the canopy, and ends in the broad leaf that the insect sits on.
 fn paint_vine(pen: Pen, lens: Lens, colors: Palette, perch: Perch, number: Int) {

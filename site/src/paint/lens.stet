@@ -13,16 +13,20 @@ pub const bottom: F64 = top - height
 // into the other.
 pub data Lens { eye_x: F64, distortion: F64 }
 
+// It's for things in the air. Where one dips into the water, that part is seen at the surface, or
+// its outline would jump from its image to its true place.
 pub fn Lens.see(self, point: Vector) -> Vector {
   claim if @distortion == 0.0 { identical(result, point) }
-  claim if @distortion == 1.0 { identical(result, optics.apparent(@eye_x, point)) }
+  claim if @distortion == 1.0 {
+    identical(result, optics.apparent(@eye_x, if point.y < 0.0 { at(point.x, 0.0) } else { point }))
+  }
 
   // In the fish's view nothing comes out of the lens but in the fan, so a line through such points
   // can't stray across the mirror.
   claim if @distortion == 1.0 { optics.is_in_fan(@eye_x, result) }
 
   if @distortion == 0.0 { return point }
-  image = optics.apparent(@eye_x, point)
+  image = optics.apparent(@eye_x, if point.y < 0.0 { at(point.x, 0.0) } else { point })
   if @distortion == 1.0 { image } else { point.toward(image, @distortion) }
 }
 
