@@ -49,6 +49,21 @@ test "a worse supper doesn't take stars away" {
   expect total(tab) == ["3 of 27 stars"]
 }
 
+test "a star is kept once it's earned, however you leave the rest of the supper" {
+  set_time_limit(120s)
+  tab = open_game()
+  shoot(tab, -31, 0, 30)
+  expect total(tab) == ["0 of 27 stars"]
+  shoot(tab, 4, 0, 30)
+  match each("start over", "another pool", "reload") {
+    "start over" => tab.click("Start over")
+    "another pool" => visit_pool(tab, "Sly")
+    else => tab.reload()
+  }
+
+  expect total(tab) == ["1 of 27 stars"]
+}
+
 test "running out of spits ends the supper, and offers another try" {
   set_time_limit(120s)
   tab = open_game()
