@@ -21,8 +21,8 @@ further the more push there was to spare. The line along the surface has the col
 would be first to a splash there, and yours is gold.
 
 Eating half of a pool's insects earns a star, eating all of them earns two, and doing that without a
-wasted spit earns three. The browser keeps your best stars for the nine pools, but not a supper
-that's half eaten.
+wasted spit earns three. The browser keeps your best stars for the nine pools, from the moment
+that they're earned. It doesn't keep your place in a supper.
 
 ## Running it
 
@@ -98,7 +98,7 @@ rules/race.stet, rules/supper.stet).
 - Proved: a supper has a star or more just when you've eaten at least half of the pool's insects,
   two or more just when you've eaten them all, and three just when every spit also felled one.
   Playing on never costs a star, and recording a supper never lowers a pool's saved stars.
-- Only tested: that the page shows and saves those stars.
+- Only tested: that the page shows those stars, and saves each as soon as it's earned.
 
 The proofs about what's painted say which drawing calls are made, and not which pixels result. They
 assume that Stet's page runtime behaves as its model says. A few conditions are checked as the game

@@ -61,14 +61,14 @@ task keep_time {
 }
 
 fn advance(seconds: F64) {
-  was_finished = @play.is_finished()
+  stars_before = @play.shown.stars()
   before = @play.shot_seconds
   @play.advance(seconds)
   if @play.last_shot is some(shot) {
     for cue in replay.cues(shot, before, @play.shot_seconds) { sound.play(cue) }
   }
 
-  if @play.is_finished() and not was_finished { record_stars() }
+  if @play.shown.stars() > stars_before { record_stars() }
 }
 
 fn record_stars() {

@@ -131,3 +131,15 @@ test "a wild pool's supper isn't saved" {
   for _ in 0..7 { shoot(tab, 48, 65, 100) }
   expect tab.is_visible("Still hungry") and tab.stored(:local, "progress") is none
 }
+
+test "nor is a star that's earned in a wild pool" {
+  set_time_limit(120s)
+  tab = open_game()
+  tab.click("Pools")
+  tab.click("Find a wild pool")
+
+  // A test gets the same random numbers each time, and these win two of that pool's four insects.
+  shoot(tab, 0, -20, 30)
+  shoot(tab, 12, -3, 60)
+  expect tally(tab)[0] == "You 2" and tab.stored(:local, "progress") is none
+}
