@@ -64,3 +64,17 @@ test "a fall lists the fish in the order that they arrive" {
 }
 
 test "every shot has a report" (aim: Aim) { expect not report_on(aim).sentences.is_empty() }
+
+test "a jet that's lost in the treetops isn't said to have come back down past an insect" {
+  // It leaves the air at (-25, 800), which is 522 mm from the fly at (380, 470).
+  pool = pools.all[7]
+  report = of(Shot(Aim { position: -40, angle: 15, strength: 16 }, pool, pool.perches))
+  expect report.sentences[0] == "The jet passed 50 cm above the fly."
+}
+
+test "a trunk isn't blamed, since it's never between you and an insect" {
+  // Lanterns has no bough, and this is aimed at the right trunk.
+  pool = pools.all[8]
+  report = of(Shot(Aim { position: 48, angle: 30, strength: 46 }, pool, pool.perches))
+  expect report.headline == "A miss"
+}
