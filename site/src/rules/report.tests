@@ -78,3 +78,37 @@ test "a trunk isn't blamed, since it's never between you and an insect" {
   report = of(Shot(Aim { position: 48, angle: 30, strength: 46 }, pool, pool.perches))
   expect report.headline == "A miss"
 }
+
+// Whether a place is about so far from an insect's edge, and on that side of it, as the words say.
+fn is_as_told(place: Vector, perch: Perch, sentence: Str) -> Bool {
+  centimeters = sentence.words().list()[3].to_float() else panic("it gives no distance")
+  offset = place - perch.place()
+  sides = [
+    ("above", offset.y),
+    ("below", -offset.y),
+    ("right of", offset.x),
+    ("left of", -offset.x),
+  ]
+
+  (offset.length() - perch.insect.radius).is_near(centimeters * 10.0, 6.0)
+    and sides.any(((side, beyond)) => beyond > 0.0 and sentence.contains(side))
+}
+
+test "a miss is told of a place where the jet really was, or of a bough that really stopped it" {
+  pool = pools.all[each(0..pools.all.size)]
+  (position, strength) = each((-44, 16), (-40, 16), (-12, 10), (0, 100), (20, 13), (48, 46))
+  for angle in -65..=65 {
+    aim = Aim { position, angle, strength }
+    shot = Shot(aim, pool, pool.perches)
+    if shot.outcome is not :missed | :blocked { continue }
+    report = of(shot)
+    if report.headline == "The wood was in the way" {
+      expect jet.fly(aim, [], pool.perches) != shot.flight
+      continue
+    }
+
+    perch = target(shot)
+    way = List.filled_by(shot.flight.steps + 1, step => aim.jet_at(F64(step) / 300.0))
+    expect way.any(place => is_as_told(place, perch, report.sentences[0]))
+  }
+}
