@@ -5,6 +5,7 @@ import ./optics
 import ./race { Fish }
 import ./shot { Fall, Shot }
 import ./vector { Vector }
+import ./wood { trunks }
 
 // The race is in the order of arrival, and is empty if nothing fell.
 pub data Report { headline: Text, sentences: List<Text>, race: List<Finish> = [] }
@@ -39,14 +40,14 @@ fn of_fall(shot: Shot, fall: Fall) -> Report {
 fn of_miss(shot: Shot) -> Report {
   perch = target(shot)
   seconds = nearest_seconds(shot.aim, perch)
-  if shot.outcome is :blocked and shot.flight.seconds() < seconds {
+  if is_stopped_by_bough(shot) and shot.flight.seconds() < seconds {
     return Report {
       headline: "The wood was in the way",
       sentences: ["Swim to where you have a clear line.", illusion(shot.aim, perch)],
     }
   }
 
-  offset = shot.aim.jet_at(seconds) - perch.place()
+  offset = shot.aim.jet_at(min(seconds, shot.flight.seconds())) - perch.place()
   clearance = max(((offset.length() - perch.insect.radius) / 10.0).round(), 1.0)
   Report {
     headline: "A miss",
@@ -55,6 +56,12 @@ fn of_miss(shot: Shot) -> Report {
       illusion(shot.aim, perch),
     ],
   }
+}
+
+// A trunk stands beyond every insect, so a jet that meets one has just gone wide.
+fn is_stopped_by_bough(shot: Shot) -> Bool {
+  end = shot.aim.jet_at(shot.flight.seconds())
+  shot.outcome is :blocked and not trunks.any(trunk => trunk.touches(end, 0.0))
 }
 
 fn side_of(offset: Vector) -> Str {
