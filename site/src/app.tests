@@ -111,7 +111,7 @@ test "the sound stays off after a reload" {
 
 test "the pool and the main button both fit the screen" {
   set_time_limit(120s)
-  (width, height) = each((360, 640), (844, 390), (820, 1180), (1280, 640))
+  (width, height) = each((360, 640), (667, 375), (844, 390), (820, 1180), (1280, 640))
   tab = open_game()
   tab.resize(width, height)
   visit_pool(tab, "Lanterns")
