@@ -122,6 +122,23 @@ test "the pool and the main button both fit the screen" {
   }
 }
 
+test "in any low window, the whole pool is in sight from the main button" {
+  set_time_limit(120s)
+  tab = open_game()
+  visit_pool(tab, "Lanterns")
+  for width in [568, 640, 704, 705, 844, 1280] {
+    for height in [280, 320, 375, 430, 560] {
+      tab.resize(width, height)
+      tab.focus("Pools")
+      tab.focus("Spit")
+      expect not tab.overflows_horizontally(css("html"))
+      for box in tab.bounding_boxes(css("canvas, #go")) {
+        expect box.y >= 0.0 and box.y + box.height <= F64(height)
+      }
+    }
+  }
+}
+
 test "nothing that a player does at random breaks the page" {
   set_time_limit(120s)
   open_game().run_random_steps(60)
