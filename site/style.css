@@ -28,7 +28,7 @@ h2, h3 { font-family: var(--font-heading) }
 /* The frame. On a wide screen the pool is as large as the window's height allows. */
 
 .game {
-  --panel-width: 22rem;
+  --panel-width: min(22rem, 50vw);
   --stage-width: min((100dvh - 5rem) * 4 / 3, 100vw - var(--panel-width) - 3rem);
   display: grid;
   place-content: center;
@@ -50,7 +50,8 @@ h1 {
 
 main { display: grid; grid-template-columns: var(--stage-width) var(--panel-width); gap: 1rem }
 
-.stage { position: relative; align-self: start }
+/* Beside the panel, the pool stays in sight while that scrolls. */
+.stage { position: sticky; top: 0; align-self: start }
 
 canvas {
   display: block;
@@ -84,6 +85,7 @@ canvas {
   left: 50%;
   translate: -50%;
   width: max-content;
+  max-width: 100%;
   padding: 0.9rem 2rem 1rem;
   border-radius: 14px;
   background: var(--background);
@@ -228,13 +230,15 @@ canvas {
   .note { order: 1 }
 }
 
-/* On a narrow or upright screen the panel goes under the pool, with the controls at its top. */
+/* On an upright screen, or a narrow one that isn't low, the panel goes under the pool, with the
+   controls at its top. */
 
-@media (max-width: 44rem), (max-aspect-ratio: 1) {
+@media (max-width: 44rem) and (min-height: 38rem), (max-aspect-ratio: 1) {
   .game { grid-template-columns: min(100%, 80dvh); align-content: start; padding: 0 }
   .game > header { height: 3rem; gap: 0; padding: 0 0.25rem 0 0.75rem }
   h1 { font-size: 1.15rem }
   main { grid-template-columns: 100%; gap: 0 }
+  .stage { position: relative }
   canvas, .panel { border-radius: 0 }
   .viewpoint { top: 0.35rem; left: 0.35rem; padding-block: 0.1rem; font-size: 0.75rem }
   .panel { padding: 0.75rem 1rem 1.5rem }
