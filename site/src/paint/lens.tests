@@ -1,3 +1,6 @@
+import test_tabs { BrowserTab, css }
+import ../pixels { image_of }
+import ../player { open_game }
 import ../rules/insect { Perch }
 import ../rules/pools
 
@@ -16,4 +19,25 @@ test "every insect is on the canvas, from either end of the pool" {
 
 test "so is the highest and furthest insect that a wild pool can have" {
   expect is_always_in_sight(Perch { insect: :moth, x: each(-400, 400), y: 480 })
+}
+
+// The part of the world that the "What you see" badge covers, as its bottom right corner.
+fn badge_corner(tab: BrowserTab) -> Vector {
+  (canvas, badge) = (tab.bounding_box(css("canvas")), tab.bounding_box(css(".viewpoint")))
+  scale = 1400.0 / canvas.width
+  at(
+    (badge.x + badge.width - canvas.x) * scale - 700.0,
+    780.0 - (badge.y + badge.height - canvas.y) * scale,
+  )
+}
+
+fn is_clear_of(corner: Vector, perch: Perch, position: Int) -> Bool {
+  image = image_of(perch.place(), position)
+  image.x - perch.insect.radius > corner.x or image.y + perch.insect.radius < corner.y
+}
+
+test "on a phone that's held sideways, the badge doesn't hide The Thicket's spider" with test_tabs {
+  tab = open_game()
+  tab.resize(740, 360)
+  expect is_clear_of(badge_corner(tab), pools.all[7].perches[0], 48)
 }
