@@ -41,3 +41,20 @@ test "on a phone that's held sideways, the badge doesn't hide The Thicket's spid
   tab.resize(740, 360)
   expect is_clear_of(badge_corner(tab), pools.all[7].perches[0], 48)
 }
+
+test "the badge hides no insect, on any screen or from anywhere in the pool" with test_tabs {
+  set_time_limit(120s)
+  highest_wild = Perch { insect: :moth, x: -400, y: 480 }
+  perches = pools.all.flat_map(pool => pool.perches) + [highest_wild]
+  tab = open_game()
+  for (across, down) in [
+    (320, 568), (390, 664), (500, 900), (768, 1024), (568, 320), (667, 375), (844, 390), (720, 700),
+    (932, 430), (960, 500), (1024, 560), (1280, 800),
+  ] {
+    tab.resize(across, down)
+    corner = badge_corner(tab)
+    for position in -48..=48 by 8 {
+      expect perches.filter(perch => not is_clear_of(corner, perch, position)) == []
+    }
+  }
+}
