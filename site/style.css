@@ -51,7 +51,7 @@ h1 {
 main { display: grid; grid-template-columns: var(--stage-width) var(--panel-width); gap: 1rem }
 
 /* Beside the panel, the pool stays in sight while that scrolls. */
-.stage { position: sticky; top: 0; align-self: start }
+.stage { position: sticky; top: 0; align-self: start; container-type: inline-size }
 
 canvas {
   display: block;
@@ -101,6 +101,15 @@ canvas {
 .stars .earned { color: var(--gold); fill: currentColor }
 
 @keyframes arrive { from { opacity: 0; scale: 0.85 } }
+
+/* What's laid over a small pool is small too, so that the badge is clear of every insect. */
+
+@container (max-width: 34rem) {
+  .viewpoint { top: 1cqw; left: 1cqw; padding: 0 1.5cqw; font-size: clamp(9px, 3.6cqw, 0.8rem) }
+  .viewpoint svg { display: none }
+  .ending { top: 0.25rem; padding: 0.4rem 1rem 0.5rem; font-size: 0.85rem }
+  .ending h3, .ending .stars { font-size: 1.1rem }
+}
 
 /* The panel */
 
@@ -240,10 +249,7 @@ canvas {
   main { grid-template-columns: 100%; gap: 0 }
   .stage { position: relative }
   canvas, .panel { border-radius: 0 }
-  .viewpoint { top: 0.35rem; left: 0.35rem; padding-block: 0.1rem; font-size: 0.75rem }
   .panel { padding: 0.75rem 1rem 1.5rem }
   .panel h2 { font-size: 1.2rem }
   .note { order: 1 }
-  .ending { top: 0.25rem; padding: 0.4rem 1rem 0.5rem; font-size: 0.85rem }
-  .ending h3, .ending .stars { font-size: 1.1rem }
 }
