@@ -89,8 +89,8 @@ fn animate(canvas: HTMLCanvasElement) {
     now = await Window.next_frame()
     pixels = F64(canvas.client_width) * min(window.device_pixel_ratio, 2.0)
     pen = brush.pen_for(canvas, pixels.round().to_int_clamped(4, 2400)) else return
-    scenery.paint(pen, game.play.shown.pool, scene.lens_of(game.play))
     is_calm = Window.matches_media("(prefers-reduced-motion: reduce)")
-    scene.paint(pen, game.play, game.hint?.perch, if is_calm { 0.0 } else { now / 1000.0 })
+    time = if is_calm { 0.0 } else { now / 1000.0 }
+    scene.paint_frame(pen, edit scenery, game.play, game.hint?.perch, time)
   }
 }

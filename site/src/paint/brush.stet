@@ -63,6 +63,8 @@ pub fn fill_glow(pen: Pen, center: Vector, radius: F64, inner: Str, outer: Str) 
 // Has `paint` draw something small about the origin, which is then moved to where `place` is seen,
 // and is squashed and slanted as the lens is there.
 pub fn through(pen: Pen, lens: Lens, place: Vector, paint: fn()) {
+  claim any Lens.see(_, point) returned _ { identical(point, place) }
+
   center = lens.see(place)
   across = (lens.see(place + at(10.0, 0.0)) - center) / 10.0
   up = (lens.see(place + at(0.0, 10.0)) - center) / 10.0

@@ -112,6 +112,8 @@ fn paint_canopy(pen: Pen, lens: Lens, colors: Palette) {
 
 // The leaf points `degrees` clockwise from straight up.
 fn paint_leaf(pen: Pen, lens: Lens, stalk: Vector, degrees: F64, length: F64, color: Color) {
+  claim through called
+
   through(pen, lens, stalk + vector.leaning(degrees) * (length / 2.0), () => {
     pen.rotate(-degrees.to_radians())
     pen.scale(length / 100.0, length / 100.0)

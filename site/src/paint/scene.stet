@@ -5,6 +5,7 @@ import ../rules/play { Play }
 import ../rules/replay
 import ../rules/shot { Shot }
 import ../rules/vector { Vector, at }
+import ./backdrop { Backdrop }
 import ./brush { Pen, fill_disc, label, scatter, through }
 import ./fish
 import ./guides
@@ -14,7 +15,7 @@ import ./sky
 import ./spray
 import ./traces
 
-pub fn lens_of(play: Play) -> Lens {
+fn lens_of(play: Play) -> Lens {
   claim if play.phase == :aiming { result.distortion == 1.0 }
   claim result.eye_x == F64(play.aim.position) * 10.0
 
@@ -22,10 +23,21 @@ pub fn lens_of(play: Play) -> Lens {
 }
 
 // `time` is in seconds, and only drives idle motion such as fins and bubbles.
-pub fn paint(pen: Pen, play: Play, hinted: Perch?, time: F64) {
+pub fn paint_frame(pen: Pen, edit scenery: Backdrop, play: Play, hinted: Perch?, time: F64) {
+  // The scenery is seen through the same lens as all that moves.
+  claim before Backdrop.paint(_, _, _, used) { identical(used, lens_of(play)) }
+
+  scenery.paint(pen, play.shown.pool, lens_of(play))
+  paint(pen, play, hinted, time)
+}
+
+fn paint(pen: Pen, play: Play, hinted: Perch?, time: F64) {
   // Nothing has a lens of its own, and what shows the true scene isn't painted while you aim.
   claim before Lens.see(used, _) { identical(used, lens_of(play)) }
   claim if play.phase == :aiming { traces.paint never called and spray.paint never called }
+
+  // Each insect that's on its leaf is painted through the lens.
+  claim every perch in play.perched() { is_painted_at(perch.place()) }
 
   // A shot's traces are painted until you aim again, and so is its insect until it's eaten.
   claim if play.phase != :aiming and play.last_shot is some(shot) {
@@ -50,8 +62,8 @@ pub fn paint(pen: Pen, play: Play, hinted: Perch?, time: F64) {
   }
 }
 
-spec fn is_painted_at(loose: Vector) -> Bool {
-  any through(_, _, place, _) returned _ { identical(place, loose) }
+spec fn is_painted_at(insect: Vector) -> Bool {
+  any through(_, _, place, _) returned _ { identical(place, insect) }
 }
 
 fn faded(pen: Pen, alpha: F64, paint_it: fn()) {

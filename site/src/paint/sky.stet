@@ -33,6 +33,8 @@ pub fn outline(lens: Lens) -> List<Vector> {
 // A level line from one side of the world to the other. Its points are closest together overhead,
 // where it bends most.
 pub fn level(lens: Lens, y: F64) -> List<Vector> {
+  claim are_seen(result)
+
   List.filled_by(49, i => {
     share = F64(i - 24) / 24.0
     lens.see(at(lens.eye_x + sight * share * share.abs(), y))
@@ -40,6 +42,8 @@ pub fn level(lens: Lens, y: F64) -> List<Vector> {
 }
 
 fn paint_bands(pen: Pen, lens: Lens, colors: Palette) {
+  claim before fill_shape(_, points, _) { are_seen(points) }
+
   for i in 0..band_count {
     share = F64(i) / F64(band_count - 1)
     color = if share < 0.45 {
@@ -65,6 +69,8 @@ fn paint_stars(pen: Pen, lens: Lens) {
 }
 
 fn paint_sun(pen: Pen, lens: Lens, colors: Palette) {
+  claim through called
+
   through(pen, lens, at(520.0, colors.sun_height), () => {
     fill_glow(pen, Vector {}, 260.0, colors.sun.css(alpha: 0.55), colors.sun.css(alpha: 0.0))
     fill_disc(pen, Vector {}, 48.0, colors.sun.css())
@@ -89,6 +95,8 @@ fn paint_cloud(pen: Pen, lens: Lens, colors: Palette, number: Int) {
 
 // A line of round treetops, which are at most `height` tall.
 fn paint_shore(pen: Pen, lens: Lens, color: Color, height: F64, phase: F64) {
+  claim before fill_shape(_, points, _) { are_seen(points) }
+
   treetops = List.filled_by(301, i => {
     x = F64(i - 150) * 15.0
     hills = 0.55 + 0.25 * (x / 230.0 + phase).sin()
@@ -96,5 +104,6 @@ fn paint_shore(pen: Pen, lens: Lens, color: Color, height: F64, phase: F64) {
     lens.see(at(x, height * (hills + crowns)))
   })
 
+  prove are_seen(treetops)
   fill_shape(pen, treetops + level(lens, 0.0).reversed(), color.css())
 }

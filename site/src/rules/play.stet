@@ -128,6 +128,13 @@ pub fn Play.distortion(self) -> F64 {
 
 // The insects that are still to be seen on their leaves.
 pub fn Play.perched(self) -> List<Perch> {
+  // One that falls leaves its leaf when the jet gets to it, and no other is ever left out.
+  claim if @phase == :watching and @last_shot is some(taken) {
+    result == if @shot_seconds >= replay.impact(taken) { @supper.perched } else { @shown.perched }
+  } else {
+    result == @shown.perched
+  }
+
   has_struck = @last_shot is some(shot) and @shot_seconds >= replay.impact(shot)
   if has_struck { @supper.perched } else { @shown.perched }
 }
