@@ -6,6 +6,21 @@ they look. When you spit, the fan unfolds into the true scene, and every fish ra
 
 There are nine pools, from afternoon to night, and then as many random ones as you like.
 
+## Questions for the owner
+
+The brief doesn't settle these, so each stays as it was built.
+
+1. **Should an insect fall through a bough?** One that's still up after four seconds slips through,
+   so that every one lands. A bough that slopes down to a trunk traps it until then, so that's
+   common: 85% of the falls in The Low Bough, 27% in The Duchess, 20% in The Thicket and 24% in
+   wild pools. Four of the hints rely on it, and the help says only that wood bounces insects.
+   Sloping every bough toward the middle would make it rare, but would change those pools.
+2. **Who eats when several fish could be there before the insect lands?** Now it's the one that
+   gets there first, and the others give up. That decides from 4% of a pool's falls (Hard Shells)
+   to 81% (The Duchess). The other reading makes it a dead heat, which would be yours.
+3. **Should a half-eaten supper be kept?** Its stars are, but a reload, Start over or choosing a
+   pool ends it without asking, and drops a shot that's still in the air.
+
 ## Playing
 
 | To | Pointer | Keys |
@@ -44,7 +59,7 @@ needs Node 22.15 or later, and its page tests need Chromium.
   then has to wait. Each has its own reaction time and speed, and your fish dashes by itself.
 - The race is timed to the millisecond. A dead heat is yours, or else goes to the rival that the
   pool lists first.
-- An insect that's still bouncing after four seconds slips through the boughs, so every one lands.
+- A jet that rises above 80 cm is lost in the treetops, and doesn't come back down.
 - Hints cost nothing, and no pool is locked.
 
 ## The rules, and how they're kept
@@ -52,25 +67,31 @@ needs Node 22.15 or later, and its page tests need Chromium.
 **Apparent positions always follow one law of refraction** (rules/optics.stet, paint/).
 - Proved: the light from a point in the air is taken to cross the surface within a micron of where
   Snell's law holds, with an index of 4/3. The image lies on the straight line from the eye through
-  that crossing, as far beyond it as the point is, to a hundredth of a millimeter. Whatever is under
-  the water is seen where it is.
-- Proved: while you aim, the lens gives exactly that image, from where your fish is. The canvas has
-  two layers, the still scenery and all that moves, and each uses just one lens. The outlines of the
-  wood and the clouds, and the places of the stars, all come out of it.
-- Only tested: that both layers get the same lens, and that the scenery is repainted when that
+  that crossing, as far beyond it as the point is, to a hundredth of a millimeter.
+- Proved: while you aim, the lens gives exactly that image, from where your fish is, and every
+  point that it gives is inside the fan. The part of a thing that dips into the water is seen at
+  the surface. The canvas has two layers, the still scenery and all that moves, and both are given
+  that one lens.
+- Proved: the outlines of the wood, the sky, the clouds and the far shore come out of the lens, as
+  do the stars, the marks on the bark and the last jet's trail. The sun, each leaf and each insect
+  on its leaf go to a helper that asks the lens where they're seen. An insect's own place is what's
+  asked for, but for the rest the proofs don't say which points the lens is given.
+- Only tested: that the helper then draws there, and that the scenery is repainted when the lens
   changes. Pixels show that the insects, their leaves and tags, the wood, the hint's ring and the
   last jet's trail are at their images and not at their true places, and that nothing of the air
-  shows in a patch outside the fan.
-- Not checked: where the far shore, the sun, the canopy and the marks on the bark are drawn.
+  shows in three patches outside the fan. No pixel test looks at the sun, the shore or the canopy.
 
 **An insect falls only if the jet's push exceeds its grip** (rules/jet.stet, rules/shot.stet).
 - Proved: a jet is followed in steps of 1/300 s, and ends at the first step at which it touches wood
   or an insect, or has left the air. An insect that's struck is one that it touches there. The push
   is what's left after the way that the jet has come, to the nearest millinewton.
 - Proved: that insect falls if that push is greater than its grip, and holds on if it's equal or
-  less. A spit that fells nothing leaves every insect where it was.
+  less. A spit that fells nothing leaves every insect where it was, and none is taken off its leaf
+  in the replay before the jet gets to it.
 - Only tested, against plain models: the jet's arc and the shape of the wood, which those proofs
   take as given, and that a jet can only graze something between two steps.
+- Only tested: that a miss's report gives a place where the jet really was, and blames the wood
+  only if a bough stopped it.
 
 **Each fallen insect feeds exactly one fish, the first that can reach it** (rules/tumble.stet,
 rules/race.stet, rules/supper.stet).
@@ -108,8 +129,9 @@ refracted is no more than ten meters out or up.
 Tests show that each of the nine pools can be won with three stars. A random pool's insects are only
 kept once a winning shot has been found for each. Page tests play by pointer, touch, keys and
 sliders, and read back the words and some of the canvas's pixels. They work out where an image
-should be by hand, or with a ray tracer of their own in pixels.tests. Which sounds are cued is
-tested, but not how they sound.
+should be by hand, or with a ray tracer of their own in pixels.tests. They also check, on screens down
+to a small phone's, that the pool is in sight from the main button and that the badge hides no
+insect. Which sounds are cued is tested, but not how they sound.
 
 ## The code
 

@@ -8,7 +8,7 @@ import ./vector { at }
 // A place and a strength from which `leeway` angles win an insect. `aim` has one of them.
 pub data Opening { perch: Perch, aim: Aim, leeway: Int }
 
-// The most forgiving way to win any one of the insects.
+// The most forgiving way to win the first insect that can be won.
 pub fn best_opening(pool: Pool, perched: [Perch]) -> Opening? {
   for perch in perched {
     if best_opening_at(perch, pool, perched) is some(opening) { return opening }

@@ -55,7 +55,8 @@ fn is_fair(perch: Perch, pool: Pool, perches: [Perch]) -> Bool {
   coach.best_opening_at(perch, pool, perches) is some(opening) and opening.leeway >= least_leeway
 }
 
-// It always slopes, so that no insect comes to rest on it.
+// It slopes down to the middle or to its trunk. An insect that rolls to the trunk is stuck there
+// until it slips through.
 fn random_bough(edit rng: Rng, side: F64) -> Wood {
   tip = at(side * F64(rng.between(130, 420)), F64(rng.between(170, 240)))
   rise = if rng.chance(0.5) { 130.0 } else { -110.0 }
