@@ -14,7 +14,7 @@ The brief doesn't settle these, so each stays as it was built.
    so that every one lands. A bough that slopes down to a trunk traps it until then, so that's
    common: 85% of the falls in The Low Bough, 27% in The Duchess, 20% in The Thicket and 24% in
    wild pools. Four of the hints rely on it, and the help says only that wood bounces insects.
-   Sloping every bough toward the middle would make it rare, but would change those pools.
+   Sloping every bough toward the middle should make it rare, but would change those pools.
 2. **Who eats when several fish could be there before the insect lands?** Now it's the one that
    gets there first, and the others give up. That decides from 4% of a pool's falls (Hard Shells)
    to 81% (The Duchess). The other reading makes it a dead heat, which would be yours.
@@ -129,9 +129,9 @@ refracted is no more than ten meters out or up.
 Tests show that each of the nine pools can be won with three stars. A random pool's insects are only
 kept once a winning shot has been found for each. Page tests play by pointer, touch, keys and
 sliders, and read back the words and some of the canvas's pixels. They work out where an image
-should be by hand, or with a ray tracer of their own in pixels.tests. They also check, on screens down
-to a small phone's, that the pool is in sight from the main button and that the badge hides no
-insect. Which sounds are cued is tested, but not how they sound.
+should be by hand, or with a ray tracer of their own in pixels.tests. They also check that the pool
+is in sight from the main button in low windows, and that the "What you see" badge hides no insect
+on twelve screens. Which sounds are cued is tested, but not how they sound.
 
 ## The code
 
