@@ -1,4 +1,6 @@
 import ./coach
+import ./jet { Aim, Strength }
+import ./shot { Fall, Shot }
 import ./supper { Supper }
 
 test "every pool can be won with three stars, with some room for error in each shot" {
@@ -25,5 +27,95 @@ test "the insects can be won in any order, so there's always a hint to give" {
   pool = all[each(0..all.size)]
   for it in pool.perches {
     expect coach.best_opening_at(it, pool, pool.perches) is not none
+  }
+}
+
+fn named(name: Str) -> Pool {
+  all.first_where(pool => pool.name == name) else panic("there's no such pool")
+}
+
+fn first_shot(name: Str, aim: Aim) -> Shot { Shot(aim, named(name), named(name).perches) }
+
+fn fall_of(shot: Shot) -> Fall {
+  :fell(fall) = shot.outcome else panic("it didn't fall")
+  fall
+}
+
+fn race_times(shot: Shot) -> List<(Fish, Int)> {
+  shot.swimmers.map(it => (it.fish, it.arrival_ms(fall_of(shot).splash)))
+}
+
+// The insects that wood shields from a shot straight up.
+fn shielded(name: Str) -> List<Insect> {
+  named(name).perches
+    .filter(it => first_shot(name, Aim { position: it.x / 10, strength: 100 }).outcome == :blocked)
+    .map(it => it.insect)
+}
+
+test shielded {
+  "The Low Bough" => [:fly, :fly]
+  "The Duchess"   => [:fly, :spider]
+  "The Thicket"   => [:spider, :firefly, :fly]
+}
+
+test "in Off the Trunk, a hard shot bounces the right cricket back to you" {
+  shot = first_shot("Off the Trunk", Aim { position: 20, angle: 27, strength: 100 })
+  fall = fall_of(shot)
+  expect fall.perch == perch(:cricket, 420, 340) and fall.push == 148
+  expect fall.splash == 204 and fall.eater.fish == :you
+  expect race_times(shot) == [(:you, 1073), (:moss, 5191), (:pip, 1569)]
+}
+
+test "the first fish there keeps the spot, though you too could be there before the insect" {
+  shot = first_shot("Pip", Aim { position: -24, angle: 12, strength: 60 })
+  fall = fall_of(shot)
+  expect fall.perch == perch(:fly, -140, 380) and fall.push == 88
+  expect fall.splash.abs() < 5 and fall.tumble.seconds().is_near(1.94, 0.005)
+  expect race_times(shot) == [(:you, 1577), (:pip, 866)] and fall.eater.fish == :pip
+}
+
+// What falls from a spread of first shots.
+fn sampled_falls(pool: Pool, strengths: [Strength] = [20, 40, 60, 80, 100]) -> List<Fall> {
+  var falls = List<Fall>()
+  for position in -48..=48 by 6 {
+    for angle in -64..=64 by 4 {
+      for strength in strengths {
+        shot = Shot(Aim { position, angle, strength }, pool, pool.perches)
+        if shot.outcome is :fell(fall) { falls.push(fall) }
+      }
+    }
+  }
+
+  falls
+}
+
+// How many fall, how many of those you eat, and the sums of their splashes and of their steps.
+fn totals(name: Str) -> (Int, Int, Int, Int) {
+  falls = sampled_falls(named(name))
+  (
+    falls.size,
+    falls.count(fall => fall.eater.fish == :you),
+    falls.sum(fall => fall.splash),
+    falls.sum(fall => fall.tumble.path.size),
+  )
+}
+
+// These were recorded from the game, so they only say that its pools without boughs haven't
+// changed.
+test totals {
+  "First Bite"    => (377, 346, -1933, 91740)
+  "Pip"           => (292, 101, 9796, 68995)
+  "Hard Shells"   => (166, 109, -13691, 31147)
+  "Sly"           => (409, 143, -10353, 101032)
+  "Off the Trunk" => (341, 216, -4886, 87362)
+  "Lanterns"      => (337, 69, 2265, 75038)
+}
+
+test "in The Duchess, each insect can be won with only just enough push" {
+  falls = sampled_falls(named("The Duchess"), strengths: [25, 45, 60])
+  for it in named("The Duchess").perches {
+    expect falls.any(fall => {
+      fall.perch == it and fall.push <= it.insect.grip + 10 and fall.eater.fish == :you
+    })
   }
 }
