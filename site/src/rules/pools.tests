@@ -1,4 +1,5 @@
 import ./coach
+import ./falls { expect_solid_wood }
 import ./jet { Aim, Strength }
 import ./shot { Fall, Shot }
 import ./supper { Supper }
@@ -118,4 +119,16 @@ test "in The Duchess, each insect can be won with only just enough push" {
       fall.perch == it and fall.push <= it.insect.grip + 10 and fall.eater.fish == :you
     })
   }
+}
+
+test "The Low Bough's moth doesn't drop through the left bough" {
+  fall = fall_of(first_shot("The Low Bough", Aim { position: 1, angle: -12, strength: 90 }))
+  expect fall.perch.insect == :moth and fall.push == 120
+  expect_solid_wood(fall.tumble, :moth, named("The Low Bough").boughs)
+}
+
+test "The Thicket's cricket doesn't slip through the left bough, beside the trunk" {
+  fall = fall_of(first_shot("The Thicket", Aim { position: 47, angle: -35, strength: 84 }))
+  expect fall.perch.insect == :cricket and fall.push == 121
+  expect_solid_wood(fall.tumble, :cricket, named("The Thicket").boughs)
 }
