@@ -34,3 +34,12 @@ pub fn expect_solid_wood(tumble: Tumble, insect: Insect, boughs: [Wood]) {
   expect between_steps > insect.radius / 2.0 - 1.0
   expect tumble.splash().y == 0.0 and tumble.seconds() <= 6.0
 }
+
+// It covers some ground in every quarter of a second, even at the top of its flight.
+pub fn expect_never_stuck(tumble: Tumble) {
+  var way: List<F64> = [0.0]
+  for i in 1..tumble.path.size {
+    way.push(way[i - 1] + tumble.path[i - 1].distance_to(tumble.path[i]))
+    if i >= 30 { expect way[i] - way[i - 30] > 5.0 }
+  }
+}

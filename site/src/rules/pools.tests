@@ -1,5 +1,5 @@
 import ./coach
-import ./falls { expect_solid_wood }
+import ./falls { expect_never_stuck, expect_solid_wood }
 import ./jet { Aim, Strength }
 import ./shot { Fall, Shot }
 import ./supper { Supper }
@@ -131,4 +131,13 @@ test "The Thicket's cricket doesn't slip through the left bough, beside the trun
   fall = fall_of(first_shot("The Thicket", Aim { position: 47, angle: -35, strength: 84 }))
   expect fall.perch.insect == :cricket and fall.push == 121
   expect_solid_wood(fall.tumble, :cricket, named("The Thicket").boughs)
+}
+
+test "in every pool, what falls stays out of the wood, keeps moving and lands in six seconds" {
+  set_time_limit(120s)
+  pool = all[each(0..all.size)]
+  for fall in sampled_falls(pool) {
+    expect_solid_wood(fall.tumble, fall.perch.insect, pool.boughs)
+    expect_never_stuck(fall.tumble)
+  }
 }

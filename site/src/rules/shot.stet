@@ -3,7 +3,7 @@ import ./insect { Perch }
 import ./jet { Aim, Flight }
 import ./pool { Pool }
 import ./race { Across, Swimmer }
-import ./tumble { Tumble }
+import ./tumble { Tumble, stays_out_of }
 import ./vector { at }
 
 pub data Fall { perch: Perch, push: Int, tumble: Tumble, splash: Across, eater: Swimmer }
@@ -37,6 +37,7 @@ pub type Shot {
 
 pub fn Shot.new(aim: Aim, pool: Pool, perched: [Perch]) -> Shot {
   claim is_taken_with(result, aim, pool, perched)
+  claim if result.outcome is :fell(fall) { stays_out_of(pool.boughs, fall.tumble, fall.perch) }
 
   swimmers = pool.swimmers(aim.position)
   flight = jet.fly(aim, pool.boughs, perched)

@@ -20,6 +20,8 @@ pub type Tumble { pub readonly path: List<Vector> }
   claim @path[@path.size - 1].y == 0.0
   claim every i in 1..@path.size - 1 { @path[i].y > 0.0 }
   claim every i in 1..@path.size { @path[i].x.abs() < 650.0 }
+  // It takes no more than six seconds.
+  claim @path.size - 1 <= 6 * 120
 
 pub fn Tumble.splash(self) -> Vector {
   claim @path.last() == result
@@ -38,6 +40,8 @@ pub fn Tumble.place_at(self, seconds: F64) -> Vector {
 // The insect sets off the way that the jet was going, and faster the more push there was to spare.
 pub fn Tumble.new(perch: Perch, direction: Vector, spare_push: Int, boughs: [Wood]) -> Tumble {
   claim identical(result.path[0], at(F64(perch.x), F64(perch.y)))
+  claim stays_out_of(boughs, result, perch)
+  claim terminates
 
   speed = least_speed + F64(spare_push) * perch.insect.kick
   var body = Body { insect: perch.insect, place: perch.place(), velocity: direction * speed }
@@ -59,6 +63,17 @@ pub fn Tumble.new(perch: Perch, direction: Vector, spare_push: Int, boughs: [Woo
 
   path.push(at(body.place.x, 0.0))
   Tumble { path }
+}
+
+// Unless its leaf is in a bough, the insect's body is clear of them all at every step.
+pub spec fn stays_out_of(boughs: [Wood], tumble: Tumble, perch: Perch) -> Bool {
+  if is_clear_of(boughs, perch.place(), perch.insect) {
+    every place in tumble.path { is_clear_of(boughs, place, perch.insect) }
+  }
+}
+
+spec fn is_clear_of(boughs: [Wood], place: Vector, insect: Insect) -> Bool {
+  every bough in boughs { not bough.touches(place, insect.radius / 2.0) }
 }
 
 type Body { insect: Insect, place: Vector, velocity: Vector }

@@ -1,4 +1,8 @@
+import ./falls { expect_never_stuck, expect_solid_wood }
+import ./jet { Aim }
 import ./supper { Supper }
+import ./tumble { Tumble }
+import ./vector { leaning }
 
 test "a wild pool has four insects, and can be won with three stars" {
   var supper = Supper(grow(each(0..25)))
@@ -13,4 +17,31 @@ test "a wild pool has four insects, and can be won with three stars" {
 
 test "a seed always grows the same pool, and another seed doesn't" {
   expect grow(7) == grow(7) and grow(7) != grow(8)
+}
+
+type Across = Int where -400 <= it <= 400
+type Height = Int where 280 <= it <= 480
+
+// No jet pushes harder than one that comes straight up at full strength. This tries that push and
+// weaker ones in every direction, which is more than any shot can do.
+test "in any wild pool, what falls stays out of the wood, keeps moving and lands in six seconds" (
+  seed: u32,
+  insect: Insect,
+  x: Across,
+  y: Height,
+) {
+  set_time_limit(120s)
+  var rng = random.new(Int(seed))
+  boughs = [-1.0, 1.0].map(side => random_bough(edit rng, side))
+  perch = Perch { insect, x, y }
+  if boughs.any(bough => bough.touches(perch.place(), 80.0)) { return }
+
+  most_spare = Aim { strength: 100 }.push_after(F64(y) - insect.radius - 5.0) - insect.grip
+  for spare in [1, most_spare / 3, most_spare] {
+    for degrees in -180..180 by 12 {
+      tumble = Tumble(perch, leaning(F64(degrees)), spare, boughs)
+      expect_solid_wood(tumble, insect, boughs)
+      expect_never_stuck(tumble)
+    }
+  }
 }
