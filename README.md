@@ -10,15 +10,10 @@ There are nine pools, from afternoon to night, and then as many random ones as y
 
 The brief doesn't settle these, so each stays as it was built.
 
-1. **Should an insect fall through a bough?** One that's still up after four seconds slips through,
-   so that every one lands. A bough that slopes down to a trunk traps it until then, so that's
-   common: 85% of the falls in The Low Bough, 27% in The Duchess, 20% in The Thicket and 24% in
-   wild pools. Four of the hints rely on it, and the help says only that wood bounces insects.
-   Sloping every bough toward the middle should make it rare, but would change those pools.
-2. **Who eats when several fish could be there before the insect lands?** Now it's the one that
+1. **Who eats when several fish could be there before the insect lands?** Now it's the one that
    gets there first, and the others give up. That decides from 4% of a pool's falls (Hard Shells)
    to 81% (The Duchess). The other reading makes it a dead heat, which would be yours.
-3. **Should a half-eaten supper be kept?** Its stars are, but a reload, Start over or choosing a
+2. **Should a half-eaten supper be kept?** Its stars are, but a reload, Start over or choosing a
    pool ends it without asking, and drops a shot that's still in the air.
 
 ## Playing
@@ -34,6 +29,9 @@ The brief doesn't settle these, so each stays as it was built.
 The sliders do the same. Aim below what you see. An insect flies the way that the jet was going, and
 further the more push there was to spare. The line along the surface has the color of the fish that
 would be first to a splash there, and yours is gold.
+
+Wood is solid. An insect that lands on top of a bough scrambles to its free end, uphill or down, and
+hops off. It bounces off a trunk, the underside of a bough, and any bark that's steeper than 60°.
 
 Eating half of a pool's insects earns a star, eating all of them earns two, and doing that without a
 wasted spit earns three. The browser keeps your best stars for the nine pools, from the moment
@@ -93,19 +91,29 @@ needs Node 22.15 or later, and its page tests need Chromium.
 - Only tested: that a miss's report gives a place where the jet really was, and blames the wood
   only if a bough stopped it.
 
+**A fallen insect never passes through wood, and always reaches the water** (rules/tumble.stet).
+- Proved: a tumble is followed in steps of 1/120 s. It starts at the insect's leaf, then stays
+  between the trunks, and ends on the surface. If the leaf is clear of the pool's boughs, so is the
+  insect's body at every step.
+- Checked on every fall: that it lands within six seconds. Boughs that trapped an insect would make
+  the spit panic, and it's proved that they can't make it hang.
+- Only tested: that no pool has such boughs or a leaf in a bough, that an insect never lies still,
+  and that it doesn't cross wood between two steps. The tests try a spread of shots in the nine
+  pools, and falls in every direction between random wild boughs. The shape of the wood, and how an
+  insect flies, bounces and scrambles, are only tested too.
+
 **Each fallen insect feeds exactly one fish, the first that can reach it** (rules/tumble.stet,
 rules/race.stet, rules/supper.stet).
-- Proved: a tumble starts at the insect's leaf, then stays between the trunks, and ends on the
-  surface. The fish race for that spot, to the nearest millimeter, from where the pool puts them.
+- Proved: the fish race for the spot where the tumble ends, to the nearest millimeter, from where
+  the pool puts them.
 - Proved: a fall adds one meal, for one of the fish in the pool. No other fish could have reached
   the splash in fewer milliseconds, and a dead heat is yours, or else the first listed rival's.
   Every insect is either on its leaf or in one meal, so none is lost or eaten twice.
 - Proved: each millimeter of the line along the surface is given to the fish that would win there.
   The replay has no insect eaten before it has landed and its eater has had time to get there. Only
   then does the canvas write "Gulp!" if it's yours, or "Stolen!" if it isn't.
-- Only tested: how an insect flies and bounces on its way, and that every jet and tumble comes to an
-  end. So is what you see of it all: the jet, the tumbling insect, the fishes' dash, the line's
-  colors, the score and the race times.
+- Only tested: that every jet comes to an end. So is what you see of it all: the jet, the tumbling
+  insect, the fishes' dash, the line's colors, the score and the race times.
 
 **You only aim in the fish's view** (rules/play.stet).
 - Proved: the aim can't be changed, and a spit does nothing, unless the view is fully distorted.
@@ -123,8 +131,8 @@ rules/race.stet, rules/supper.stet).
 
 The proofs about what's painted say which drawing calls are made, and not which pixels result. They
 assume that Stet's page runtime behaves as its model says. A few conditions are checked as the game
-runs, wherever they aren't proved: a pool has an insect, a race has a fish, and a point that's
-refracted is no more than ten meters out or up.
+runs, wherever they aren't proved: a pool has an insect, a race has a fish, a leaf is in the air
+between the trunks, and a point that's refracted is no more than ten meters out or up.
 
 Tests show that each of the nine pools can be won with three stars. A random pool's insects are only
 kept once a winning shot has been found for each. Page tests play by pointer, touch, keys and

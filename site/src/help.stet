@@ -18,7 +18,12 @@ pub view Help(on.close) {
     <h3>"Push has to beat grip"</h3>
     <p>
       "An insect falls only if the jet's push exceeds its grip. It flies the way that the jet was"
-      " going, and further the more push there was to spare. Wood stops jets and bounces insects."
+      " going, and further the more push there was to spare."
+    </p>
+    <h3>"Wood is solid"</h3>
+    <p>
+      "Wood stops jets. An insect that lands on top of a bough scrambles to its free end, and hops"
+      " off. It bounces off any other wood."
     </p>
     <h3>"The first fish there eats"</h3>
     <p>

@@ -50,7 +50,7 @@ test "an insect that's only just knocked off drops close to its leaf" {
   expect outcome_of(aim) is :fell(fall) and fall.push == 81 and 20 < fall.splash < 40
 }
 
-test "a pool's bough bounces the insect, and the race is for where it then lands" {
+test "a pool's bough turns the insect aside, and the race is for where it then lands" {
   // This slopes down toward Pip, and is above the jet but under the spider's way down.
   slope = Wood { from: at(-10.0, 190.0), to: at(120.0, 150.0), radius: 15.0 }
   aim = Aim { position: -15, angle: 21, strength: 52 }

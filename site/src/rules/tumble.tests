@@ -1,3 +1,4 @@
+import ./falls { expect_never_stuck, expect_solid_wood }
 import ./vector { leaning }
 
 const beetle = Perch { insect: :beetle, x: 0, y: 350 }
@@ -20,10 +21,40 @@ test "it bounces back off a trunk" {
   expect Tumble(near_trunk, at(1.0, 0.0), 80, []).splash().x < 300.0
 }
 
-test "it reaches the water even from a level bough" {
-  shelf = Wood { from: at(-200.0, 250.0), to: at(200.0, 250.0), radius: 15.0 }
-  tumble = Tumble(beetle, at(0.0, 1.0), 1, [shelf])
-  expect tumble.splash() == at(0.0, 0.0) and 4.0 < tumble.seconds() < 5.5
+test "it scrambles to a bough's free end and hops off, whether that's level, uphill or down" {
+  side = each(-1.0, 1.0)
+  rise = each(0.0, 100.0, -100.0)
+  bough = Wood { from: at(-200.0 * side, 150.0 - rise), to: at(200.0 * side, 150.0), radius: 15.0 }
+  tumble = Tumble(beetle, at(0.0, -1.0), 1, [bough])
+  expect_solid_wood(tumble, :beetle, [bough])
+
+  // It hops from 30 mm beyond the tip's center, at 150 mm a second, and falls for 0.65 s.
+  expect (tumble.splash().x * side).is_near(324.0, 6.0)
+}
+
+test "it bounces off the underside of a bough" {
+  roof = Wood { from: at(-200.0, 450.0), to: at(200.0, 450.0), radius: 15.0 }
+  tumble = Tumble(beetle, at(0.0, 1.0), 60, [roof])
+  expect_solid_wood(tumble, :beetle, [roof])
+
+  // It meets the roof at 540 mm a second after 0.12 s, and comes away at 380. Had it only stopped
+  // there, it would land after 1.24 s.
+  expect tumble.splash() == at(0.0, 0.0) and tumble.seconds().is_near(0.82, 0.03)
+}
+
+test "it bounces off a stump, which is too steep to hold on to" {
+  stump = Wood { from: at(100.0, 0.0), to: at(130.0, 400.0), radius: 15.0 }
+  tumble = Tumble(beetle, at(1.0, 0.0), 30, [stump])
+  expect_solid_wood(tumble, :beetle, [stump])
+  expect tumble.splash().x < -50.0
+}
+
+test "it climbs out of the corner where a bough meets its trunk" {
+  bough = Wood { from: at(690.0, 60.0), to: at(420.0, 170.0), radius: 15.0 }
+  tumble = Tumble(Perch { ..beetle, x: each(625..=636) }, at(0.0, -1.0), 60, [bough])
+  expect_solid_wood(tumble, :beetle, [bough])
+  expect_never_stuck(tumble)
+  expect tumble.splash().x < 390.0
 }
 
 type Degrees = Int where -180 <= it <= 180
@@ -47,29 +78,8 @@ test "a bough that's close to a trunk can't shove an insect into that trunk" {
   expect tumble.path.all(place => place.x.abs() < 650.0)
 }
 
-test "a sloping bough turns it downhill" {
+test "a bough that slopes down to its free end turns it downhill" {
   side = each(-1.0, 1.0)
   slope = Wood { from: at(-100.0 * side, 250.0), to: at(100.0 * side, 150.0), radius: 15.0 }
   expect Tumble(beetle, at(0.0, -1.0), 1, [slope]).splash().x * side > 200.0
-}
-
-type Across = Int where -690 <= it <= 690
-type Height = Int where 0 <= it <= 700
-type Boughs = List<(Across, Height, Across, Height)> where it.size <= 4
-
-test "it lands within ten seconds, wherever the boughs are" (
-  insect: Insect,
-  degrees: Degrees,
-  spare: Spare,
-  ends: Boughs,
-) {
-  boughs = ends.map(it => {
-    Wood { from: at(F64(it.0), F64(it.1)), to: at(F64(it.2), F64(it.3)), radius: 15.0 }
-  })
-
-  tumble = Tumble(Perch { insect, x: -400, y: 500 }, leaning(F64(degrees)), spare, boughs)
-  expect tumble.seconds() < 10.0
-
-  // It has fallen to the surface, and wasn't just put there.
-  expect tumble.path[tumble.path.size - 2].y < 30.0
 }

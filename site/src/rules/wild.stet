@@ -55,8 +55,7 @@ fn is_fair(perch: Perch, pool: Pool, perches: [Perch]) -> Bool {
   coach.best_opening_at(perch, pool, perches) is some(opening) and opening.leeway >= least_leeway
 }
 
-// It slopes down to the middle or to its trunk. An insect that rolls to the trunk is stuck there
-// until it slips through.
+// It slopes down to the middle or to its trunk, and leaves room for an insect to hop off its tip.
 fn random_bough(edit rng: Rng, side: F64) -> Wood {
   tip = at(side * F64(rng.between(130, 420)), F64(rng.between(170, 240)))
   rise = if rng.chance(0.5) { 130.0 } else { -110.0 }

@@ -1,7 +1,8 @@
 import ./vector { Vector, at }
 
-// A straight piece of trunk or bough with round ends. Wood is all that's solid: it stops a jet and
-// bounces an insect, while both of them go through leaves.
+// A straight piece of trunk or bough with round ends, which grows `from` its root `to` its free
+// end. Wood is all that's solid. Neither a jet nor an insect goes through it, as they do through
+// leaves.
 pub data Wood { from: Vector, to: Vector, radius: F64 }
 
 // A trunk stands at each end of every pool, this far from its middle.
@@ -18,6 +19,9 @@ pub fn Wood.core_near(self, point: Vector) -> Vector {
   along = @to - @from
   @from + along * ((point - @from).dot(along) / along.dot(along)).clamp(0.0, 1.0)
 }
+
+// The direction straight out from the wood to `point`.
+pub fn Wood.outward(self, point: Vector) -> Vector { (point - @core_near(point)).direction() }
 
 pub fn Wood.touches(self, point: Vector, margin: F64) -> Bool {
   reach = @radius + margin
