@@ -123,7 +123,14 @@ fn paint_loose_insect(pen: Pen, sight: Lens, shot: Shot, now: F64) {
   place = replay.loose_insect(shot, now) else return
   airborne = min(now - replay.impact(shot), fall.tumble.seconds())
   through(pen, sight, place, () => {
-    pen.rotate(airborne * (if shot.aim.angle < 0 { 8.0 } else { -8.0 }))
+    // It spins in the air, and runs head first along a bough.
+    pen.rotate(
+      if fall.tumble.scrambling_at(airborne) is some(way) {
+        -way.lean().to_radians()
+      } else {
+        airborne * (if shot.aim.angle < 0 { 8.0 } else { -8.0 })
+      }
+    )
     insects.paint(pen, fall.perch.insect, (now * 35.0).sin() * 2.0)
   })
 }

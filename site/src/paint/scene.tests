@@ -1,6 +1,6 @@
 import test_tabs { BrowserTab, TestColor, wait }
 import ../pixels { colors_now }
-import ../player { open_game, set_aim, wait_for_turn }
+import ../player { open_game, set_aim, visit_pool, wait_for_turn }
 import ../rules/jet { Aim }
 import ../rules/pools
 
@@ -37,6 +37,29 @@ test "an insect that's knocked off is drawn along its tumble, at one place in ea
     wait(250ms)
     expect places.map(place => shows_fly(tab, place)) == List.filled_by(4, i => i == frame)
     expect not shows_fly(tab, fall.perch.place())
+  }
+}
+
+// A fly's eyes are the only red on it.
+fn is_red(color: TestColor) -> Bool { color.r > 180 and color.g < 90 }
+
+test "an insect on a bough is drawn head first, on its way to the free end" {
+  set_time_limit(120s)
+
+  // This knocks The Low Bough's left fly onto the left bough, which rises to the right by 9°.
+  aim = Aim { position: 12, angle: -38, strength: 60 }
+  shot = Shot(aim, pools.all[1], pools.all[1].perches)
+  :fell(fall) = shot.outcome else panic("it didn't fall")
+  tab = open_game()
+  visit_pool(tab, "The Low Bough")
+  set_aim(tab, aim.position, aim.angle, aim.strength)
+  tab.click("Spit")
+  wait(2500ms)
+  for now in [2.75, 3.0] {
+    wait(250ms)
+    fly = fall.tumble.place_at(now - replay.impact(shot))
+    expect fly.y.is_near(130.0 + (fly.x + 690.0) * 0.16 + 29.0, 1.0)
+    expect colors_now(tab, [fly + at(15.0, 7.5), fly + at(16.6, -2.4)]).all(is_red)
   }
 }
 

@@ -17,8 +17,8 @@ const scrambling_speed = 400.0
 // A hop is too short to reach another bough, so no insect can go back and forth between two.
 const hopping_speed = 150.0
 
-// Where the insect is at each step.
-pub type Tumble { pub readonly path: List<Vector> }
+// Where the insect is at each step, and the steps at which it has hold of a bough.
+pub type Tumble { pub readonly path: List<Vector>, on_bough: List<Int> }
   claim @path.size >= 2
   // It ends as soon as it's on the surface, and it stays between the trunks.
   claim @path[@path.size - 1].y == 0.0
@@ -41,6 +41,12 @@ pub fn Tumble.place_at(self, seconds: F64) -> Vector {
   @path[before].toward(@path[before + 1], steps - F64(before))
 }
 
+// The way that the insect is going, if it's scrambling along a bough.
+pub fn Tumble.scrambling_at(self, seconds: F64) -> Vector? {
+  step = (seconds / step_seconds).floor().to_int_clamped(0, @path.size - 2)
+  if @on_bough.has(step) { @path[step + 1] - @path[step] } else { none }
+}
+
 // The insect sets off the way that the jet was going, and faster the more push there was to spare.
 pub fn Tumble.new(perch: Perch, direction: Vector, spare_push: Int, boughs: [Wood]) -> Tumble {
   require -650 < perch.x < 650, perch.y > 0
@@ -50,7 +56,7 @@ pub fn Tumble.new(perch: Perch, direction: Vector, spare_push: Int, boughs: [Woo
 
   speed = least_speed + F64(spare_push) * perch.insect.kick
   var body = Body { insect: perch.insect, place: perch.place(), velocity: direction * speed }
-  var path: List<Vector> = [body.place]
+  var path: List<Vector> = [body.place], on_bough = List<Int>()
   loop {
     invariant is_in_pool(body.place) and body.insect == perch.insect
     invariant if is_clear_of(boughs, perch.place(), perch.insect) {
@@ -61,8 +67,9 @@ pub fn Tumble.new(perch: Perch, direction: Vector, spare_push: Int, boughs: [Woo
     // Wood is solid, so a pool mustn't have boughs that make a cup, or a free end that's walled in.
     if path.size > most_steps { panic("these boughs trap an insect") }
     body.step(boughs)
+    if body.foothold is not none { on_bough.push(path.size) }
     path.push(body.place)
-    if body.place.y == 0.0 { return Tumble { path } }
+    if body.place.y == 0.0 { return Tumble { path, on_bough } }
   }
 }
 

@@ -32,6 +32,14 @@ test "it scrambles to a bough's free end and hops off, whether that's level, uph
   expect (tumble.splash().x * side).is_near(324.0, 6.0)
 }
 
+test "it's scrambling from when it lands on a bough until it hops off" {
+  // It lands after 0.34 s, and has 200 mm to run at 400 a second before it goes round the tip.
+  shelf = Wood { from: at(200.0, 250.0), to: at(-200.0, 250.0), radius: 15.0 }
+  tumble = Tumble(beetle, at(0.0, -1.0), 1, [shelf])
+  expect [0.0, 0.3, 0.4, 0.8, 1.1, 9.0].map(now => tumble.scrambling_at(now)?.lean().round())
+    == [none, none, -90.0, -90.0, none, none]
+}
+
 test "it bounces off the underside of a bough" {
   roof = Wood { from: at(-200.0, 450.0), to: at(200.0, 450.0), radius: 15.0 }
   tumble = Tumble(beetle, at(0.0, 1.0), 60, [roof])
