@@ -6,16 +6,6 @@ they look. When you spit, the fan unfolds into the true scene, and every fish ra
 
 There are nine pools, from afternoon to night, and then as many random ones as you like.
 
-## Questions for the owner
-
-The brief doesn't settle these, so each stays as it was built.
-
-1. **Who eats when several fish could be there before the insect lands?** Now it's the one that
-   gets there first, and the others give up. That decides from 4% of a pool's falls (Hard Shells)
-   to 81% (The Duchess). The other reading makes it a dead heat, which would be yours.
-2. **Should a half-eaten supper be kept?** Its stars are, but a reload, Start over or choosing a
-   pool ends it without asking, and drops a shot that's still in the air.
-
 ## Playing
 
 | To | Pointer | Keys |
@@ -35,7 +25,15 @@ hops off. It bounces off a trunk, the underside of a bough, and any bark that's 
 
 Eating half of a pool's insects earns a star, eating all of them earns two, and doing that without a
 wasted spit earns three. The browser keeps your best stars for the nine pools, from the moment
-that they're earned. It doesn't keep your place in a supper.
+that they're earned.
+
+## Settled rules
+
+- When several fish could be at the spot before the insect lands, the earliest one eats. It keeps
+  the spot even if it has to wait. That's not a dead heat, since knocking the meal away from the
+  rivals has to matter.
+- A half-eaten supper isn't kept, and its stars are. A supper is only a few shots long, so a reload,
+  Start over or choosing a pool ends it without asking, and drops a shot that's still in the air.
 
 ## Running it
 
@@ -53,8 +51,7 @@ needs Node 22.15 or later, and its page tests need Chromium.
   its light has come.
 - The fish spits with its lips at the surface, so the jet isn't bent. Gravity pulls it down, and its
   push halves over the first meter. Wood stops it, and leaves don't.
-- "The first that can reach it" is the first to get to where the insect will land, even if that fish
-  then has to wait. Each has its own reaction time and speed, and your fish dashes by itself.
+- Each fish has its own reaction time and speed, and yours dashes by itself.
 - The race is timed to the millisecond. A dead heat is yours, or else goes to the rival that the
   pool lists first.
 - A jet that rises above 80 cm is lost in the treetops, and doesn't come back down.

@@ -102,6 +102,13 @@ test "the help lists the keys, and leaves the game as it was" {
   expect not tab.is_visible("Swim left") and readings(tab) == ["10 cm right", "20° right", "30%"]
 }
 
+test "the help says what an insect does on a bough, and who keeps the spot" {
+  tab = open_game()
+  tab.click("How to play")
+  expect tab.has_text(css(".help"), "lands on top of a bough scrambles to its free end")
+  expect tab.has_text(css(".help"), "The first fish there keeps the spot, even if it has to wait")
+}
+
 test "the sound stays off after a reload" {
   tab = open_game()
   tab.click("Turn sound off")

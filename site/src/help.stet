@@ -27,8 +27,9 @@ pub view Help(on.close) {
     </p>
     <h3>"The first fish there eats"</h3>
     <p>
-      "Everyone dashes for the splash, you included. The line along the surface has the color of"
-      " the fish that would get there first, so drop your supper on the gold."
+      "Everyone dashes for the splash, you included. The first fish there keeps the spot, even if"
+      " it has to wait for the insect to land. The line along the surface has the color of the fish"
+      " that would get there first, so drop your supper on the gold."
     </p>
     <div class="wide-only">
       <h3>"Keys"</h3>

@@ -64,6 +64,17 @@ test "a star is kept once it's earned, however you leave the rest of the supper"
   expect total(tab) == ["1 of 27 stars"]
 }
 
+test "a half-eaten supper begins again after a reload" {
+  set_time_limit(120s)
+  tab = open_game()
+  fresh = tab.attribute(css("canvas"), "aria-label")
+  shoot(tab, -31, 0, 50)
+  expect tally(tab) == ["You 1", "Moss 0", "7 spits left"]
+  tab.reload()
+  expect pool_name(tab) == ["First Bite"] and tally(tab) == ["You 0", "Moss 0", "8 spits left"]
+  expect tab.attribute(css("canvas"), "aria-label") == fresh and total(tab) == ["0 of 27 stars"]
+}
+
 test "running out of spits ends the supper, and offers another try" {
   set_time_limit(120s)
   tab = open_game()
