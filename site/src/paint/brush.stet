@@ -3,8 +3,11 @@ import browser
 import math { tau }
 import ../rules/vector { Vector, at }
 import ./lens { Lens }
+import ./tags { Area }
 
 pub type Pen = CanvasRenderingContext2D
+
+pub const shade = "rgb(7 26 36 / 0.68)"
 
 // Makes the canvas so many pixels wide, and returns a pen that's set up to paint the world on it.
 pub fn pen_for(canvas: HTMLCanvasElement, pixels: Int) -> Pen? {
@@ -93,21 +96,37 @@ pub fn stroke_trail(pen: Pen, points: [Vector], color: Str) {
 
 // Writes on a dark tag, which is kept on the canvas, and is large enough to read on a small one.
 pub fn label(pen: Pen, words: Str, center: Vector, color: Str, size: F64 = 1.0) {
-  height = size * max(20.0, 10.0 * lens.width / F64(max(pen.canvas.client_width, 200)))
+  write_in(pen, label_area(pen, words, center, size: size), words, color)
+}
+
+pub fn label_area(pen: Pen, words: Str, center: Vector, size: F64 = 1.0) -> Area {
+  height = size * tags.text_height(pen.canvas.client_width)
+  set_font(pen, height)
+  half = at(pen.measure_text(words).width / 2.0 + height * 0.45, height * tags.half_height)
+  Area {
+    center: at(
+      center.x.clamp(lens.left + half.x, -lens.left - half.x),
+      center.y.clamp(lens.bottom + height, lens.top - height),
+    ),
+    half,
+  }
+}
+
+// Fills the area with a dark tag that has round ends, and keeps the words inside it in any font.
+pub fn write_in(pen: Pen, area: Area, words: Str, color: Str) {
+  height = area.half.y / tags.half_height
   pen.save()
-  pen.font = "600 {height.round()}px system-ui, sans-serif"
-  half = pen.measure_text(words).width / 2.0 + height * 0.45
-  pen.translate(
-    center.x.clamp(lens.left + half, -lens.left - half),
-    center.y.clamp(lens.bottom + height, lens.top - height),
-  )
+  pen.translate(area.center.x, area.center.y)
   pen.scale(1, -1)
   pen.begin_path()
-  pen.round_rect(-half, -height * 0.72, half * 2.0, height * 1.44, height)
-  pen.fill_style = "rgb(7 26 36 / 0.68)"
+  pen.round_rect(-area.half.x, -area.half.y, area.half.x * 2.0, area.half.y * 2.0, height)
+  pen.fill_style = shade
   pen.fill()
+  set_font(pen, height)
   pen.text_align = :center
   pen.fill_style = color
-  pen.fill_text(words, 0, height * 0.34)
+  pen.fill_text(words, 0, height * 0.34, area.half.x * 2.0 - height * 0.5)
   pen.restore()
 }
+
+fn set_font(pen: Pen, height: F64) { pen.font = "600 {height.round()}px system-ui, sans-serif" }

@@ -7,17 +7,18 @@ import ../rules/play { Play }
 import ../rules/pools
 import ../rules/race
 import ../rules/vector { at, leaning }
-import ./brush { Pen, fill_disc, label, stroke_dots, stroke_line }
+import ./brush { Pen, fill_disc, label, stroke_dots, stroke_line, write_in }
 import ./fish
 import ./lens { Lens }
 import ./spray
+import ./tags { Sighting }
 
 const gold = "#ffd45e"
 const shadow = "rgb(7 26 36 / 0.55)"
 
 pub fn paint(pen: Pen, sight: Lens, play: Play, hinted: Perch?) {
   // Each insect's tag gives the grip that a push has to exceed.
-  claim every perch in play.perched() { label(words: "grip {perch.insect.grip}") called }
+  claim every perch in play.perched() { write_in(words: "grip {perch.insect.grip}") called }
 
   if hinted is some(perch) {
     ring = List.filled_by(37, i => sight.see(perch.place()) + leaning(F64(i) * 10.0) * 48.0)
@@ -27,8 +28,12 @@ pub fn paint(pen: Pen, sight: Lens, play: Play, hinted: Perch?) {
 
   if play.last_shot is some(shot) { spray.paint_trail(pen, sight, shot, shot.flight.seconds()) }
 
-  for perch in play.perched() {
-    label(pen, "grip {perch.insect.grip}", sight.see(perch.place()) + at(0.0, 68.0), "#ffffff")
+  insects = play.perched().map(perch => {
+    Sighting { grip: perch.insect.grip, image: sight.see(perch.place()) }
+  })
+
+  for tag in tags.lay_out(insects, tags.text_height(pen.canvas.client_width)) {
+    write_in(pen, tag.area, tag.words, "#ffffff")
   }
 
   paint_arrow(pen, play.aim)
