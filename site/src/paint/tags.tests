@@ -1,3 +1,5 @@
+import test_tabs { css }
+import ../player { open_game }
 import ../rules/insect { Insect, Perch }
 import ../rules/pools
 import ./lens { Lens }
@@ -27,4 +29,91 @@ fn clear_grips(pool_number: Int) -> List<Int> {
 test "on a phone, no tag hides another from the right of The Low Bough or Lanterns" {
   expect clear_grips(1) == [30, 20, 30]
   expect clear_grips(8) == [40, 40, 110, 40, 40]
+}
+
+// The "What you see" badge stays within this, as a test below shows.
+fn badge(canvas_width: Int) -> Area {
+  pixel = 1400.0 / F64(canvas_width)
+  half = at(max(395.0, 64.0 * pixel), max(105.0, 16.0 * pixel)) / 2.0
+  Area { center: at(half.x - 700.0, 780.0 - half.y), half }
+}
+
+// How far a point is from a tag, which is a row of discs.
+fn gap(point: Vector, tag: Tag) -> F64 {
+  Area { center, half } = tag.area
+  spine = half.x - half.y
+  point.distance_to(at(point.x.clamp(center.x - spine, center.x + spine), center.y)) - half.y
+}
+
+fn expect_readable(perches: [Perch], position: Int, canvas_width: Int) {
+  insects = sightings(perches, position)
+  all = tags_of(perches, position, canvas_width)
+  expect all.filter_map(grip_on) == perches.map(perch => perch.insect.grip)
+  for i, tag in all {
+    Area { center, half } = tag.area
+    pixels_high = half.y / 0.72 * F64(canvas_width) / 1400.0
+    expect pixels_high > (if canvas_width < 236 { 8.0 } else { 9.99 })
+
+    // It's on the canvas and above the water, where the fishes' names are, and nothing is over it.
+    expect center.x.abs() + half.x <= 700.0 and half.y <= center.y <= 780.0 - half.y
+    expect not overlap(tag.area, badge(canvas_width))
+    expect all.count(other => overlap(tag.area, other.area)) == 1
+
+    // It's beside its own insect, and clearly further from the rest. A cricket's feelers reach
+    // 44 mm, and no other insect is as large.
+    own = gap(insects[i].image, tag)
+    expect 44.0 < own < 60.0
+    expect insects.count(insect => gap(insect.image, tag) < own * 1.25) == 1
+  }
+}
+
+const smallest_canvas = 192
+
+test "in the nine pools, every grip can be read from every position, on any canvas" {
+  set_time_limit(120s)
+  canvas_width = each(smallest_canvas, 210, 236, 256, 320, 360, 430, 545, 700, 1400)
+  for pool in pools.all {
+    for position in -48..=48 { expect_readable(pool.perches, position, canvas_width) }
+  }
+}
+
+type Height = Int where 280 <= it <= 480
+type Slack = Int where 0 <= it <= 380
+type Wild = (Insect, Height, Slack)
+type CanvasWidth = Int where smallest_canvas <= it <= 900
+
+// A wild pool's insects are at least 140 mm apart, which leaves 380 mm of slack to share out.
+test "so can the grips of any four insects that a wild pool can have" (
+  a: Wild,
+  b: Wild,
+  c: Wild,
+  d: Wild,
+  canvas_width: CanvasWidth,
+) {
+  set_time_limit(120s)
+  perches = List.filled_by(4, i => {
+    (insect, y, slack) = [a, b, c, d].sorted_by(wild => wild.2)[i]
+    Perch { insect, x: -400 + 140 * i + slack, y }
+  })
+
+  for position in -48..=48 by 8 {
+    expect_readable(perches, position, canvas_width)
+    expect_readable(perches, position, smallest_canvas)
+  }
+}
+
+test "from 320 pixels wide, a screen's canvas and badge are as those tests take them"
+    with test_tabs {
+  set_time_limit(120s)
+  tab = open_game()
+  for width in [320, 360, 427, 479, 480, 568, 667, 705, 950, 1280] {
+    for height in [240, 320, 490, 740] {
+      tab.resize(width, height)
+      (canvas, shown) = (tab.bounding_box(css("canvas")), tab.bounding_box(css(".viewpoint")))
+      expect canvas.width >= F64(smallest_canvas)
+      most = badge(canvas.width.to_int_clamped(0, 9999)).half * 2.0 * (canvas.width / 1400.0)
+      expect shown.x + shown.width - canvas.x <= most.x
+      expect shown.y + shown.height - canvas.y <= most.y
+    }
+  }
 }
