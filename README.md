@@ -20,6 +20,10 @@ The sliders do the same. Aim below what you see. An insect flies the way that th
 further the more push there was to spare. The line along the surface has the color of the fish that
 would be first to a splash there, and yours is gold.
 
+While you aim, each insect has a tag that gives its grip and points at it. Where the tags are
+crowded they're just numbers, on whichever side has room. On a tiny screen the pool stays at the
+top, and the panel scrolls under it.
+
 Wood is solid. An insect that lands on top of a bough scrambles to its free end, uphill or down, and
 hops off. It bounces off a trunk, the underside of a bough, and any bark that's steeper than 60°.
 
@@ -120,6 +124,18 @@ rules/race.stet, rules/supper.stet).
 - Only tested: that the pointer, the keys and the sliders set that aim and spit, and that the true
   places aren't described while you aim.
 
+**While you aim, each grip can be read, and is plainly its insect's** (paint/tags.stet).
+- Proved: each insect on its leaf gets a tag with its own grip on it. If the search for room
+  succeeds, each tag is on the canvas and above the water. It's clear of the other tags and of the
+  areas that it was told to avoid, and any other insect is 1.3 times as far from it, or more.
+- Only tested: that the search does succeed, that a tag is clear of its own insect, and that the
+  writing is 10 pixels high, or at least 8 on a canvas that's under 236 wide. The tests try every
+  position in the nine pools, and random wild ones, on canvases from 192 pixels wide. Forty screens
+  from 320 by 240 up are shown to have such a canvas. A window that's lower still may have a
+  smaller one, and if there's no room, each number goes right over its insect.
+- Only tested, by a few pixels: that the tags are drawn there, that the page has them avoid the
+  badge, and that the arrow doesn't cover them.
+
 **Stars** (rules/supper.stet, rules/progress.stet).
 - Proved: a supper has a star or more just when you've eaten at least half of the pool's insects,
   two or more just when you've eaten them all, and three just when every spit also felled one.
@@ -136,7 +152,7 @@ kept once a winning shot has been found for each. Page tests play by pointer, to
 sliders, and read back the words and some of the canvas's pixels. They work out where an image
 should be by hand, or with a ray tracer of their own in pixels.tests. They also check that the pool
 is in sight from the main button in low windows, and that the "What you see" badge hides no insect
-on twelve screens. Which sounds are cued is tested, but not how they sound.
+on fourteen screens. Which sounds are cued is tested, but not how they sound.
 
 ## The code
 

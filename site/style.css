@@ -105,7 +105,13 @@ canvas {
 /* What's laid over a small pool is small too, so that the badge is clear of every insect. */
 
 @container (max-width: 34rem) {
-  .viewpoint { top: 1cqw; left: 1cqw; padding: 0 1.5cqw; font-size: clamp(9px, 3.6cqw, 0.8rem) }
+  .viewpoint {
+    top: 1cqw;
+    left: 1cqw;
+    padding: 0 1.5cqw;
+    font-size: clamp(min(9px, 4.2cqw), 3.6cqw, 0.8rem);
+  }
+
   .viewpoint svg { display: none }
   .ending { top: 0.25rem; padding: 0.4rem 1rem 0.5rem; font-size: 0.85rem }
   .ending h3, .ending .stars { font-size: 1.1rem }
@@ -252,4 +258,23 @@ canvas {
   .panel { padding: 0.75rem 1rem 1.5rem }
   .panel h2 { font-size: 1.2rem }
   .note { order: 1 }
+}
+
+/* On a tiny screen, a pool beside the panel would be too small for the grips to be read, and one
+   above it would scroll away. So it stays at the top, and the panel scrolls under it. */
+
+@media (width < 30rem) and (height < 32rem) {
+  html { scroll-padding-top: 62dvh }
+  .game { grid-template-columns: 100%; padding: 0 }
+  .game > header { height: 3rem; gap: 0; padding: 0 0.25rem 0 0.75rem }
+  h1 { font-size: 1.15rem }
+  main { display: block }
+  canvas, .panel { border-radius: 0 }
+
+  /* The border hides what scrolls past on each side. */
+  .stage {
+    position: sticky;
+    z-index: 1;
+    border-inline: max(0px, 50vw - 40dvh) solid var(--background);
+  }
 }

@@ -146,6 +146,21 @@ test "in any low window, the whole pool is in sight from the main button" {
   }
 }
 
+test "on a tiny screen, the whole pool is in sight from each control, and doesn't cover it" {
+  set_time_limit(120s)
+  tab = open_game()
+  for (width, height) in [(320, 240), (479, 320), (320, 480)] {
+    tab.resize(width, height)
+    for control in ["Spit", "Strength", "Position"] {
+      tab.focus(control)
+      (pool, focused) = (tab.bounding_box(css("canvas")), tab.bounding_box(css(":focus")))
+      expect pool.y >= 0.0 and pool.y + pool.height <= focused.y
+      expect focused.y + focused.height <= F64(height)
+      expect not tab.overflows_horizontally(css("html"))
+    }
+  }
+}
+
 test "nothing that a player does at random breaks the page" {
   set_time_limit(120s)
   open_game().run_random_steps(60)

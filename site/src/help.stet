@@ -17,8 +17,8 @@ pub view Help(on.close) {
     </p>
     <h3>"Push has to beat grip"</h3>
     <p>
-      "An insect falls only if the jet's push exceeds its grip. It flies the way that the jet was"
-      " going, and further the more push there was to spare."
+      "An insect falls only if the jet's push exceeds its grip, which is the number beside it. It"
+      " flies the way that the jet was going, and further the more push there was to spare."
     </p>
     <h3>"Wood is solid"</h3>
     <p>

@@ -6,9 +6,11 @@ import ./paint/backdrop { Backdrop }
 import ./paint/brush
 import ./paint/lens
 import ./paint/scene
+import ./paint/tags { Area }
 import ./results { Ending }
 import ./rules/handle
 import ./rules/report
+import ./rules/vector { at }
 
 // A drag that starts in the air aims, and one that starts in the water swims. The fish stays
 // `offset` to the right of the pointer, so that it doesn't jump when it's taken by the tail.
@@ -91,6 +93,19 @@ fn animate(canvas: HTMLCanvasElement) {
     pen = brush.pen_for(canvas, pixels.round().to_int_clamped(4, 2400)) else return
     is_calm = Window.matches_media("(prefers-reduced-motion: reduce)")
     time = if is_calm { 0.0 } else { now / 1000.0 }
-    scene.paint_frame(pen, edit scenery, game.play, game.hint?.perch, time)
+    scene.paint_frame(pen, edit scenery, game.play, game.hint?.perch, badge_area(canvas), time)
+  }
+}
+
+// The part of the world that's under the badge. The page rounds its box to whole pixels, so this
+// adds one all round.
+fn badge_area(canvas: HTMLCanvasElement) -> Area {
+  badge = document.query_selector("p.viewpoint") else return Area {}
+  width = F64(max(canvas.client_width, 1))
+  size = at(F64(badge.offset_width), F64(badge.offset_height))
+  middle = at(F64(badge.offset_left), F64(badge.offset_top)) + size / 2.0
+  Area {
+    center: lens.world_point(middle.x, middle.y, width),
+    half: (size / 2.0 + at(1.0, 1.0)) * (lens.width / width),
   }
 }

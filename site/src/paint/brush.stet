@@ -96,13 +96,13 @@ pub fn stroke_trail(pen: Pen, points: [Vector], color: Str) {
 
 // Writes on a dark tag, which is kept on the canvas, and is large enough to read on a small one.
 pub fn label(pen: Pen, words: Str, center: Vector, color: Str, size: F64 = 1.0) {
-  write_in(pen, label_area(pen, words, center, size: size), words, color)
+  height = size * tags.text_height(pen.canvas.client_width)
+  write_in(pen, label_area(pen, words, center, height), words, color, height)
 }
 
-pub fn label_area(pen: Pen, words: Str, center: Vector, size: F64 = 1.0) -> Area {
-  height = size * tags.text_height(pen.canvas.client_width)
+pub fn label_area(pen: Pen, words: Str, center: Vector, height: F64) -> Area {
   set_font(pen, height)
-  half = at(pen.measure_text(words).width / 2.0 + height * 0.45, height * tags.half_height)
+  half = at(pen.measure_text(words).width / 2.0 + height * 0.45, height * 0.72)
   Area {
     center: at(
       center.x.clamp(lens.left + half.x, -lens.left - half.x),
@@ -113,8 +113,7 @@ pub fn label_area(pen: Pen, words: Str, center: Vector, size: F64 = 1.0) -> Area
 }
 
 // Fills the area with a dark tag that has round ends, and keeps the words inside it in any font.
-pub fn write_in(pen: Pen, area: Area, words: Str, color: Str) {
-  height = area.half.y / tags.half_height
+pub fn write_in(pen: Pen, area: Area, words: Str, color: Str, height: F64) {
   pen.save()
   pen.translate(area.center.x, area.center.y)
   pen.scale(1, -1)

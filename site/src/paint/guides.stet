@@ -7,18 +7,22 @@ import ../rules/play { Play }
 import ../rules/pools
 import ../rules/race
 import ../rules/vector { at, leaning }
-import ./brush { Pen, fill_disc, label, stroke_dots, stroke_line, write_in }
+import ./brush { Pen, fill_disc, fill_shape, label, label_area, stroke_dots, stroke_line, write_in }
 import ./fish
 import ./lens { Lens }
 import ./spray
-import ./tags { Sighting }
+import ./tags { Area, Sighting, Tag }
 
 const gold = "#ffd45e"
 const shadow = "rgb(7 26 36 / 0.55)"
 
-pub fn paint(pen: Pen, sight: Lens, play: Play, hinted: Perch?) {
+// `badge` is the part of the canvas that the page covers.
+pub fn paint(pen: Pen, sight: Lens, play: Play, hinted: Perch?, badge: Area) {
   // Each insect's tag gives the grip that a push has to exceed.
-  claim every perch in play.perched() { write_in(words: "grip {perch.insect.grip}") called }
+  claim every perch in play.perched() {
+    write_in(words: "grip {perch.insect.grip}") called
+      or write_in(words: "{perch.insect.grip}") called
+  }
 
   if hinted is some(perch) {
     ring = List.filled_by(37, i => sight.see(perch.place()) + leaning(F64(i) * 10.0) * 48.0)
@@ -28,19 +32,35 @@ pub fn paint(pen: Pen, sight: Lens, play: Play, hinted: Perch?) {
 
   if play.last_shot is some(shot) { spray.paint_trail(pen, sight, shot, shot.flight.seconds()) }
 
+  paint_arrow(pen, play.aim)
+  height = tags.text_height(pen.canvas.client_width)
+  var taken: List<Area> = [badge]
+  if play.shown.pool.name == pools.all[0].name and play.last_shot is none and play.aim == Aim {} {
+    prompt = "Drag up here to aim"
+    area = label_area(pen, prompt, handle.place(play.aim) - at(0.0, 130.0), height)
+    write_in(pen, area, prompt, gold, height)
+    taken.push(area)
+    label(pen, "Drag down here to swim", at(-340.0, -130.0), gold)
+  }
+
+  // The grips are painted last, so that nothing is drawn over them.
   insects = play.perched().map(perch => {
     Sighting { grip: perch.insect.grip, image: sight.see(perch.place()) }
   })
 
-  for tag in tags.lay_out(insects, tags.text_height(pen.canvas.client_width)) {
-    write_in(pen, tag.area, tag.words, "#ffffff")
+  for tag in tags.lay_out(insects, height, taken) {
+    paint_pointer(pen, tag)
+    write_in(pen, tag.area, tag.words, "#ffffff", tag.text_height)
   }
+}
 
-  paint_arrow(pen, play.aim)
-  if play.shown.pool.name == pools.all[0].name and play.last_shot is none and play.aim == Aim {} {
-    label(pen, "Drag up here to aim", handle.place(play.aim) - at(0.0, 130.0), gold)
-    label(pen, "Drag down here to swim", at(-340.0, -130.0), gold)
-  }
+// A tag points at its insect, as a speech bubble does.
+fn paint_pointer(pen: Pen, tag: Tag) {
+  image = tag.insect.image
+  out = (tag.core_near(image) - image).direction()
+  base = image + out * (tag.gap_to(image) + 1.0)
+  across = at(out.y, -out.x) * (tag.area.half.y * 0.45)
+  fill_shape(pen, [base - across, image + out * 33.0, base + across], brush.shade)
 }
 
 fn paint_arrow(pen: Pen, aim: Aim) {

@@ -49,7 +49,7 @@ test "the badge hides no insect, on any screen or from anywhere in the pool" wit
   tab = open_game()
   for (across, down) in [
     (320, 568), (390, 664), (500, 900), (768, 1024), (568, 320), (667, 375), (844, 390), (720, 700),
-    (932, 430), (960, 500), (1024, 560), (1280, 800),
+    (932, 430), (960, 500), (1024, 560), (1280, 800), (320, 240), (480, 320),
   ] {
     tab.resize(across, down)
     corner = badge_corner(tab)

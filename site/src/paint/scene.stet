@@ -13,6 +13,7 @@ import ./insects
 import ./lens { Lens }
 import ./sky
 import ./spray
+import ./tags { Area }
 import ./traces
 
 fn lens_of(play: Play) -> Lens {
@@ -23,15 +24,22 @@ fn lens_of(play: Play) -> Lens {
 }
 
 // `time` is in seconds, and only drives idle motion such as fins and bubbles.
-pub fn paint_frame(pen: Pen, edit scenery: Backdrop, play: Play, hinted: Perch?, time: F64) {
+pub fn paint_frame(
+  pen: Pen,
+  edit scenery: Backdrop,
+  play: Play,
+  hinted: Perch?,
+  badge: Area,
+  time: F64,
+) {
   // The scenery is seen through the same lens as all that moves.
   claim before Backdrop.paint(_, _, _, used) { identical(used, lens_of(play)) }
 
   scenery.paint(pen, play.shown.pool, lens_of(play))
-  paint(pen, play, hinted, time)
+  paint(pen, play, hinted, badge, time)
 }
 
-fn paint(pen: Pen, play: Play, hinted: Perch?, time: F64) {
+fn paint(pen: Pen, play: Play, hinted: Perch?, badge: Area, time: F64) {
   // Nothing has a lens of its own, and what shows the true scene isn't painted while you aim.
   claim before Lens.see(used, _) { identical(used, lens_of(play)) }
   claim if play.phase == :aiming { traces.paint never called and spray.paint never called }
@@ -58,7 +66,7 @@ fn paint(pen: Pen, play: Play, hinted: Perch?, time: F64) {
 
   paint_fishes(pen, play, time)
   if play.phase is :aiming | :diving {
-    faded(pen, sight.distortion.powi(4), () => guides.paint(pen, sight, play, hinted))
+    faded(pen, sight.distortion.powi(4), () => guides.paint(pen, sight, play, hinted, badge))
   }
 }
 

@@ -1,5 +1,6 @@
-import test_tabs { css }
-import ../player { open_game }
+import test_tabs { BrowserTab, TestColor, css }
+import ../pixels { colors_at }
+import ../player { open_game, set_aim, visit_pool }
 import ../rules/insect { Insect, Perch }
 import ../rules/pools
 import ./lens { Lens }
@@ -10,7 +11,7 @@ fn sightings(perches: [Perch], position: Int) -> List<Sighting> {
 }
 
 fn tags_of(perches: [Perch], position: Int, canvas_width: Int) -> List<Tag> {
-  lay_out(sightings(perches, position), text_height(canvas_width))
+  lay_out(sightings(perches, position), text_height(canvas_width), [badge(canvas_width)])
 }
 
 fn overlap(one: Area, other: Area) -> Bool {
@@ -51,8 +52,9 @@ fn expect_readable(perches: [Perch], position: Int, canvas_width: Int) {
   expect all.filter_map(grip_on) == perches.map(perch => perch.insect.grip)
   for i, tag in all {
     Area { center, half } = tag.area
-    pixels_high = half.y / 0.72 * F64(canvas_width) / 1400.0
+    pixels_high = tag.text_height * F64(canvas_width) / 1400.0
     expect pixels_high > (if canvas_width < 236 { 8.0 } else { 9.99 })
+    expect half.y * 2.0 > tag.text_height
 
     // It's on the canvas and above the water, where the fishes' names are, and nothing is over it.
     expect center.x.abs() + half.x <= 700.0 and half.y <= center.y <= 780.0 - half.y
@@ -62,7 +64,7 @@ fn expect_readable(perches: [Perch], position: Int, canvas_width: Int) {
     // It's beside its own insect, and clearly further from the rest. A cricket's feelers reach
     // 44 mm, and no other insect is as large.
     own = gap(insects[i].image, tag)
-    expect 44.0 < own < 60.0
+    expect 44.0 < own < 90.0
     expect insects.count(insect => gap(insect.image, tag) < own * 1.25) == 1
   }
 }
@@ -74,6 +76,25 @@ test "in the nine pools, every grip can be read from every position, on any canv
   canvas_width = each(smallest_canvas, 210, 236, 256, 320, 360, 430, 545, 700, 1400)
   for pool in pools.all {
     for position in -48..=48 { expect_readable(pool.perches, position, canvas_width) }
+  }
+}
+
+fn wild_row(insect: Insect, heights: [Int]) -> List<Perch> {
+  List.filled_by(4, i => Perch { insect, x: -400 + 140 * i, y: heights[i] })
+}
+
+test "there's room for an insect that's hemmed in by the badge, and for a close row of beetles" {
+  for position in -48..=48 {
+    expect_readable(wild_row(:cricket, [463, 398, 280, 280]), position, smallest_canvas)
+    expect_readable(wild_row(:beetle, [280, 320, 345, 360]), position, smallest_canvas)
+  }
+}
+
+test "a tag is in full and right over its insect while they all have room for that" {
+  expect tags_of(pools.all[0].perches, 0, 880).map(tag => tag.words)
+    == ["grip 30", "grip 20", "grip 30"]
+  for tag in tags_of(pools.all[0].perches, 0, 880) {
+    expect tag.area.center.distance_to(tag.insect.image + at(0.0, 68.4)) < 0.01
   }
 }
 
@@ -116,4 +137,45 @@ test "from 320 pixels wide, a screen's canvas and badge are as those tests take 
       expect shown.y + shown.height - canvas.y <= most.y
     }
   }
+}
+
+// The colors along a line through a tag's writing.
+fn row_through(tab: BrowserTab, tag: Tag) -> List<TestColor> {
+  Area { center, half } = tag.area
+  colors_at(tab, List.filled_by(31, i => center + at(half.x * F64(i - 15) / 17.0, 0.0)))
+}
+
+// White writing, with the dark tag at each end of it.
+fn is_written(row: [TestColor]) -> Bool {
+  row.count(color => min(color.r, color.b) > 200) >= 3 and row[0].g < 110 and row[30].g < 110
+}
+
+test "on a phone, each of those tags is drawn where it was laid out" with test_tabs {
+  set_time_limit(120s)
+  pool = pools.all[each(1, 8)]
+  tab = open_game()
+  tab.resize(360, 740, pixel_ratio: 2.0)
+  visit_pool(tab, pool.name)
+  set_aim(tab, 48, 0, 50)
+  for tag in tags_of(pool.perches, 48, 360) { expect is_written(row_through(tab, tag)) }
+}
+
+test "the page keeps The Thicket's spider's tag out from under the real badge" with test_tabs {
+  set_time_limit(120s)
+  thicket = pools.all[7]
+  tab = open_game()
+  tab.resize(480, 320, pixel_ratio: 2.0)
+  visit_pool(tab, thicket.name)
+  set_aim(tab, 48, 0, 50)
+  careless = lay_out(sightings(thicket.perches, 48), text_height(192), [])[0]
+  expect not is_written(row_through(tab, careless))
+  expect is_written(row_through(tab, tags_of(thicket.perches, 48, 192)[0]))
+}
+
+test "the aiming arrow doesn't cover a grip" with test_tabs {
+  // The handle is at a height of 366 mm, which is behind the tag of the fly that's right overhead.
+  tab = open_game()
+  set_aim(tab, -31, 0, 51)
+  row = row_through(tab, tags_of(pools.all[0].perches, -31, 880)[0])
+  expect is_written(row) and not row.has(pixels.gold)
 }
