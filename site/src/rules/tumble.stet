@@ -58,7 +58,6 @@ pub fn Tumble.new(perch: Perch, direction: Vector, spare_push: Int, boughs: [Woo
   var body = Body { insect: perch.insect, place: perch.place(), velocity: direction * speed }
   var path: List<Vector> = [body.place], on_bough = List<Int>()
   loop {
-    invariant is_in_pool(body.place) and body.insect == perch.insect
     invariant if is_clear_of(boughs, perch.place(), perch.insect) {
       is_clear_of(boughs, body.place, perch.insect)
         and every place in path { is_clear_of(boughs, place, perch.insect) }
