@@ -26,6 +26,7 @@ top, and the panel scrolls under it.
 
 Wood is solid. An insect that lands on top of a bough scrambles to its free end, uphill or down, and
 hops off. It bounces off a trunk, the underside of a bough, and any bark that's steeper than 60°.
+The elbow of The Thicket's stump counts as a free end too.
 
 Eating half of a pool's insects earns a star, eating all of them earns two, and doing that without a
 wasted spit earns three. The browser keeps your best stars for the nine pools, from the moment
@@ -159,7 +160,8 @@ on fourteen screens. Which sounds are cued is tested, but not how they sound.
 It's all in site/src.
 
 - rules/ has the physics, the pools and the turn of play. It has no vars or views.
-- paint/ draws on the canvas. Whatever is above the water goes through paint/lens.stet.
+- paint/ draws on the canvas. Whatever is above the water goes through paint/lens.stet, and
+  paint/tags.stet finds room for the grips.
 - game.stet has the state, and the other files beside it are the views, the keys and the sound.
 
 The page uses Stet's look, icons, dialogs, tooltips and shortcuts. It leaves out extra/data_table,
