@@ -4,7 +4,8 @@ A game on a 2D canvas. You're an archerfish, and you knock insects off leaves wi
 But the surface bends light, so the sky is folded into a fan above you and the insects aren't where
 they look. When you spit, the fan unfolds into the true scene, and every fish races for the splash.
 
-There are nine pools, from afternoon to night, and then as many random ones as you like.
+There are fifteen pools in two evenings, and as many random ones as you like. In the second evening,
+the pool watches you.
 
 ## Playing
 
@@ -29,8 +30,28 @@ hops off. It bounces off a trunk, the underside of a bough, and any bark that's 
 The elbow of The Thicket's stump counts as a free end too.
 
 Eating half of a pool's insects earns a star, eating all of them earns two, and doing that without a
-wasted spit earns three. The browser keeps your best stars for the nine pools, from the moment
-that they're earned.
+wasted spit earns three. The browser keeps your best stars for the fifteen pools, from the
+moment that they're earned. The random pools keep none.
+
+## The second evening
+
+Pools 10 to 15 answer back, and so does a wary pool, which is a random one with four wary insects.
+Next pool goes from Lanterns to The Watchers, from pool 15 to a wary pool, and from a random pool to
+another of its kind.
+
+**Wary insects.** A wary insect is braced while you're less than 20 cm to the left or right of its
+true place. Its grip is then 200, which no push exceeds, so striking it wastes the spit. From 20 cm
+or more it has its usual grip. That's judged from where you spit, and holds for the whole shot.
+
+**Rivals that creep.** After every fall, whoever ate, each waiting rival moves its post 15 cm toward
+the splash, or to the splash if that's nearer. It swims there as you dive, and races from there next
+time. Sly follows you as before. A spit that fells nothing moves nobody, and Start over puts
+everyone back. Rivals may share a post, and in every pool their names move apart to stay readable.
+
+**Hints look ahead.** A hint goes by the braces and the present posts, and is dropped when a post
+moves. From a fresh supper, following the hints with the right angles earns three stars. If it finds
+no way to win all that's left, it offers one insect. If it finds none, it says so and suggests Start
+over. Neither a hint nor finding a pool should take over two seconds.
 
 ## Settled rules
 
