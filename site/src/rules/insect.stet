@@ -1,3 +1,4 @@
+import ./jet { Position }
 import ./vector { Vector, at }
 
 // A grip is in millinewtons, like the jet's push. An insect that's knocked off flies faster by
@@ -12,6 +13,27 @@ pub table Insect | label: Str | grip: Int | radius: F64 | kick: F64 | drag: F64 
 }
 
 // An insect on its leaf.
-pub data Perch { insect: Insect, x: Int, y: Int }
+pub data Perch { insect: Insect, x: Int, y: Int, is_wary: Bool = false }
 
 pub fn Perch.place(self) -> Vector { at(F64(@x), F64(@y)) }
+
+// A wary insect braces itself while you're less than so many centimeters to its left or right.
+pub const bracing_distance = 20
+pub const braced_grip = 200
+
+pub type Stance = ordinary | wary | braced
+
+pub fn Perch.stance(self, position: Position) -> Stance {
+  claim (result == :ordinary) == not @is_wary
+  claim (result == :braced) == (@is_wary and @x - 200 < position * 10 < @x + 200)
+
+  if not @is_wary { return :ordinary }
+  if (@x - position * 10).abs() < bracing_distance * 10 { :braced } else { :wary }
+}
+
+// The grip that a jet meets if you spit from `position`.
+pub fn Perch.grip(self, position: Position) -> Int {
+  claim result == if @stance(position) == :braced { 200 } else { @insect.grip }
+
+  if @stance(position) == :braced { braced_grip } else { @insect.grip }
+}

@@ -1,5 +1,5 @@
 // What came of a shot, in words.
-import ./insect { Perch }
+import ./insect { Perch, bracing_distance }
 import ./jet { Aim }
 import ./optics
 import ./race { Fish }
@@ -14,23 +14,29 @@ pub data Finish { key fish: Fish, ms: Int }
 pub fn of(shot: Shot) -> Report {
   match shot.outcome {
     :fell(fall) => of_fall(shot, fall)
-    :held(perch, push) => Report {
-      headline: "The {perch.insect.label} held on",
-      sentences: [
-        "Your push of {push} didn't exceed its grip of {perch.insect.grip}. Spit harder, or from"
-          + " nearer.",
-      ],
-    }
+    :held(perch, push) => of_hold(shot.aim, perch, push)
     :missed | :blocked => of_miss(shot)
   }
 }
 
+fn of_hold(aim: Aim, perch: Perch, push: Int) -> Report {
+  pushed = "Your push of {push} didn't exceed its grip of {perch.grip(aim.position)}."
+  words = match perch.stance(aim.position) {
+    :ordinary => "{pushed} Spit harder, or from nearer."
+    :wary => "{pushed} Spit harder, or from nearer, but stay {bracing_distance} cm to its side."
+    :braced => "It saw you and braced. {pushed} No push can, so swim further to one side."
+  }
+
+  Report { headline: "The {perch.insect.label} held on", sentences: [words] }
+}
+
 fn of_fall(shot: Shot, fall: Fall) -> Report {
   insect = fall.perch.insect
+  grip = fall.perch.grip(shot.aim.position)
   eater = fall.eater.fish
   Report {
     headline: "{eater.label} {if eater == :you { "ate" } else { "stole" }} the {insect.label}",
-    sentences: ["Your push of {fall.push} broke its grip of {insect.grip}, and the race was on."],
+    sentences: ["Your push of {fall.push} broke its grip of {grip}, and the race was on."],
     race: shot.swimmers
       .map(swimmer => Finish { fish: swimmer.fish, ms: swimmer.arrival_ms(fall.splash) })
       .sorted_by(finish => finish.ms),

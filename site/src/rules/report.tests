@@ -56,6 +56,24 @@ test "a weak hit gives the push and the grip" {
   }
 }
 
+fn report_on_wary_beetle(aim: Aim) -> List<Text> {
+  of(Shot(aim, pools.all[0], [Perch { ..beetle, is_wary: true }])).sentences
+}
+
+test "a hit on a braced insect says to swim aside, and not to spit harder" {
+  expect report_on_wary_beetle(Aim { position: -20, strength: 50 }) == [
+    "It saw you and braced. Your push of 80 didn't exceed its grip of 200. No push can, so swim"
+      + " further to one side.",
+  ]
+}
+
+test "a weak hit on a wary insect doesn't send you so near that it braces" {
+  expect report_on_wary_beetle(Aim { position: 10, angle: -38, strength: 50 }) == [
+    "Your push of 75 didn't exceed its grip of 110. Spit harder, or from nearer, but stay 20 cm to"
+      + " its side.",
+  ]
+}
+
 test "a fall lists the fish in the order that they arrive" {
   // Pip has 130 mm to go at 190 a second, you have 90 at 330, and Duchess has 250 at 700.
   report = report_on(Aim { position: -20, strength: 100 })

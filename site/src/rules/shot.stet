@@ -19,8 +19,12 @@ pub type Shot {
   pub readonly outcome: Outcome,
 }
   // An insect that's struck falls if the push exceeds its grip, and not otherwise.
-  claim if @outcome is :fell(fall) { fall.push > fall.perch.insect.grip }
-  claim if @outcome is :held(perch, push) { push <= perch.insect.grip }
+  claim if @outcome is :fell(fall) { fall.push > fall.perch.grip(@aim.position) }
+  claim if @outcome is :held(perch, push) { push <= perch.grip(@aim.position) }
+  // No spit from less than 20 cm to its side ever fells a wary insect.
+  claim if @outcome is :fell(fall) and fall.perch.is_wary {
+    (fall.perch.x - @aim.position * 10).abs() >= 200
+  }
   // It tumbles from its leaf, and the fish race for where that ends, to the nearest millimeter.
   claim if @outcome is :fell(fall) { is_from_leaf_to_splash(fall) }
   // It feeds one of the fish that are there, and no other could have reached it sooner.
@@ -44,11 +48,11 @@ pub fn Shot.new(aim: Aim, pool: Pool, perched: [Perch]) -> Shot {
   outcome: Outcome = match flight.ending {
     :nothing => :missed
     :wood => :blocked
-    :insect(index, push) if push <= perched[index].insect.grip => :held(perched[index], push)
+    :insect(index, push) if push <= perched[index].grip(aim.position) => :held(perched[index], push)
     :insect(index, push) => {
       perch = perched[index]
       direction = aim.jet_velocity(flight.seconds()).direction()
-      tumble = Tumble(perch, direction, push - perch.insect.grip, pool.boughs)
+      tumble = Tumble(perch, direction, push - perch.grip(aim.position), pool.boughs)
       splash = nearest_millimeter(tumble.splash().x)
       :fell(Fall { perch, push, tumble, splash, eater: race.winner(swimmers, splash) })
     }

@@ -1,3 +1,4 @@
+import ./insect { Insect }
 import ./pool { Rival }
 import ./wood { Wood }
 
@@ -65,4 +66,28 @@ test "an insect flies the way that the jet was going when it struck, and not the
   shot = Shot(Aim { position: -48, angle: 60, strength: 25 }, test_pool, [moth])
   :fell(fall) = shot.outcome else panic("it didn't fall")
   expect (fall.tumble.path[1] - moth.place()).lean().is_near(84.0, 3.0)
+}
+
+const wary_spider = Perch { ..spider, is_wary: true }
+
+test "a wary insect is braced from under 20 cm to its side, and not from exactly 20" {
+  expect [-21, -20, -19, 0, 19, 20].map(position => wary_spider.grip(position))
+    == [80, 80, 200, 200, 200, 80]
+  expect [-20, -19, 20, 21].map(position => Perch { ..wary_spider, x: 1 }.stance(position))
+    == [:wary, :braced, :braced, :wary]
+  expect spider.stance(0) == :ordinary and spider.grip(0) == 80
+}
+
+test "a braced insect holds on against the hardest push there is" {
+  // It's so low that the jet has lost nothing.
+  low = Perch { insect: each(Insect.all), x: 0, y: 10, is_wary: true }
+  expect Shot(Aim { strength: 100 }, test_pool, [low]).outcome is :held(_, 198..=200)
+}
+
+test "a wary insect that isn't braced falls just as an ordinary one does" {
+  aim = Aim { position: -20, angle: 28, strength: 70 }
+  :fell(ordinary) = outcome_of(aim) else panic("it didn't fall")
+  expect Shot(aim, test_pool, [wary_spider]).outcome
+    == :fell(Fall { ..ordinary, perch: wary_spider })
+  expect Shot(Aim { ..aim, position: -19 }, test_pool, [wary_spider]).outcome is :held(_, _)
 }
