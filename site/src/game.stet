@@ -80,7 +80,7 @@ fn record_stars() {
 
 pub fn set_aim(aim: Aim) { @play.set_aim(aim) }
 pub fn dive() { @play.dive() }
-pub fn start_over() { sit_down(@play.shown.pool) }
+pub fn start_over() { sit_down(@play.shown.fresh_pool) }
 
 pub fn visit(number: Int) {
   @pool_number = number

@@ -56,7 +56,7 @@ fn paint(pen: Pen, play: Play, hinted: Perch?, badge: Area, time: F64) {
   sight = lens_of(play)
   if sight.distortion > 0.0 { paint_reflections(pen, sight, play, time) }
   paint_bubbles(pen, time)
-  guides.paint_territories(pen, play.shown.pool.swimmers(play.aim.position))
+  guides.paint_territories(pen, play.swimmers())
   paint_perched(pen, sight, play, time)
   if play.phase != :aiming and play.last_shot is some(shot) {
     faded(pen, 1.0 - sight.distortion, () => traces.paint(pen, sight, shot, play.shot_seconds))

@@ -2,6 +2,7 @@
 import ./insect { Perch }
 import ./jet { Aim }
 import ./pool { Pool }
+import ./race { Swimmer }
 import ./replay { Pose, ease }
 import ./shot { Shot }
 import ./supper { Supper }
@@ -33,6 +34,7 @@ pub type Play {
 pub fn Play.new(take pool: Pool) -> Play {
   require not pool.perches.is_empty()
   claim result.phase == :aiming and identical(result.shown.pool, old pool)
+  claim identical(result.shown.fresh_pool, old pool)
   claim result.shown.meals.is_empty() and result.shown.wasted_spits == 0
 
   fresh = Supper(pool)
@@ -60,6 +62,11 @@ pub fn Play.spit(edit self) {
       and supper.leads_to(old @supper, taken, @supper)
       and @phase == :watching
       and @shot_seconds == 0.0
+  }
+
+  // Each fish races from where it was shown.
+  claim if old @phase == :aiming {
+    @last_shot is some(taken) and taken.swimmers == old @swimmers()
   }
 
   claim identical(@shown, old @shown)
@@ -139,14 +146,20 @@ pub fn Play.perched(self) -> List<Perch> {
   if has_struck { @supper.perched } else { @shown.perched }
 }
 
+// Where each fish is shown to race from. A shot keeps its own posts until you dive, since they
+// explain its race.
+pub fn Play.swimmers(self) -> List<Swimmer> {
+  if @phase is :watching | :reviewing and @last_shot is some(shot) { return shot.swimmers }
+  @shown.pool.swimmers(@aim.position)
+}
+
+// As you dive, each fish swims from where the race left it to its post, which may be a new one.
 pub fn Play.poses(self) -> List<Pose> {
-  @shown.pool.swimmers(@aim.position).map(swimmer => {
-    resting = replay.resting_pose(swimmer, @aim)
-    shot = @last_shot else return resting
-    match @phase {
-      :aiming => resting
-      :watching | :reviewing => replay.pose(swimmer, shot, @shot_seconds)
-      :diving => replay.pose(swimmer, shot, @shot_seconds).toward(resting, @distortion())
-    }
-  })
+  resting = @swimmers().map(swimmer => replay.resting_pose(swimmer, @aim))
+  if @phase == :aiming { return resting }
+
+  shot = @last_shot else return resting
+  raced = shot.swimmers.map(swimmer => replay.pose(swimmer, shot, @shot_seconds))
+  if @phase != :diving { return raced }
+  List.filled_by(raced.size, i => raced[i].toward(resting[i], @distortion()))
 }

@@ -59,6 +59,26 @@ test "at each moment of a shot, an insect is on its leaf, loose or eaten, and on
   expect play.shown.meals.size == 1
 }
 
+test "a rival that creeps is shown to race from its old post, and swims to the new one in the dive" {
+  // Moss waits at 180, and this fly drops straight down at -310.
+  var play = Play(Pool { ..pools.all[0], rivals_creep: true })
+  play.set_aim(Aim { position: -31, strength: 30 })
+  play.spit()
+  var moss = play.poses()[1].eye
+  for frame in 0..300 {
+    if frame == 250 {
+      expect play.phase == :reviewing and play.swimmers()[1].x == 180
+      play.dive()
+    }
+
+    play.advance(0.02)
+    expect play.poses()[1].eye.distance_to(moss) < 10.0
+    moss = play.poses()[1].eye
+  }
+
+  expect play.phase == :aiming and play.swimmers()[1].x == 30 and moss == at(30.0, -190.0)
+}
+
 type Step = aim(Aim) | spit | dive | wait_a_little | wait_a_while
 
 test "whatever the player does, a spit is only taken in the fish's view" (steps: List<Step>) {

@@ -1,14 +1,16 @@
 // One sitting at a pool: which insects are left, who has eaten what, and how many spits remain.
 import ./insect { Perch }
 import ./jet { Aim }
-import ./pool { Pool }
+import ./pool { Pool, has_reacted }
 import ./race { Fish }
 import ./shot { Shot }
 
 pub data Meal { perch: Perch, eater: Fish }
 pub type Stars = Int where 0 <= it <= 3
 
+// `pool` has the rivals at their present posts, and `fresh_pool` has them where they began.
 pub type Supper {
+  pub readonly fresh_pool: Pool,
   pub readonly pool: Pool,
   pub readonly perched: List<Perch>,
   pub readonly meals: List<Meal> = [],
@@ -24,9 +26,10 @@ pub type Supper {
 
 pub fn Supper.new(take pool: Pool) -> Supper {
   claim identical(result.pool, old pool) and result.perched == result.pool.perches
+  claim identical(result.fresh_pool, old pool)
   claim result.meals.is_empty() and result.wasted_spits == 0
 
-  Supper { perched: pool.perches, pool }
+  Supper { perched: pool.perches, fresh_pool: pool, pool }
 }
 
 // There's a spit for each insect, and a few to spare.
@@ -45,15 +48,18 @@ pub fn Supper.is_over(self) -> Bool {
 pub fn Supper.meals_of(self, fish: Fish) -> Size { @meals.count(meal => meal.eater == fish) }
 
 // Whether a shot was taken at the supper `before`, and left it as `after`. A shot that fells an
-// insect makes one meal of it, and any other is wasted.
+// insect makes one meal of it, and draws the rivals that creep. Any other is wasted, and moves
+// nobody.
 pub spec fn leads_to(before: Supper, taken: Shot, after: Supper) -> Bool {
   shot.is_taken_with(taken, taken.aim, before.pool, before.perched)
-    and identical(after.pool, before.pool)
+    and identical(after.fresh_pool, before.fresh_pool)
     and if taken.outcome is :fell(fall) {
       after.meals == before.meals + [Meal { perch: fall.perch, eater: fall.eater.fish }]
         and after.wasted_spits == before.wasted_spits
+        and has_reacted(before.pool, after.pool, fall.splash)
     } else {
       after.meals == before.meals
+        and identical(after.pool, before.pool)
         and after.perched == before.perched
         and after.wasted_spits == before.wasted_spits + 1
     }
@@ -70,6 +76,7 @@ pub fn Supper.spit(edit self, aim: Aim) -> Shot {
   taken = Shot(aim, @pool, @perched)
   if taken.outcome is :fell(fall) and taken.flight.ending is :insect(index, _) {
     @meals.push(Meal { perch: @perched.remove(index), eater: fall.eater.fish })
+    @pool.react_to(fall.splash)
   } else {
     @wasted_spits += 1
   }

@@ -59,3 +59,40 @@ test "exactly half of the insects is enough for a star" {
   expect after([30], supper: two).stars() == 0
   expect after([30, -20], supper: two).stars() == 1
 }
+
+fn creeping(rivals: [Rival]) -> Supper {
+  Supper(Pool { ..three_flies().pool, rivals, rivals_creep: true })
+}
+
+const pip = Rival { fish: :pip, post: :waits_at(300) }
+const moss = Rival { fish: :moss, post: :waits_at(-290) }
+const sly = Rival { fish: :sly, post: :follows(-200) }
+
+// Where the rivals are for a spit from the middle.
+fn posts(supper: Supper) -> List<Int> { supper.pool.swimmers(0)[1..].map(it => it.x) }
+
+test "after a fall, a waiting rival creeps 15 cm or to the splash, and a follower doesn't" {
+  expect posts(after([-40], supper: creeping([pip, moss, sly]))) == [150, -400, -200]
+  expect posts(after([-40, -20], supper: creeping([pip, moss, sly]))) == [0, -250, -200]
+}
+
+test "they creep whoever ate, and may come to share a post" {
+  supper = after([30], supper: creeping([pip, Rival { ..moss, post: :waits_at(450) }]))
+  expect supper.meals_of(:pip) == 1 and posts(supper) == [300, 300]
+}
+
+test "a rival races from its new post" {
+  // Pip is a slow swimmer, and has been drawn 30 cm from the third fly.
+  expect after([-40, -20, 30], supper: creeping([pip])).stars() == 3
+}
+
+test "a spit that fells nothing moves nobody, and nor does a fall where rivals don't creep" {
+  var supper = after([0], supper: creeping([pip, moss]))
+  expect supper.spit(Aim { position: -40, strength: 10 }).outcome is :held(_, _)
+  expect posts(supper) == [300, -290]
+  expect posts(after([-40])) == [300]
+}
+
+test "a supper remembers where its rivals began" {
+  expect after([-40, -20], supper: creeping([pip, moss])).fresh_pool.rivals == [pip, moss]
+}
