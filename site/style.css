@@ -215,6 +215,8 @@ canvas {
 .help h3 + p { margin-top: 0 }
 .help .shortcuts { display: block; columns: 2; column-gap: 2rem }
 
+.evening h3 { margin: 0.75rem 0 0.4rem; font-size: 1.15rem; color: var(--gold) }
+
 .pools {
   display: grid;
   grid-template-columns: repeat(auto-fill, minmax(min(10rem, 45%), 1fr));

@@ -25,7 +25,7 @@ pub live earned = @saved.value
 pub var pool_number: Int? = @earned.next_pool()
 pub var play = Play(pools.all[@earned.next_pool()])
 
-// Every star that you've been seen to earn in one of the nine pools has been saved.
+// Every star that you've been seen to earn in one of the evenings' pools has been saved.
 tested claim @pool_number is none or @earned.stars(@play.shown.pool.name) >= @play.shown.stars()
 
 // A hint is kept until its insect has gone, since it may take more than one try.

@@ -4,6 +4,7 @@ import ./rules/vector { Vector, at }
 
 pub const gold = TestColor { r: 255, g: 212, b: 94, a: 255 }
 pub const moss_green = TestColor { r: 159, g: 208, b: 122, a: 255 }
+pub const pip_orange = TestColor { r: 255, g: 143, b: 107, a: 255 }
 
 // The pixel for a place in the world, which the canvas shows from x = -700 and y = 780.
 pub fn pixel(tab: BrowserTab, x: F64, y: F64) -> (F64, F64) {

@@ -18,13 +18,14 @@ pub fn wait_for_turn(tab: BrowserTab) {
   expect becomes_true(15s, () => tab.attribute(css("#go"), "aria-disabled") != "true")
 }
 
+pub fn dive(tab: BrowserTab) {
+  tab.click("Dive again")
+  wait_for_turn(tab)
+}
+
 // Takes a shot, and watches it to its end.
 pub fn shoot(tab: BrowserTab, position: Int, angle: Int, strength: Int) {
-  if tab.is_visible("Dive again") {
-    tab.click("Dive again")
-    wait_for_turn(tab)
-  }
-
+  if tab.is_visible("Dive again") { dive(tab) }
   set_aim(tab, position, angle, strength)
   tab.click("Spit")
   wait_for_turn(tab)
@@ -35,6 +36,20 @@ pub fn headline(tab: BrowserTab) -> List<Text> { tab.texts(css(".note h3")) }
 pub fn readings(tab: BrowserTab) -> List<Text> { tab.texts(css(".reading")) }
 
 pub fn pool_name(tab: BrowserTab) -> List<Text> { tab.texts(css("#pool-name")) }
+
+pub fn description(tab: BrowserTab) -> Text { tab.attribute(css("canvas"), "aria-label") else "" }
+
+pub fn ending(tab: BrowserTab) -> List<Text> {
+  [tab.attribute(css(".ending .stars"), "aria-label") else ""]
+    + tab.texts(css(".ending :is(h3, p)"))
+}
+
+pub fn total(tab: BrowserTab) -> List<Text> {
+  tab.click("Pools")
+  texts = tab.texts(css(".total"))
+  tab.click("Close")
+  texts
+}
 
 pub fn visit_pool(tab: BrowserTab, name: Str) {
   tab.click("Pools")

@@ -35,21 +35,18 @@ pub view PoolPicker(on.close) {
       <h2>"Pools"</h2>
       <p class="muted total">"{game.earned.total()} of {pools.all.size * 3} stars"</p>
     </header>
-    <div class="pools">
-      for number, pool in pools.all key number {
-        <button
-          class="plain {pool.light.name}"
-          aria-current={number == game.pool_number}
-          on.click={
-            game.visit(number)
-            on.close()
-          }
-        >
-          <span>"{number + 1}. {pool.name}"</span>
-          <StarRow stars={game.earned.stars(pool.name)}/>
-        </button>
-      }
-    </div>
+    <Evening
+      title="The first evening"
+      from={0}
+      to={pools.first_evening.size}
+      on.visit={on.close()}
+    />
+    <Evening
+      title="The second evening"
+      from={pools.first_evening.size}
+      to={pools.all.size}
+      on.visit={on.close()}
+    />
     <footer>
       <button
         on.click={
@@ -62,4 +59,26 @@ pub view PoolPicker(on.close) {
       <button on.click={on.close()}>"Close"</button>
     </footer>
   </dialog.Dialog>
+}
+
+view Evening(title: Str, from: Int, to: Int, on.visit) {
+  <section class="evening" aria-label={title}>
+    <h3>{title}</h3>
+    <div class="pools">
+      for number in from..to {
+        pool = pools.all[number]
+        <button
+          class="plain {pool.light.name}"
+          aria-current={number == game.pool_number}
+          on.click={
+            game.visit(number)
+            on.visit()
+          }
+        >
+          <span>"{number + 1}. {pool.name}"</span>
+          <StarRow stars={game.earned.stars(pool.name)}/>
+        </button>
+      }
+    </div>
+  </section>
 }

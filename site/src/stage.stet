@@ -80,8 +80,16 @@ fn description() -> Text {
     "A {perch.insect.label} with a grip of {perch.insect.grip} looks {angle}."
   })
 
-  swimmers = game.play.shown.pool.swimmers(aim.position)
-  rivals = swimmers[1..].map(it => "{it.fish.label}: {report.position_words(it.x / 10)}.")
+  rivals = game.play.swimmers()[1..].map(it => {
+    post = if game.play.shown.pool.rivals_creep {
+      report.post_words(it.x)
+    } else {
+      report.position_words(it.x / 10)
+    }
+
+    "{it.fish.label}: {post}."
+  })
+
   "The pool as you see it. {(insects + rivals).join(" ")}"
 }
 

@@ -71,7 +71,7 @@ fn expect_readable(perches: [Perch], position: Int, canvas_width: Int) {
 
 const smallest_canvas = 192
 
-test "in the nine pools, every grip can be read from every position, on any canvas" {
+test "in the evenings' pools, every grip can be read from every position, on any canvas" {
   set_time_limit(120s)
   canvas_width = each(smallest_canvas, 210, 236, 256, 320, 360, 430, 545, 700, 1400)
   for pool in pools.all {

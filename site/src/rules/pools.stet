@@ -1,4 +1,4 @@
-// The pools of one evening, in order. Each brings one new idea.
+// The pools of two evenings, in order. Each brings one new idea.
 import ./insect { Insect, Perch }
 import ./pool { Pool, Rival }
 import ./race { Across, Fish }
@@ -6,13 +6,16 @@ import ./vector { at }
 import ./wood { Wood }
 
 fn perch(insect: Insect, x: Int, y: Int) -> Perch { Perch { insect, x, y } }
+fn wary(insect: Insect, x: Int, y: Int) -> Perch { Perch { insect, x, y, is_wary: true } }
 fn waiting(fish: Fish, x: Across) -> Rival { Rival { fish, post: :waits_at(x) } }
 
 fn bough(from_x: F64, from_y: F64, to_x: F64, to_y: F64) -> Wood {
   Wood { from: at(from_x, from_y), to: at(to_x, to_y), radius: 15.0 }
 }
 
-pub const all: List<Pool> = [
+pub const all: List<Pool> = first_evening + second_evening
+
+pub const first_evening: List<Pool> = [
   Pool {
     name: "First Bite",
     advice: "You're the golden fish. Spit an insect off its leaf, and beat Moss to the splash. But the"
@@ -105,5 +108,18 @@ pub const all: List<Pool> = [
       waiting(:moss, 60),
       Rival { fish: :sly, post: :follows(150) },
     ],
+  },
+]
+
+pub const second_evening: List<Pool> = [
+  Pool {
+    name: "The Watchers",
+    advice: "A wary insect braces while you're less than 20 cm to its side, so shoot on a slant. And"
+      + " every splash draws your rivals 15 cm toward it, so think what to eat first.",
+    light: :afternoon,
+    perches: [wary(:fly, -200, 360), perch(:moth, 0, 480), wary(:cricket, 180, 320)],
+    rivals: [waiting(:moss, -300), waiting(:pip, 400)],
+    rivals_creep: true,
+    spare_spits: 4,
   },
 ]

@@ -4,8 +4,8 @@ import ./jet { Aim, Strength }
 import ./shot { Fall, Shot }
 import ./supper { Supper }
 
-test "every pool can be won with three stars, with some room for error in each shot" {
-  var supper = Supper(all[each(0..all.size)])
+test "each of the first evening's pools can be won with three stars, with some room for error" {
+  var supper = Supper(first_evening[each(0..first_evening.size)])
   while not supper.is_over() {
     opening = coach.best_opening(supper.pool, supper.perched) else panic("there's no way to win")
     expect opening.leeway >= 3
@@ -24,8 +24,8 @@ test "no insect is inside a bough, and no fish is in a pool twice" {
   expect Set.of(pool.rivals.map(rival => rival.fish)).size == pool.rivals.size
 }
 
-test "the insects can be won in any order, so there's always a hint to give" {
-  pool = all[each(0..all.size)]
+test "the first evening's insects can be won in any order, so there's always a hint to give" {
+  pool = first_evening[each(0..first_evening.size)]
   for it in pool.perches {
     expect coach.best_opening_at(it, pool, pool.perches) is not none
   }

@@ -130,6 +130,12 @@ pub fn position_words(centimeters: Int) -> Text {
   if centimeters == 0 { "middle" } else { "{centimeters.abs()} cm {left_or_right(centimeters)}" }
 }
 
+// A post that has crept to a splash is seldom at a whole centimeter.
+pub fn post_words(millimeters: Int) -> Text {
+  if millimeters % 10 == 0 { return position_words(millimeters / 10) }
+  "{millimeters.abs() / 10}.{millimeters.abs() % 10} cm {left_or_right(millimeters)}"
+}
+
 fn left_or_right(amount: Int) -> Str {
   if amount < 0 { "left" } else { "right" }
 }

@@ -1,4 +1,4 @@
-// Pools that are made up by chance, for when the evening's nine are done.
+// Pools that are made up by chance, for when the evenings are done.
 import random { Rng }
 import ./coach
 import ./insect { Insect, Perch }
