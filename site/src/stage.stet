@@ -77,7 +77,9 @@ fn description() -> Text {
   aim = game.play.aim
   insects = game.play.perched().map(perch => {
     angle = report.angle_words(report.seeming_angle(aim, perch))
-    "A {perch.insect.label} with a grip of {perch.insect.grip} looks {angle}."
+    stance = perch.stance(aim.position)
+    kind = if stance == :ordinary { perch.insect.label } else { "{stance.name} {perch.insect.label}" }
+    "A {kind} with a grip of {perch.grip(aim.position)} looks {angle}."
   })
 
   rivals = game.play.swimmers()[1..].map(it => {

@@ -1,7 +1,9 @@
 // The second evening's rules, as they're played in The Watchers.
 import test_tabs { BrowserTab, css }
 import ./pixels { color_at, gold }
-import ./player { description, dive, ending, headline, open_game, shoot, tally, total, visit_pool }
+import ./player {
+  description, dive, ending, headline, open_game, set_aim, shoot, tally, total, visit_pool,
+}
 
 with test_tabs
 
@@ -16,6 +18,21 @@ const first_posts = "Moss: 30 cm left. Pip: 40 cm right."
 fn posts(tab: BrowserTab) -> Text { "Moss:{description(tab).cut_text("Moss:").1 else ""}" }
 
 fn race(tab: BrowserTab) -> List<Text> { tab.texts(css(".race span:not(.bar)")) }
+
+// What the description says of each insect, but for where it looks to be.
+fn insects_from(tab: BrowserTab, position: Int) -> List<Text> {
+  set_aim(tab, position, 0, 50)
+  description(tab).split_text(" A ").list()[1..].map(it => it.cut_text(" looks").0)
+}
+
+test "the description tells ordinary, wary and braced insects apart as you swim" {
+  tab = open_watchers()
+  (fly, moth) = ("braced fly with a grip of 200", "moth with a grip of 20")
+  cricket = "braced cricket with a grip of 200"
+  expect insects_from(tab, -20) == [fly, moth, "wary cricket with a grip of 60"]
+  expect insects_from(tab, -1) == [fly, moth, cricket]
+  expect insects_from(tab, 0) == ["wary fly with a grip of 30", moth, cricket]
+}
 
 test "a braced insect wastes a spit, and no rival moves" {
   tab = open_watchers()

@@ -112,15 +112,32 @@ pub fn label_area(pen: Pen, words: Str, center: Vector, height: F64) -> Area {
   }
 }
 
-// Fills the area with a dark tag that has round ends, and keeps the words inside it in any font.
-pub fn write_in(pen: Pen, area: Area, words: Str, color: Str, height: F64) {
+// What's behind some words. Its corners' radius is so many times the height of the writing.
+pub data Frame { fill: Literal = shade, rim: Literal? = none, corner: F64 = 1.0 }
+
+// Fills the area with a tag, and keeps the words inside it in any font.
+pub fn write_in(
+  pen: Pen,
+  area: Area,
+  words: Str,
+  color: Str,
+  height: F64,
+  frame: Frame = Frame {},
+) {
   pen.save()
   pen.translate(area.center.x, area.center.y)
   pen.scale(1, -1)
   pen.begin_path()
-  pen.round_rect(-area.half.x, -area.half.y, area.half.x * 2.0, area.half.y * 2.0, height)
-  pen.fill_style = shade
+  Vector { x, y } = area.half
+  pen.round_rect(-x, -y, x * 2.0, y * 2.0, height * frame.corner)
+  pen.fill_style = frame.fill
   pen.fill()
+  if frame.rim is some(rim) {
+    pen.stroke_style = rim
+    pen.line_width = height * 0.13
+    pen.stroke()
+  }
+
   set_font(pen, height)
   pen.text_align = :center
   pen.fill_style = color

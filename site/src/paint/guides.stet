@@ -1,13 +1,13 @@
 // What's drawn over the fish's view to help with a shot. None of it shows where anything really is.
 import browser
 import ../rules/handle
-import ../rules/insect { Perch }
+import ../rules/insect { Perch, Stance }
 import ../rules/jet { Aim }
 import ../rules/play { Play }
 import ../rules/pools
 import ../rules/race
 import ../rules/vector { at, leaning }
-import ./brush { Pen, fill_disc, fill_shape, label, label_area, stroke_dots, stroke_line, write_in }
+import ./brush { Frame, Pen, fill_disc, fill_shape, label, label_area, stroke_dots, stroke_line, write_in }
 import ./fish
 import ./lens { Lens }
 import ./spray
@@ -18,10 +18,11 @@ const shadow = "rgb(7 26 36 / 0.55)"
 
 // `badge` is the part of the canvas that the page covers.
 pub fn paint(pen: Pen, sight: Lens, play: Play, hinted: Perch?, badge: Area) {
-  // Each insect's tag gives the grip that a push has to exceed.
+  // Each insect's tag gives the grip that a push from here has to exceed.
+  spec position = play.aim.position
   claim every perch in play.perched() {
-    write_in(words: "grip {perch.insect.grip}") called
-      or write_in(words: "{perch.insect.grip}") called
+    write_in(words: tags.in_full(perch.stance(position), perch.grip(position))) called
+      or write_in(words: "{perch.grip(position)}") called
   }
 
   if hinted is some(perch) {
@@ -44,14 +45,24 @@ pub fn paint(pen: Pen, sight: Lens, play: Play, hinted: Perch?, badge: Area) {
   }
 
   // The grips are painted last, so that nothing is drawn over them.
-  insects = play.perched().map(perch => {
-    Sighting { grip: perch.insect.grip, image: sight.see(perch.place()) }
+  insects = play.perched().map(perch => Sighting {
+    grip: perch.grip(play.aim.position),
+    stance: perch.stance(play.aim.position),
+    image: sight.see(perch.place()),
   })
 
   for tag in tags.lay_out(insects, height, taken) {
+    (ink, frame) = look_of(tag.insect.stance)
     paint_pointer(pen, tag)
-    write_in(pen, tag.area, tag.words, "#ffffff", tag.text_height)
+    write_in(pen, tag.area, tag.words, ink, tag.text_height, frame)
   }
+}
+
+// Even a tag that's just a number shows its insect's stance, to someone who sees no color.
+table look_of(stance: Stance) -> (Str, Frame) {
+  :ordinary => ("#ffffff", Frame {})
+  :wary     => ("#071a24", Frame { fill: "#fff3c9", rim: "#071a24" })
+  :braced   => ("#ffffff", Frame { fill: "#a3160f", rim: "#ffffff", corner: 0.0 })
 }
 
 // A tag points at its insect, as a speech bubble does.

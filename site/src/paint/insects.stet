@@ -1,7 +1,7 @@
 // The insects, seen from behind. Each is drawn about the origin with its head up, and about as
 // large as a jet finds it.
 import browser
-import ../rules/insect { Insect }
+import ../rules/insect { Insect, Stance }
 import ../rules/vector { Vector, at }
 import ./brush { Pen, fill_disc, fill_glow, fill_oval, fill_shape, stroke_line }
 
@@ -33,6 +33,24 @@ pub fn paint(pen: Pen, insect: Insect, stir: F64) {
     }
 
     pen.restore()
+  }
+}
+
+// A wary insect stares, and one that's braced has screwed its eyes up and clamped on to its leaf.
+pub fn paint_stance(pen: Pen, stance: Stance) {
+  if stance == :ordinary { return }
+
+  for side in [1.0, -1.0] {
+    eye = at(side * 9.0, 22.0)
+    fill_disc(pen, eye, 10.5, ink)
+    fill_disc(pen, eye, 8.5, "#ffffff")
+    if stance == :wary {
+      fill_disc(pen, eye - at(0.0, 3.0), 4.2, ink)
+    } else {
+      stroke_line(pen, [eye + at(side * 7.0, 3.5), eye - at(side * 7.0, 2.5)], ink, 4.0)
+      clamp = [at(24.0, 20.0), at(35.0, 20.0), at(35.0, -24.0), at(24.0, -24.0)]
+      stroke_line(pen, clamp.map(point => at(side * point.x, point.y)), ink, 5.0)
+    }
   }
 }
 

@@ -117,6 +117,7 @@ fn paint_perched(pen: Pen, sight: Lens, play: Play, time: F64) {
 
       pen.rotate(scatter(perch.x, -0.4, 0.4) + shake)
       insects.paint(pen, perch.insect, (time * 2.5 + F64(perch.x)).sin())
+      insects.paint_stance(pen, perch.stance(play.aim.position))
     })
   }
 }

@@ -1,4 +1,5 @@
 // Where each insect's grip is written while you aim.
+import ../rules/insect { Stance }
 import ../rules/vector { Vector, at, leaning }
 import ./lens
 
@@ -10,8 +11,15 @@ fn Area.is_apart_from(self, other: Area) -> Bool {
     or (@center.y - other.center.y).abs() > @half.y + other.half.y
 }
 
-// An insect's grip, and where the insect is seen.
-pub data Sighting { grip: Int, image: Vector }
+// An insect's grip and stance from where you are, and where the insect is seen.
+pub data Sighting { grip: Int, stance: Stance, image: Vector }
+
+// The word before the number on a tag that's in full, and the room that it needs on each side.
+table heading(stance: Stance) -> (Str, F64) {
+  :ordinary => ("grip", 1.75)
+  :wary     => ("wary", 2.0)
+  :braced   => ("braced", 2.55)
+}
 
 // A tag fills its area but for the corners, since it has round ends.
 pub data Tag { words: Text, text_height: F64, area: Area, insect: Sighting }
@@ -87,10 +95,11 @@ fn choices_for(
 // A tag's width doesn't depend on the font, which is squeezed if it's too wide.
 fn tag_at(spot: Spot, insect: Sighting, height: F64, is_short: Bool) -> Tag {
   number = "{insect.grip}"
-  around_number = if is_short { at(0.3, 0.6) } else { at(1.75, 0.72) }
+  (word, room) = heading(insect.stance)
+  around_number = if is_short { at(0.3, 0.6) } else { at(room, 0.72) }
   half = (at(F64(number.size) * 0.325, 0.0) + around_number) * height
   out = leaning(spot.degrees) * (spot.gap + half.y) + at(spot.run * (half.x - half.y), 0.0)
-  words = if is_short { number } else { "grip {number}" }
+  words = if is_short { number } else { "{word} {number}" }
   Tag { words, text_height: height, area: Area { center: insect.image + out, half }, insect }
 }
 
@@ -131,7 +140,15 @@ pub spec fn give_grips(tags: [Tag], insects: [Sighting]) -> Bool {
 
 spec fn gives_grip(tag: Tag, insect: Sighting) -> Bool {
   identical(tag.insect, insect)
-    and (tag.words == "grip {insect.grip}" or tag.words == "{insect.grip}")
+    and (tag.words == in_full(insect.stance, insect.grip) or tag.words == "{insect.grip}")
+}
+
+pub spec fn in_full(stance: Stance, grip: Int) -> Str {
+  match stance {
+    :ordinary => "grip {grip}"
+    :wary => "wary {grip}"
+    :braced => "braced {grip}"
+  }
 }
 
 spec fn are_clear(tags: [Tag], insects: [Sighting], taken: [Area]) -> Bool {

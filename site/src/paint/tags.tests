@@ -2,15 +2,20 @@ import test_tabs { BrowserTab, TestColor, css }
 import ../pixels { colors_at }
 import ../player { open_game, set_aim, visit_pool }
 import ../rules/insect { Insect, Perch }
+import ../rules/jet { Position }
 import ../rules/pools
 import ./lens { Lens }
 
-fn sightings(perches: [Perch], position: Int) -> List<Sighting> {
+fn sightings(perches: [Perch], position: Position) -> List<Sighting> {
   sight = Lens { eye_x: F64(position) * 10.0, distortion: 1.0 }
-  perches.map(perch => Sighting { grip: perch.insect.grip, image: sight.see(perch.place()) })
+  perches.map(perch => Sighting {
+    grip: perch.grip(position),
+    stance: perch.stance(position),
+    image: sight.see(perch.place()),
+  })
 }
 
-fn tags_of(perches: [Perch], position: Int, canvas_width: Int) -> List<Tag> {
+fn tags_of(perches: [Perch], position: Position, canvas_width: Int) -> List<Tag> {
   lay_out(sightings(perches, position), text_height(canvas_width), [badge(canvas_width)])
 }
 
@@ -19,7 +24,7 @@ fn overlap(one: Area, other: Area) -> Bool {
     and (one.center.y - other.center.y).abs() < one.half.y + other.half.y
 }
 
-fn grip_on(tag: Tag) -> Int? { (tag.words.strip_prefix("grip ") else tag.words).to_int() }
+fn grip_on(tag: Tag) -> Int? { tag.words.words().list().last()?.to_int() }
 
 // The grips on the tags that no other tag overlaps, from 48 cm right on a canvas of 360 pixels.
 fn clear_grips(pool_number: Int) -> List<Int> {
@@ -46,10 +51,10 @@ fn gap(point: Vector, tag: Tag) -> F64 {
   point.distance_to(at(point.x.clamp(center.x - spine, center.x + spine), center.y)) - half.y
 }
 
-fn expect_readable(perches: [Perch], position: Int, canvas_width: Int) {
+fn expect_readable(perches: [Perch], position: Position, canvas_width: Int) {
   insects = sightings(perches, position)
   all = tags_of(perches, position, canvas_width)
-  expect all.filter_map(grip_on) == perches.map(perch => perch.insect.grip)
+  expect all.filter_map(grip_on) == perches.map(perch => perch.grip(position))
   for i, tag in all {
     Area { center, half } = tag.area
     pixels_high = tag.text_height * F64(canvas_width) / 1400.0
@@ -98,23 +103,34 @@ test "a tag is in full and right over its insect while they all have room for th
   }
 }
 
+fn words_in_watchers(position: Position) -> List<Text> {
+  tags_of(pools.all[9].perches, position, 1400).map(tag => tag.words)
+}
+
+test words_in_watchers {
+  -20 => ["braced 200", "grip 20", "wary 60"]
+  -1  => ["braced 200", "grip 20", "braced 200"]
+  0   => ["wary 30", "grip 20", "braced 200"]
+}
+
 type Height = Int where 280 <= it <= 480
 type Slack = Int where 0 <= it <= 380
 type Wild = (Insect, Height, Slack)
 type CanvasWidth = Int where smallest_canvas <= it <= 900
 
 // A wild pool's insects are at least 140 mm apart, which leaves 380 mm of slack to share out.
-test "so can the grips of any four insects that a wild pool can have" (
+test "so can the grips of any four insects that a wild or a wary pool can have" (
   a: Wild,
   b: Wild,
   c: Wild,
   d: Wild,
+  is_wary: Bool,
   canvas_width: CanvasWidth,
 ) {
   set_time_limit(120s)
   perches = List.filled_by(4, i => {
     (insect, y, slack) = [a, b, c, d].sorted_by(wild => wild.2)[i]
-    Perch { insect, x: -400 + 140 * i + slack, y }
+    Perch { insect, x: -400 + 140 * i + slack, y, is_wary }
   })
 
   for position in -48..=48 by 8 {
@@ -170,6 +186,29 @@ test "the page keeps The Thicket's spider's tag out from under the real badge" w
   careless = lay_out(sightings(thicket.perches, 48), text_height(192), [])[0]
   expect not is_written(row_through(tab, careless))
   expect is_written(row_through(tab, tags_of(thicket.perches, 48, 192)[0]))
+}
+
+// Whether a tag is light behind the start of its writing, and whether that shade fills its corner.
+fn shade_and_shape(tab: BrowserTab, tag: Tag) -> Text {
+  Area { center, half } = tag.area
+  inside = half - at(0.16, 0.16) * tag.text_height
+  colors = colors_at(tab, [center - at(inside.x, 0.0), center + inside])
+  shade = if colors[0].g > 200 { "light" } else { "dark" }
+  "{shade} and {if colors[0] == colors[1] { "square" } else { "round" }}"
+}
+
+test "as you swim, a tag shows its insect's stance by its shade and shape" with test_tabs {
+  set_time_limit(120s)
+  (ordinary, wary, braced) = ("dark and round", "light and round", "dark and square")
+  tab = open_game()
+  tab.resize(320, 568, pixel_ratio: 2.0)
+  visit_pool(tab, "The Watchers")
+  for (position, looks) in [(-20, [braced, ordinary, wary]), (0, [wary, ordinary, braced])] {
+    set_aim(tab, position, 60, 10)
+    for i, tag in tags_of(pools.all[9].perches, position, 320) {
+      expect shade_and_shape(tab, tag) == looks[i]
+    }
+  }
 }
 
 test "the aiming arrow doesn't cover a grip" with test_tabs {
