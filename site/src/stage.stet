@@ -78,7 +78,12 @@ fn description() -> Text {
   insects = game.play.perched().map(perch => {
     angle = report.angle_words(report.seeming_angle(aim, perch))
     stance = perch.stance(aim.position)
-    kind = if stance == :ordinary { perch.insect.label } else { "{stance.name} {perch.insect.label}" }
+    kind = if stance == :ordinary {
+      perch.insect.label
+    } else {
+      "{stance.name} {perch.insect.label}"
+    }
+
     "A {kind} with a grip of {perch.grip(aim.position)} looks {angle}."
   })
 

@@ -41,7 +41,10 @@ pub fn paint(pen: Pen, sight: Lens, play: Play, hinted: Perch?, badge: Area) {
     area = label_area(pen, prompt, handle.place(play.aim) - at(0.0, 130.0), height)
     write_in(pen, area, prompt, gold, height)
     taken.push(area)
-    label(pen, "Drag down here to swim", at(-340.0, -130.0), gold)
+
+    // On a tiny canvas the longer words would run under Moss's name.
+    swim_prompt = if height > 50.0 { "Drag to swim" } else { "Drag down here to swim" }
+    label(pen, swim_prompt, at(-340.0, -130.0), gold)
   }
 
   // The grips are painted last, so that nothing is drawn over them.

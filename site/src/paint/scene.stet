@@ -6,11 +6,12 @@ import ../rules/replay
 import ../rules/shot { Shot }
 import ../rules/vector { Vector, at }
 import ./backdrop { Backdrop }
-import ./brush { Pen, fill_disc, label, scatter, through }
+import ./brush { Pen, fill_disc, scatter, through }
 import ./fish
 import ./guides
 import ./insects
 import ./lens { Lens }
+import ./names
 import ./sky
 import ./spray
 import ./tags { Area }
@@ -68,6 +69,8 @@ fn paint(pen: Pen, play: Play, hinted: Perch?, badge: Area, time: F64) {
   if play.phase is :aiming | :diving {
     faded(pen, sight.distortion.powi(4), () => guides.paint(pen, sight, play, hinted, badge))
   }
+
+  names.paint(pen, play.poses())
 }
 
 spec fn is_painted_at(insect: Vector) -> Bool {
@@ -144,16 +147,11 @@ fn paint_loose_insect(pen: Pen, sight: Lens, shot: Shot, now: F64) {
   })
 }
 
-// You're painted last, so that you're never hidden.
+// You're painted last, so that you're never hidden. A deeper fish is larger, and goes behind one
+// that shares its post.
 fn paint_fishes(pen: Pen, play: Play, time: F64) {
   is_racing = play.phase == :watching and play.perched().size < play.shown.perched.size
-  for i, pose in reverse play.poses() {
+  for i, pose in reverse play.poses().sorted_by(it => (it.fish != :you, it.fish.depth)) {
     fish.paint(pen, pose, time * (if is_racing { 24.0 } else { 5.0 }) + F64(i) * 2.0)
-  }
-
-  for pose in play.poses() {
-    if pose.fish != :you {
-      label(pen, pose.fish.label, pose.eye + at(0.0, 48.0), fish.color(pose.fish))
-    }
   }
 }
