@@ -7,7 +7,9 @@ import ../rules/play { Play }
 import ../rules/pools
 import ../rules/race
 import ../rules/vector { at, leaning }
-import ./brush { Frame, Pen, fill_disc, fill_shape, label, label_area, stroke_dots, stroke_line, write_in }
+import ./brush {
+  Frame, Pen, fill_disc, fill_shape, label, label_area, stroke_dots, stroke_line, write_in,
+}
 import ./fish
 import ./lens { Lens }
 import ./spray

@@ -51,7 +51,7 @@ fn feeds_you(shot: Shot, perch: Perch) -> Bool {
 }
 
 // Roughly the angle that hits, which is above the insect by as far as the jet drops on its way.
-fn direct_angle(aim: Aim, perch: Perch) -> Int {
+pub fn direct_angle(aim: Aim, perch: Perch) -> Int {
   seconds = at(aim.eye().x, 0.0).distance_to(perch.place()) / aim.speed()
   target = perch.place() + at(0.0, jet.gravity * seconds * seconds / 2.0)
   (target - aim.eye()).lean().round().to_int_clamped(-90, 90)

@@ -1,0 +1,118 @@
+import ./pools
+import ./race { Across }
+import ./vector { at }
+import ./wood { Wood }
+
+// The suppers that can follow a hint, by spitting at every angle there is.
+fn after_winning(opening: Opening, supper: Supper) -> List<Supper> {
+  var suppers = List<Supper>()
+  for angle in -65..=65 {
+    var next = supper
+    outcome = next.spit(Aim { ..opening.aim, angle }).outcome
+    if outcome is :fell(fall) and fall.perch == opening.perch and fall.eater.fish == :you {
+      suppers.push(next)
+    }
+  }
+
+  suppers
+}
+
+// Three or more angles win each hinted insect, and the supper is perfect whichever are taken.
+pub fn expect_hints_to_earn_three_stars(pool: Pool) {
+  var suppers: List<Supper> = [Supper(pool)]
+  for _ in pool.perches {
+    var later = List<Supper>()
+    for supper in suppers {
+      :first(opening) = of(supper) else panic("the hints found no way to win them all")
+      wins = after_winning(opening, supper)
+      expect wins.size >= 3 and wins.size == opening.leeway
+      for next in wins {
+        if not later.has(next) { later.push(next) }
+      }
+    }
+
+    suppers = later
+  }
+
+  expect suppers.all(supper => supper.stars() == 3)
+}
+
+test "in the second evening, following the hints earns three stars, whichever angles win" {
+  set_time_limit(120s)
+  expect_hints_to_earn_three_stars(each(pools.second_evening))
+}
+
+test "in the first evening, a hint is the coach's best opening at the first insect" {
+  pool = each(pools.first_evening)
+  :first(opening) = of(Supper(pool)) else panic("there's no hint")
+  expect opening == coach.best_opening_at(pool.perches[0], pool, pool.perches)
+}
+
+fn pool_with(perches: [Perch], rivals: [Rival]) -> Pool {
+  Pool { name: "", advice: "", light: :dusk, perches, rivals, rivals_creep: true }
+}
+
+fn pip_at(x: Across) -> Rival { Rival { fish: :pip, post: :waits_at(x) } }
+
+// These are so high that they can hardly be knocked aside.
+const left_beetle = Perch { insect: :beetle, x: -400, y: 760 }
+const right_beetle = Perch { insect: :beetle, x: 400, y: 760 }
+const low_moth = Perch { insect: :moth, x: -400, y: 250 }
+
+test "a hint passes over an easy insect whose fall would draw a rival to the other" {
+  beetle = Perch { ..left_beetle, x: -130 }
+  pool = pool_with([low_moth, beetle], [pip_at(50)])
+  easiest = choices_in(pool, stands_in(pool))[0].opening
+  expect easiest.perch == low_moth
+  expect after_winning(easiest, Supper(pool)).all(supper => of(supper) == :no_way)
+  expect_hints_to_earn_three_stars(pool)
+}
+
+test "a hint clears away an insect that screens another" {
+  // The beetle can only be felled from almost straight below, and the moth is just under it.
+  moth = Perch { insect: :moth, x: -420, y: 700 }
+  pool = pool_with([Perch { ..left_beetle, x: -420, y: 800 }, moth], [])
+  expect choices_in(pool, stands_in(pool)).all(choice => choice.opening.perch == moth)
+  expect_hints_to_earn_three_stars(pool)
+}
+
+test "if one insect can't be won, a hint offers another, and then says that it has none" {
+  // No jet comes near the beetle with enough push but from where it's braced.
+  hopeless = Perch { ..right_beetle, y: 830, is_wary: true }
+  supper = Supper(pool_with([hopeless, low_moth], [pip_at(0)]))
+  :lone(opening) = of(supper) else panic("it didn't offer one insect")
+  expect opening.perch == low_moth and of(after_winning(opening, supper)[0]) == :no_way
+}
+
+test "with too few spits left to win them all, a hint offers one insect" {
+  var supper = Supper(pools.all[9])
+  for _ in 0..4 { _ = supper.spit(Aim { position: 48, angle: 60 }) }
+  expect of(supper) is :first(_)
+  _ = supper.spit(Aim { position: 48, angle: 60 })
+  expect of(supper) is :lone(_)
+}
+
+test "an insect that only one or two angles win is still a way to win them all" {
+  // It's small, and far beyond where you can swim.
+  far = Perch { insect: :firefly, x: 640, y: 790, is_wary: true }
+  roof = Wood { from: at(690.0, 100.0), to: at(0.0, 100.0), radius: 15.0 }
+  pool = Pool { ..pool_with([far], []), boughs: [roof] }
+  expect of(Supper(pool)) is :first(opening) and opening.leeway < 3
+}
+
+type Few = List<Aim> where it.size <= 3
+
+test "however a supper has gone, a hint's shot wins its insect" (number: u8, aims: Few) {
+  set_time_limit(120s)
+  var supper = Supper(pools.second_evening[Int(number) % pools.second_evening.size])
+  for aim in aims {
+    // Most aims miss, so this one is turned toward the first insect.
+    angle = coach.direct_angle(aim, supper.perched[0]).clamp(-65, 65)
+    _ = supper.spit(Aim { ..aim, angle })
+    if supper.is_over() { return }
+  }
+
+  if of(supper) is :first(opening) | :lone(opening) {
+    expect after_winning(opening, supper).size == opening.leeway >= 1
+  }
+}
