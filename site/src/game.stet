@@ -1,6 +1,6 @@
 // The state of the page, and all the ways to change it.
 import storage
-import ./rules/coach { Opening }
+import ./rules/hints { Hint }
 import ./rules/jet { Aim }
 import ./rules/play { Play }
 import ./rules/pool { Pool }
@@ -28,14 +28,7 @@ pub var play = Play(pools.all[@earned.next_pool()])
 // Every star that you've been seen to earn in one of the evenings' pools has been saved.
 tested claim @pool_number is none or @earned.stars(@play.shown.pool.name) >= @play.shown.stars()
 
-// A hint is kept until its insect has gone, since it may take more than one try.
-var opening: Opening? = none
-
-pub live hint = if @opening is some(opening) and @play.shown.perched.has(opening.perch) {
-  @opening
-} else {
-  none
-}
+pub var hint: Hint? = none
 
 pub live is_waiting = @play.phase is :watching | :diving
 
@@ -61,14 +54,15 @@ task keep_time {
 }
 
 fn advance(seconds: F64) {
-  stars_before = @play.shown.stars()
+  supper_before = copy @play.shown
   before = @play.shot_seconds
   @play.advance(seconds)
+  if @hint is some(hint) and not hint.lasts(supper_before, @play.shown) { @hint = none }
   if @play.last_shot is some(shot) {
     for cue in replay.cues(shot, before, @play.shot_seconds) { sound.play(cue) }
   }
 
-  if @play.shown.stars() > stars_before { record_stars() }
+  if @play.shown.stars() > supper_before.stars() { record_stars() }
 }
 
 fn record_stars() {
@@ -102,15 +96,15 @@ fn visit_next() {
 
 fn sit_down(take pool: Pool) {
   @play = Play(pool)
-  @opening = none
+  @hint = none
 }
 
 // This takes you to a good place with a good strength, and leaves the angle to you.
 pub fn ask_for_hint() {
   if @play.phase != :aiming { return }
-  found = coach.best_opening(@play.shown.pool, @play.shown.perched) else return
-  set_aim(Aim { ..found.aim, angle: @play.aim.angle })
-  @opening = found
+  found = hints.of(@play.shown)
+  if found.opening() is some(opening) { set_aim(Aim { ..opening.aim, angle: @play.aim.angle }) }
+  @hint = found
 }
 
 pub fn make_move() {

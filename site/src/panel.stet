@@ -2,6 +2,7 @@
 import icons { Icon }
 import ./game
 import ./paint/fish as fish_paint
+import ./rules/hints { Hint }
 import ./rules/race { Fish }
 import ./rules/report { Report }
 
@@ -30,16 +31,27 @@ pub view Note() {
     if game.play.phase == :reviewing and game.play.last_shot is some(shot) {
       <ShotReport account={report.of(shot)}/>
     } else if game.hint is some(hint) {
-      <h3>"Try the ringed {hint.perch.insect.label}"</h3>
-      <p>
-        "Position: {report.position_words(hint.aim.position)}. Strength: about {hint.aim.strength}%."
-        " The angle is up to you."
-      </p>
+      <HintNote hint={hint}/>
     } else {
       <p>{game.play.shown.pool.advice}</p>
       <Form/>
     }
   </div>
+}
+
+view HintNote(hint: Hint) {
+  if hint.opening() is some(opening) {
+    aim = opening.aim
+    <h3>"Try the ringed {opening.perch.insect.label}"</h3>
+    <p>
+      "Position: {report.position_words(aim.position)}. Strength: about {aim.strength}%."
+      " The angle is up to you."
+    </p>
+    if hint is :lone(_) { <p>"No way was found to win all that's left, but you can win this one."</p> }
+  } else {
+    <h3>"No winning shot was found"</h3>
+    <p>"There seems to be no way to win any insect that's left. Try Start over."</p>
+  }
 }
 
 // How each fish races.

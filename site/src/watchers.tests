@@ -2,7 +2,8 @@
 import test_tabs { BrowserTab, css }
 import ./pixels { color_at, gold }
 import ./player {
-  description, dive, ending, headline, open_game, set_aim, shoot, tally, total, visit_pool,
+  description, dive, ending, headline, open_game, readings, set_aim, shoot, tally, total,
+  visit_pool,
 }
 
 with test_tabs
@@ -120,6 +121,33 @@ test "the line along the surface is the race's until you dive, and then goes by 
   expect color_at(tab, 130.0, -5.5) == gold
   dive(tab)
   expect color_at(tab, 130.0, -5.5) == pixels.pip_orange
+}
+
+test "a hint stands clear of the brace, lasts through a miss, and is dropped when a post moves" {
+  set_time_limit(120s)
+  tab = open_watchers()
+  tab.type("Angle", "5")
+  tab.click("Hint")
+  expect headline(tab) == ["Try the ringed cricket"] and tab.count(css(".note p")) == 1
+  expect readings(tab) == ["38 cm right", "5° right", "50%"]
+  shoot(tab, 38, 5, 50)
+  dive(tab)
+  expect headline(tab) == ["Try the ringed cricket"]
+
+  // The cricket is still on its leaf after this.
+  shoot(tab, 0, 0, 50)
+  dive(tab)
+  expect tally(tab)[0] == "You 1" and headline(tab).is_empty()
+}
+
+test "with two spits left for three insects, a hint says that it offers just one" {
+  set_time_limit(120s)
+  tab = open_watchers()
+  for _ in 0..5 { shoot(tab, 48, 60, 100) }
+  dive(tab)
+  tab.click("Hint")
+  expect headline(tab) == ["Try the ringed cricket"]
+  expect tab.is_visible("No way was found to win all that's left, but you can win this one.")
 }
 
 test "in the first evening no rival creeps" {

@@ -9,6 +9,21 @@ import ./supper { Supper }
 // A `lone` insect is offered when no way is found to win all that's left.
 pub type Hint = first(Opening) | lone(Opening) | no_way
 
+pub fn Hint.opening(self) -> Opening? {
+  if self is :first(opening) | :lone(opening) { opening } else { none }
+}
+
+// A hint may take more than one try, so it's kept until its insect has gone or a post has moved.
+// Any fall may open a way where there was none.
+pub fn Hint.lasts(self, before: Supper, after: Supper) -> Bool {
+  after.pool.rivals == before.pool.rivals
+    and if @opening() is some(opening) {
+      after.perched.has(opening.perch)
+    } else {
+      after.perched == before.perched
+    }
+}
+
 pub fn of(supper: Supper) -> Hint {
   if not supper.pool.rivals_creep {
     return :first(coach.best_opening(supper.pool, supper.perched) else return :no_way)

@@ -100,6 +100,16 @@ test "an insect that only one or two angles win is still a way to win them all" 
   expect of(Supper(pool)) is :first(opening) and opening.leeway < 3
 }
 
+test "a hint outlasts another insect's fall, unless that moves a post" {
+  rivals_creep = each(false, true)
+  before = Supper(Pool { ..pools.all[9], rivals_creep })
+  var after = copy before
+  expect after.spit(Aim {}).outcome is :fell(_)
+  hint = Hint.first(Opening { perch: before.perched[0], aim: Aim {}, leeway: 1 })
+  expect hint.lasts(before, before) and hint.lasts(before, after) == not rivals_creep
+  expect Hint.no_way.lasts(before, before) and not Hint.no_way.lasts(before, after)
+}
+
 type Few = List<Aim> where it.size <= 3
 
 test "however a supper has gone, a hint's shot wins its insect" (number: u8, aims: Few) {
@@ -112,7 +122,7 @@ test "however a supper has gone, a hint's shot wins its insect" (number: u8, aim
     if supper.is_over() { return }
   }
 
-  if of(supper) is :first(opening) | :lone(opening) {
+  if of(supper).opening() is some(opening) {
     expect after_winning(opening, supper).size == opening.leeway >= 1
   }
 }
