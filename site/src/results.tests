@@ -12,7 +12,7 @@ test "a perfect supper earns three stars, which are there after a reload" {
   expect ending(tab) == ["3 stars", "A perfect supper", "You ate 3 of 3. Not a drop was wasted."]
   expect tab.count(css(".ending .earned")) == 3
   tab.reload()
-  expect pool_name(tab) == ["The Low Bough"] and total(tab) == ["3 of 30 stars"]
+  expect pool_name(tab) == ["The Low Bough"] and total(tab) == ["3 of 45 stars"]
 }
 
 test "a wasted spit costs a star, and a double click on Next pool doesn't waste another" {
@@ -22,7 +22,7 @@ test "a wasted spit costs a star, and a double click on Next pool doesn't waste 
   clear_first_pool(tab)
   expect ending(tab) == ["2 stars", "A feast", "You ate 3 of 3. Waste no spit for three stars."]
   tab.double_click("Next pool")
-  expect pool_name(tab) == ["The Low Bough"] and tab.is_visible("Pool 2 of 10")
+  expect pool_name(tab) == ["The Low Bough"] and tab.is_visible("Pool 2 of 15")
   expect tally(tab) == ["You 0", "Moss 0", "8 spits left"]
 }
 
@@ -34,14 +34,14 @@ test "a worse supper doesn't take stars away" {
   shoot(tab, -48, 57, 60)
   for position in [-31, 4] { shoot(tab, position, 0, 30) }
   expect ending(tab) == ["1 star", "A fair supper", "You ate 2 of 3. Eat them all for two stars."]
-  expect total(tab) == ["3 of 30 stars"]
+  expect total(tab) == ["3 of 45 stars"]
 }
 
 test "a star is kept once it's earned, however you leave the rest of the supper" {
   set_time_limit(120s)
   tab = open_game()
   shoot(tab, -31, 0, 30)
-  expect total(tab) == ["0 of 30 stars"]
+  expect total(tab) == ["0 of 45 stars"]
   shoot(tab, 4, 0, 30)
   match each("start over", "another pool", "reload") {
     "start over" => tab.click("Start over")
@@ -49,7 +49,7 @@ test "a star is kept once it's earned, however you leave the rest of the supper"
     else => tab.reload()
   }
 
-  expect total(tab) == ["1 of 30 stars"]
+  expect total(tab) == ["1 of 45 stars"]
 }
 
 test "a half-eaten supper begins again after a reload" {
@@ -60,7 +60,7 @@ test "a half-eaten supper begins again after a reload" {
   expect tally(tab) == ["You 1", "Moss 0", "7 spits left"]
   tab.reload()
   expect pool_name(tab) == ["First Bite"] and tally(tab) == ["You 0", "Moss 0", "8 spits left"]
-  expect tab.attribute(css("canvas"), "aria-label") == fresh and total(tab) == ["0 of 30 stars"]
+  expect tab.attribute(css("canvas"), "aria-label") == fresh and total(tab) == ["0 of 45 stars"]
 }
 
 test "running out of spits ends the supper, and offers another try" {
@@ -88,7 +88,7 @@ test "saved stars that can't be read count as none" {
   tab = open_game()
   tab.store(:local, "progress", `{"best":{"First Bite":9}}`)
   tab.reload()
-  expect pool_name(tab) == ["First Bite"] and total(tab) == ["0 of 30 stars"]
+  expect pool_name(tab) == ["First Bite"] and total(tab) == ["0 of 45 stars"]
 }
 
 test "a wild pool is new each time, but starting over keeps it" {
@@ -131,8 +131,8 @@ test "a browser that had all of the first evening's stars opens at the second, a
       + `"Off the Trunk":3,"The Thicket":3,"Lanterns":3}}`,
   )
   tab.reload()
-  expect pool_name(tab) == ["The Watchers"] and tab.is_visible("Pool 10 of 10")
-  expect total(tab) == ["27 of 30 stars"]
+  expect pool_name(tab) == ["The Watchers"] and tab.is_visible("Pool 10 of 15")
+  expect total(tab) == ["27 of 45 stars"]
 }
 
 test "the pools are listed as two evenings, and none is locked" {
@@ -140,7 +140,14 @@ test "the pools are listed as two evenings, and none is locked" {
   tab.click("Pools")
   expect tab.texts(css(".evening h3")) == ["The first evening", "The second evening"]
   expect tab.count(css("[aria-label='The first evening'] button:enabled")) == 9
-  expect tab.texts(css("[aria-label='The second evening'] button:enabled")) == ["10. The Watchers"]
+  expect tab.texts(css("[aria-label='The second evening'] button:enabled")) == [
+    "10. The Watchers",
+    "11. The Lure",
+    "12. Close Enough",
+    "13. Special Delivery",
+    "14. To and Fro",
+    "15. The Procession",
+  ]
 }
 
 test "a wild pool's supper isn't saved" {

@@ -1,4 +1,4 @@
-// The second evening's rules, as they're played in The Watchers.
+// The second evening's rules, as they're played in The Watchers and after.
 import test_tabs { BrowserTab, css }
 import ./pixels { color_at, gold }
 import ./player {
@@ -83,7 +83,7 @@ test "cricket, moth and fly earn three stars, which are there after a reload" {
   expect race(tab)[..4] == ["You", "2.016 s", "Pip", "2.824 s"]
   expect ending(tab)[0] == "3 stars"
   tab.reload()
-  expect total(tab) == ["3 of 30 stars"]
+  expect total(tab) == ["3 of 45 stars"]
 }
 
 test "the same shots in another order draw Pip near enough to steal the moth" {
@@ -148,6 +148,23 @@ test "with two spits left for three insects, a hint says that it offers just one
   tab.click("Hint")
   expect headline(tab) == ["Try the ringed cricket"]
   expect tab.is_visible("No way was found to win all that's left, but you can win this one.")
+}
+
+test "when nothing can be won, a hint says so, leaves the aim alone and suggests starting over" {
+  set_time_limit(120s)
+
+  // Eating both moths brings Pip back to the middle, between the beetles.
+  tab = open_game()
+  visit_pool(tab, "To and Fro")
+  shoot(tab, -8, -26, 60)
+  shoot(tab, 6, 29, 60)
+  dive(tab)
+  tab.click("Hint")
+  expect tally(tab)[0] == "You 2" and headline(tab) == ["No winning shot was found"]
+  expect tab.has_text(css(".note"), "Try Start over.")
+  expect readings(tab) == ["6 cm right", "29° right", "60%"]
+  tab.click("Start over")
+  expect headline(tab).is_empty()
 }
 
 test "in the first evening no rival creeps" {

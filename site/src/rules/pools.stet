@@ -122,4 +122,63 @@ pub const second_evening: List<Pool> = [
     rivals_creep: true,
     spare_spits: 4,
   },
+  Pool {
+    name: "The Lure",
+    advice: "Pip waits right under the moth, and you can't beat him to it. Lure him away with two"
+      + " splashes on the left, and have the moth last.",
+    light: :afternoon,
+    perches: [wary(:fly, -380, 340), wary(:cricket, -130, 400), wary(:moth, 250, 420)],
+    rivals: [waiting(:pip, 250), waiting(:moss, -500)],
+    rivals_creep: true,
+    spare_spits: 4,
+  },
+  Pool {
+    name: "Close Enough",
+    advice: "With the Duchess about, a beetle needs a close shot, but it braces if you're too close."
+      + " Stop just where its tag drops to 110, and spit hard.",
+    light: :sunset,
+    perches: [wary(:beetle, -250, 490), wary(:beetle, 20, 450), wary(:beetle, 270, 490)],
+    rivals: [waiting(:duchess, 0), waiting(:moss, 560)],
+    rivals_creep: true,
+    spare_spits: 4,
+  },
+  Pool {
+    name: "Special Delivery",
+    advice: "Knock the cricket or the spider onto its bough, and it scrambles back to the middle,"
+      + " away from your rivals. Spit from near enough to meet it there.",
+    light: :sunset,
+    perches: [wary(:cricket, -400, 400), wary(:firefly, 0, 480), wary(:spider, 400, 420)],
+    boughs: [bough(-690.0, 300.0, -200.0, 170.0), bough(690.0, 300.0, 200.0, 170.0)],
+    rivals: [waiting(:pip, -520), waiting(:duchess, 520)],
+    rivals_creep: true,
+  },
+  Pool {
+    name: "To and Fro",
+    advice: "From the middle, Pip guards both beetles. A moth draws him off the far one, but that"
+      + " beetle's splash brings him back. So save a moth for each beetle.",
+    light: :dusk,
+    perches: [
+      wary(:moth, -280, 300), wary(:beetle, -140, 480), wary(:beetle, 140, 480),
+      wary(:moth, 280, 300),
+    ],
+    rivals: [waiting(:pip, 0)],
+    rivals_creep: true,
+  },
+  Pool {
+    name: "The Procession",
+    advice: "Sly keeps to your right, so knock everything left, and the others will troop after the"
+      + " splashes. Let them go by, and double back for the right firefly.",
+    light: :night,
+    perches: [
+      wary(:firefly, -400, 380), wary(:moth, -250, 480), wary(:beetle, -100, 320),
+      wary(:spider, 50, 450), wary(:firefly, 200, 360),
+    ],
+    rivals: [
+      waiting(:pip, 420),
+      waiting(:duchess, 560),
+      waiting(:moss, 560),
+      Rival { fish: :sly, post: :follows(150) },
+    ],
+    rivals_creep: true,
+  },
 ]
