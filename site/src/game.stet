@@ -21,7 +21,7 @@ pub table Move | label: Str {
 live saved = storage.slot("progress", Progress {})
 pub live earned = @saved.value
 
-// This is none in a wild pool.
+// This is none in a wild or a wary pool.
 pub var pool_number: Int? = @earned.next_pool()
 pub var play = Play(pools.all[@earned.next_pool()])
 
@@ -86,9 +86,16 @@ pub fn visit_wild() {
   sit_down(wild.grow(Random.below(1_000_000_000)))
 }
 
+pub fn visit_wary() {
+  @pool_number = none
+  sit_down(wild.grow_wary(Random.below(1_000_000_000)))
+}
+
 fn visit_next() {
   if @pool_number is some(number) and number + 1 < pools.all.size {
     visit(number + 1)
+  } else if @play.shown.pool.rivals_creep {
+    visit_wary()
   } else {
     visit_wild()
   }

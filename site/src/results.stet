@@ -56,6 +56,14 @@ pub view PoolPicker(on.close) {
       >
         <Icon name={icons.dices}/>"Find a wild pool"
       </button>
+      <button
+        on.click={
+          game.visit_wary()
+          on.close()
+        }
+      >
+        <Icon name={icons.eye}/>"Find a wary pool"
+      </button>
       <button on.click={on.close()}>"Close"</button>
     </footer>
   </dialog.Dialog>

@@ -1,6 +1,10 @@
 import test_tabs { css, wait }
-import ./player { clear_first_pool, ending, open_game, pool_name, shoot, tally, total, visit_pool }
+import ./player {
+  clear_first_pool, description, dive, ending, open_game, pool_name, shoot, tally, total,
+  visit_pool, wait_for_turn,
+}
 import ./rules/coach
+import ./rules/hints
 import ./rules/supper { Supper }
 
 with test_tabs
@@ -159,7 +163,7 @@ test "a wild pool's supper isn't saved" {
   expect tab.is_visible("Still hungry") and tab.stored(:local, "progress") is none
 }
 
-test "nor is a star that's earned in a wild pool" {
+test "nor is a star that's earned in a wild pool, which leads to another" {
   set_time_limit(120s)
   tab = open_game()
   tab.click("Pools")
@@ -169,4 +173,47 @@ test "nor is a star that's earned in a wild pool" {
   shoot(tab, 0, -20, 30)
   shoot(tab, 12, -3, 60)
   expect tally(tab)[0] == "You 2" and tab.stored(:local, "progress") is none
+  for _ in 0..5 { shoot(tab, 48, 65, 100) }
+  tab.click("Next pool")
+  expect pool_name(tab) == ["Wild Water"] and tally(tab)[0] == "You 0"
+}
+
+test "the last pool's hints earn three stars, and it leads on to a wary pool" {
+  set_time_limit(120s)
+  tab = open_game()
+  visit_pool(tab, "The Procession")
+  var rest = Supper(pools.all[14])
+  while hints.of(rest).opening() is some(opening) {
+    aim = copy opening.aim
+    if tab.is_visible("Dive again") { dive(tab) }
+    tab.click("Hint")
+    tab.type("Angle", "{aim.angle}")
+    tab.click("Spit")
+    wait_for_turn(tab)
+    _ = rest.spit(aim)
+  }
+
+  expect ending(tab)[0] == "3 stars"
+  tab.click("Next pool")
+  expect pool_name(tab) == ["Wary Water"] and total(tab) == ["3 of 45 stars"]
+}
+
+test "a wary pool can be started over, keeps no stars, and leads to another" {
+  set_time_limit(120s)
+  tab = open_game()
+  tab.click("Pools")
+  tab.click("Find a wary pool")
+  fresh = description(tab)
+
+  // A test gets the same random numbers each time, and these win that pool's four insects.
+  shoot(tab, 15, -25, 80)
+  tab.click("Start over")
+  expect pool_name(tab) == ["Wary Water"] and description(tab) == fresh
+  for (position, angle, strength) in [(15, -25, 80), (-24, 55, 70), (-2, 24, 40), (18, -46, 50)] {
+    shoot(tab, position, angle, strength)
+  }
+
+  expect ending(tab)[0] == "3 stars" and tab.stored(:local, "progress") is none
+  tab.click("Next pool")
+  expect pool_name(tab) == ["Wary Water"] and description(tab) != fresh
 }

@@ -53,6 +53,11 @@ const most_arrangements = 2000
 
 type GaveUp {}
 
+// Whether following the hints wins all of a pool's insects, with some room for error in each shot.
+pub fn has_sure_way(pool: Pool, stands: [Stand]) -> Bool {
+  first_step(:sure, stands, pool) is not none
+}
+
 // A search that succeeds has been through all that the next hint's search will, so that one can't
 // give up.
 fn first_step(way: Way, stands: [Stand], pool: Pool) -> Opening? {

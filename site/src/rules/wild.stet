@@ -1,6 +1,8 @@
 // Pools that are made up by chance, for when the evenings are done.
 import random { Rng }
 import ./coach
+import ./drops
+import ./hints
 import ./insect { Insect, Perch }
 import ./pool { Light, Pool, Rival }
 import ./race { Fish }
@@ -31,12 +33,7 @@ fn attempt(edit rng: Rng) -> Pool? {
   }
 
   for _ in 0..30 {
-    perch = Perch {
-      insect: try rng.choice(Insect.all),
-      x: rng.between(-400, 400),
-      y: rng.between(280, 480),
-    }
-
+    perch = try random_perch(edit rng)
     if not has_room(perch, pool) { continue }
     perches = pool.perches + [perch]
     if perches.reversed().all(it => is_fair(it, pool, perches)) { pool.perches = perches }
@@ -44,6 +41,46 @@ fn attempt(edit rng: Rng) -> Pool? {
   }
 
   none
+}
+
+pub fn grow_wary(seed: Int) -> Pool {
+  var rng = random.new(seed)
+  loop {
+    if attempt_wary(edit rng) is some(pool) { return pool }
+  }
+}
+
+// Here one meal changes the next, so the hints decide whether the whole supper is fair.
+fn attempt_wary(edit rng: Rng) -> Pool? {
+  var pool = Pool {
+    name: "Wary Water",
+    advice: "Every insect is watching you, and the rivals creep. But there's a way to win them all.",
+    light: try rng.choice(Light.all),
+    perches: [],
+    boughs: [-1.0, 1.0].map(side => random_bough(edit rng, side)),
+    rivals: [],
+    rivals_creep: true,
+  }
+
+  for _ in 0..30 {
+    perch = Perch { ..try random_perch(edit rng), is_wary: true }
+    if pool.perches.size < insect_count and has_room(perch, pool) { pool.perches.push(perch) }
+  }
+
+  if pool.perches.size < insect_count { return none }
+
+  // Finding where the insects land is the slow part, so several pairs of rivals get a try.
+  stands = drops.stands_in(pool)
+  for _ in 0..5 {
+    pool.rivals = random_rivals(edit rng)
+    if hints.has_sure_way(pool, stands) { return pool }
+  }
+
+  none
+}
+
+fn random_perch(edit rng: Rng) -> Perch? {
+  Perch { insect: try rng.choice(Insect.all), x: rng.between(-400, 400), y: rng.between(280, 480) }
 }
 
 fn has_room(perch: Perch, pool: Pool) -> Bool {

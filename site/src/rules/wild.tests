@@ -1,4 +1,5 @@
 import ./falls { expect_never_stuck, expect_solid_wood }
+import ./hints { expect_hints_to_earn_three_stars }
 import ./jet { Aim }
 import ./supper { Supper }
 import ./tumble { Tumble }
@@ -17,6 +18,18 @@ test "a wild pool has four insects, and can be won with three stars" {
 
 test "a seed always grows the same pool, and another seed doesn't" {
   expect grow(7) == grow(7) and grow(7) != grow(8)
+}
+
+test "a wary pool has four wary insects and rivals that creep, and its hints earn three stars" {
+  set_time_limit(120s)
+  pool = grow_wary(each(0..12))
+  expect pool.perches.size == 4 and pool.perches.all(it => it.is_wary)
+  expect pool.rivals_creep and pool.rivals.any(it => it.post is :waits_at(_))
+  expect_hints_to_earn_three_stars(pool)
+}
+
+test "a seed always grows the same wary pool, and another seed doesn't" {
+  expect grow_wary(7) == grow_wary(7) and grow_wary(7) != grow_wary(8)
 }
 
 type Across = Int where -400 <= it <= 400
