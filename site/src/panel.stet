@@ -47,7 +47,9 @@ view HintNote(hint: Hint) {
       "Position: {report.position_words(aim.position)}. Strength: about {aim.strength}%."
       " The angle is up to you."
     </p>
-    if hint is :lone(_) { <p>"No way was found to win all that's left, but you can win this one."</p> }
+    if hint is :lone(_) {
+      <p>"No way was found to win all that's left, but you can win this one."</p>
+    }
   } else {
     <h3>"No winning shot was found"</h3>
     <p>"There seems to be no way to win any insect that's left. Try Start over."</p>

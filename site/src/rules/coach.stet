@@ -28,6 +28,15 @@ pub fn best_opening_at(perch: Perch, pool: Pool, perched: [Perch]) -> Opening? {
   found.max_by(opening => (opening.leeway, -opening.aim.strength))
 }
 
+// Whether the best opening has so much leeway. It's quicker than finding that one.
+pub fn has_leeway(least: Int, perch: Perch, pool: Pool, perched: [Perch]) -> Bool {
+  any strength in 20..=100 by 10 {
+    any position in -furthest_position..=furthest_position by 6 {
+      opening_from(position, strength, perch, pool, perched) is some(it) and it.leeway >= least
+    }
+  }
+}
+
 fn opening_from(
   position: Position,
   strength: Strength,

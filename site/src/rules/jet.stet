@@ -43,7 +43,11 @@ pub fn Aim.muzzle(self) -> Vector {
 
 // Where the head of the jet is after so long, if nothing has stopped it.
 pub fn Aim.jet_at(self, seconds: F64) -> Vector {
-  @muzzle() + @direction() * (@speed() * seconds) - at(0.0, gravity * seconds * seconds / 2.0)
+  along_arc(@muzzle(), @direction(), @speed(), seconds)
+}
+
+fn along_arc(muzzle: Vector, direction: Vector, speed: F64, seconds: F64) -> Vector {
+  muzzle + direction * (speed * seconds) - at(0.0, gravity * seconds * seconds / 2.0)
 }
 
 pub fn Aim.jet_velocity(self, seconds: F64) -> Vector {
@@ -81,7 +85,8 @@ pub fn fly(aim: Aim, boughs: [Wood], perches: [Perch]) -> Flight {
   claim if result.ending is :insect(index, _) { 0 <= index < perches.size }
   claim is_flight_of(result, aim, boughs, perches)
 
-  var head = aim.muzzle(), traveled = 0.0, steps = 0
+  (muzzle, direction) = (aim.muzzle(), aim.direction())
+  var head = muzzle, traveled = 0.0, steps = 0
   while 0.0 <= head.y <= treetops {
     invariant steps >= 0 and identical(head, head_at(aim, steps))
     invariant identical(traveled, length_of(aim, steps))
@@ -89,7 +94,7 @@ pub fn fly(aim: Aim, boughs: [Wood], perches: [Perch]) -> Flight {
     invariant every step in 1..=steps { meets_nothing(head_at(aim, step), boughs, perches) }
 
     steps += 1
-    next = aim.jet_at(F64(steps) * step_seconds)
+    next = along_arc(muzzle, direction, aim.speed(), F64(steps) * step_seconds)
     traveled += head.distance_to(next)
     head = next
     prove identical(head, head_at(aim, steps)) and identical(traveled, length_of(aim, steps))

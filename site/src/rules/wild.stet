@@ -89,7 +89,7 @@ fn has_room(perch: Perch, pool: Pool) -> Bool {
 }
 
 fn is_fair(perch: Perch, pool: Pool, perches: [Perch]) -> Bool {
-  coach.best_opening_at(perch, pool, perches) is some(opening) and opening.leeway >= least_leeway
+  coach.has_leeway(least_leeway, perch, pool, perches)
 }
 
 // It slopes down to the middle or to its trunk, and leaves room for an insect to hop off its tip.

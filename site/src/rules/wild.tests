@@ -20,6 +20,12 @@ test "a seed always grows the same pool, and another seed doesn't" {
   expect grow(7) == grow(7) and grow(7) != grow(8)
 }
 
+// This was recorded before the search was made quicker.
+test "a seed grows the wild pool that it always has" {
+  expect grow(7).perches.map(it => (it.insect, it.x, it.y))
+    == [(:spider, 352, 457), (:moth, 49, 331), (:firefly, 200, 305), (:moth, -117, 418)]
+}
+
 test "a wary pool has four wary insects and rivals that creep, and its hints earn three stars" {
   set_time_limit(120s)
   pool = grow_wary(each(0..12))
