@@ -109,6 +109,14 @@ test "the help says what an insect does on a bough, and who keeps the spot" {
   expect tab.has_text(css(".help"), "The first fish there keeps the spot, even if it has to wait")
 }
 
+test "the help gives the second evening's rules" {
+  tab = open_game()
+  tab.click("How to play")
+  expect tab.has_text(css(".help"), "less than 20 cm to the left or right of its true place")
+  expect tab.has_text(css(".help"), "each waiting rival moves its post 15 cm toward the splash")
+  expect tab.has_text(css(".help"), "a hint is dropped when a rival's post moves")
+}
+
 test "the sound stays off after a reload" {
   tab = open_game()
   tab.click("Turn sound off")

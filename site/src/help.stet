@@ -31,6 +31,26 @@ pub view Help(on.close) {
       " it has to wait for the insect to land. The line along the surface has the color of the fish"
       " that would get there first, so drop your supper on the gold."
     </p>
+    <h3>"Wary insects brace"</h3>
+    <p>
+      "In the second evening and in wary pools, an insect with staring eyes and a light tag is wary."
+      " While you're less than 20 cm to the left or right of its true place, it's braced. Its tag"
+      " then turns square and gives a grip of 200, which no push exceeds. That's judged from where"
+      " you spit, so swim further to one side."
+    </p>
+    <h3>"Rivals creep"</h3>
+    <p>
+      "After every fall in those pools, whoever ate, each waiting rival moves its post 15 cm toward"
+      " the splash, or to the splash if that's nearer. It races from there next time. Sly just"
+      " follows you. A spit that fells nothing moves nobody, and Start over puts everyone back."
+    </p>
+    <h3>"Hints look ahead"</h3>
+    <p>
+      "A hint takes you to a good place and strength, and leaves the angle to you. Follow the hints"
+      " from the start, and the right angles earn three stars. Ask again after each meal, since a"
+      " hint is dropped when a rival's post moves. If it finds no way to win all that's left, it"
+      " offers one insect, or else suggests Start over."
+    </p>
     <div class="wide-only">
       <h3>"Keys"</h3>
       <shortcuts.Sheet commands={keys.commands}/>
