@@ -48,6 +48,9 @@ fn paint(pen: Pen, play: Play, hinted: Perch?, badge: Area, time: F64) {
   // Each insect that's on its leaf is painted through the lens.
   claim every perch in play.perched() { is_painted_at(perch.place()) }
 
+  // The line along the surface goes by the posts that are shown.
+  claim before guides.paint_territories(_, swimmers) { swimmers == play.swimmers() }
+
   // A shot's traces are painted until you aim again, and so is its insect until it's eaten.
   claim if play.phase != :aiming and play.last_shot is some(shot) {
     traces.paint called

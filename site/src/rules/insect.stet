@@ -28,7 +28,8 @@ pub fn Perch.stance(self, position: Position) -> Stance {
   claim (result == :braced) == (@is_wary and @x - 200 < position * 10 < @x + 200)
 
   if not @is_wary { return :ordinary }
-  if (@x - position * 10).abs() < bracing_distance * 10 { :braced } else { :wary }
+  (left, right) = (position - bracing_distance, position + bracing_distance)
+  if left * 10 < @x < right * 10 { :braced } else { :wary }
 }
 
 // The grip that a jet meets if you spit from `position`.

@@ -57,7 +57,7 @@ pub fn Aim.jet_velocity(self, seconds: F64) -> Vector {
 // The jet's push in millinewtons. It breaks up as it goes, and has half of its push left after a
 // meter.
 pub fn Aim.push_after(self, millimeters: F64) -> Int {
-  claim is_push_after(result, @strength, millimeters)
+  claim is_push_after(result, @strength, millimeters) and result <= 200
 
   (2.0 * F64(@strength) * 1000.0 / (1000.0 + millimeters)).round().to_int_clamped(0, 200)
 }
@@ -82,7 +82,7 @@ const treetops = 800.0
 const step_seconds = 1.0 / 300.0
 
 pub fn fly(aim: Aim, boughs: [Wood], perches: [Perch]) -> Flight {
-  claim if result.ending is :insect(index, _) { 0 <= index < perches.size }
+  claim if result.ending is :insect(index, push) { 0 <= index < perches.size and push <= 200 }
   claim is_flight_of(result, aim, boughs, perches)
 
   (muzzle, direction) = (aim.muzzle(), aim.direction())

@@ -155,6 +155,12 @@ pub fn Play.swimmers(self) -> List<Swimmer> {
 
 // As you dive, each fish swims from where the race left it to its post, which may be a new one.
 pub fn Play.poses(self) -> List<Pose> {
+  claim if @phase == :aiming {
+    result.size == @swimmers().size and every i, swimmer in @swimmers() {
+      result[i].fish == swimmer.fish and identical(result[i].eye.x, F64(swimmer.x))
+    }
+  }
+
   resting = @swimmers().map(swimmer => replay.resting_pose(swimmer, @aim))
   if @phase == :aiming { return resting }
 

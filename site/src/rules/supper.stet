@@ -22,6 +22,8 @@ pub type Supper {
       == @perched.count(other => other == perch) + @meals.count(meal => meal.perch == perch)
   }
   claim @pool.perches.size == @perched.size + @meals.size
+  // Where rivals don't creep, and before anything has fallen, the pool is as it was found.
+  claim if not @fresh_pool.rivals_creep or @meals.is_empty() { identical(@pool, @fresh_pool) }
   claim 0 <= @wasted_spits <= @perched.size + @pool.spare_spits
 
 pub fn Supper.new(take pool: Pool) -> Supper {
