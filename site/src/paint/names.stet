@@ -65,10 +65,8 @@ spec fn are_in_a_row(spans: [Span], wanted: [Span]) -> Bool {
 fn pushed_left(take spans: List<Span>) -> List<Span> {
   claim are_in_a_row(result, old spans)
 
-  spec wanted = spans
   var edge = 700
   for i in reverse 0..spans.size {
-    invariant spans.size == wanted.size and every j, span in spans { span.width == wanted[j].width }
     invariant every j in i..spans.size {
       edge <= spans[j].left
         and every k in j + 1..spans.size { spans[j].left + spans[j].width <= spans[k].left }
