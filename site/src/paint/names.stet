@@ -5,28 +5,57 @@ import ../rules/replay { Pose }
 import ../rules/vector { at }
 import ./brush { Frame, Pen, label_area, stroke_line, write_in }
 import ./fish
+import ./lens
 import ./tags { Area }
 
 // A name may be over your fish, whose stripes mustn't show through it.
 const frame = Frame { fill: "rgb(7 26 36 / 0.88)" }
 
+data Name { pose: Pose, area: Area }
+
 pub fn paint(pen: Pen, poses: [Pose]) {
   height = tags.text_height(pen.canvas.client_width)
-  rivals = poses.filter(pose => pose.fish != :you).sorted_by(pose => millimeters(pose.eye.x))
-  wanted = rivals.map(it => label_area(pen, it.fish.label, it.eye + at(0.0, 48.0), height))
-  spans = spread(wanted.map(span_of))
-  areas = List.filled_by(rivals.size, i => moved_to(spans[i], wanted[i]))
+  names = lay_out(poses.filter(pose => pose.fish != :you).map(pose => {
+    Name { pose, area: label_area(pen, pose.fish.label, pose.eye + at(0.0, 48.0), height) }
+  }))
 
   // A name that has had to leave its fish is tied to it.
-  for i, pose in rivals {
-    if (areas[i].center.x - pose.eye.x).abs() > areas[i].half.x / 2.0 {
-      stroke_line(pen, [pose.eye + at(0.0, 12.0), areas[i].center], fish.color(pose.fish), 3.0)
+  for name in names {
+    Name { pose, area } = name
+    if (area.center.x - pose.eye.x).abs() > area.half.x / 2.0 {
+      stroke_line(pen, [pose.eye + at(0.0, 12.0), area.center], fish.color(pose.fish), 3.0)
     }
   }
 
-  for i, pose in rivals {
-    write_in(pen, areas[i], pose.fish.label, fish.color(pose.fish), height, frame)
+  for name in names {
+    write_in(pen, name.area, name.pose.fish.label, fish.color(name.pose.fish), height, frame)
   }
+}
+
+// The deep fishes' names go in a row under the others, which keeps each near its own fish. Once one
+// of those has risen in a race, they all share a row.
+fn lay_out(wanted: [Name]) -> List<Name> {
+  upper = wanted.filter(name => not name.is_deep())
+  lower = wanted.filter(name => name.is_deep())
+  ceiling = upper.map(it => it.area.center.y - it.area.half.y * 2.0 - 1.0).min() else lens.top
+  if lower.any(it => it.area.center.y - ceiling > it.area.half.y * 1.3) { return in_a_row(wanted) }
+
+  lowered = lower.map(it => it.moved_to(it.area.center.x, min(it.area.center.y, ceiling)))
+  in_a_row(upper) + in_a_row(lowered)
+}
+
+fn Name.is_deep(self) -> Bool { @pose.fish is :moss | :duchess }
+
+fn Name.moved_to(self, x: F64, y: F64) -> Name {
+  Name { ..self, area: Area { ..@area, center: at(x, y) } }
+}
+
+fn in_a_row(wanted: [Name]) -> List<Name> {
+  names = wanted.sorted_by(name => millimeters(name.pose.eye.x))
+  spans = spread(names.map(name => span_of(name.area)))
+  List.filled_by(names.size, i => {
+    names[i].moved_to(F64(spans[i].left) + names[i].area.half.x, names[i].area.center.y)
+  })
 }
 
 // A name's place across the canvas, in whole millimeters.
@@ -36,10 +65,6 @@ fn millimeters(length: F64) -> Int { length.round().to_int_clamped(-9999, 9999) 
 
 fn span_of(area: Area) -> Span {
   Span { left: millimeters(area.center.x - area.half.x), width: millimeters(area.half.x * 2.0) + 1 }
-}
-
-fn moved_to(span: Span, area: Area) -> Area {
-  Area { ..area, center: at(F64(span.left) + area.half.x, area.center.y) }
 }
 
 // The names keep their order, and those in a bunch give way equally to each side.

@@ -1,6 +1,8 @@
 import test_tabs { BrowserTab, TestColor }
 import ../pixels { colors_at }
 import ../player { open_game, set_aim, visit_pool }
+import ../rules/race { Across, Fish }
+import ./tags { overlap }
 
 fn lefts(wanted: [Int]) -> List<Int> {
   spread(wanted.map(left => Span { left, width: 100 })).map(span => span.left)
@@ -15,22 +17,48 @@ test lefts {
   [-700, -700, 300]    => [-700, -600, 300]
 }
 
-type Left = Int where -700 <= it <= 700
-type Width = Int where 40 <= it <= 350
+// A name over its fish, as wide as a broad font makes it.
+fn name_of(fish: Fish, x: Int, rise: Int, canvas_width: Int) -> Name {
+  height = tags.text_height(canvas_width)
+  eye = at(F64(x), min(F64(rise - fish.depth), 0.0))
+  half = at(F64(fish.label.size) * 0.38 + 0.45, 0.72) * height
+  Name { pose: Pose { fish, eye, lean: 0.0 }, area: Area { center: eye + at(0.0, 48.0), half } }
+}
 
-test "four names that fit in a row are on the canvas and apart, wherever their fish are" (
-  a: (Left, Width),
-  b: (Left, Width),
-  c: (Left, Width),
-  d: (Left, Width),
+type Rise = Int where 0 <= it <= 200
+type CanvasWidth = Int where 192 <= it <= 900
+
+test "all four names are on the canvas and apart, wherever their fish are" (
+  moss: (Across, Rise),
+  pip: (Across, Rise),
+  duchess: (Across, Rise),
+  sly: (Across, Rise),
+  canvas_width: CanvasWidth,
 ) {
-  var edge = -700
-  for span in spread([a, b, c, d].sorted().map(((left, width)) => Span { left, width })) {
-    expect span.left >= edge
-    edge = span.left + span.width
-  }
+  for (width, is_racing) in [
+    (canvas_width, true),
+    (canvas_width, false),
+    (192, true),
+    (192, false),
+  ] {
+    names = lay_out(List.filled_by(4, i => {
+      (x, rise) = [moss, pip, duchess, sly][i]
+      name_of(Fish.all[i + 1], x, if is_racing { rise } else { 0 }, width)
+    }))
 
-  expect edge <= 700
+    expect Set.of(names.map(name => name.pose.fish)).size == 4
+    for name in names {
+      Area { center, half } = name.area
+      expect center.x.abs() + half.x <= 700.01 and center.y - half.y >= -270.0
+      expect names.count(other => overlap(name.area, other.area)) == 1
+    }
+  }
+}
+
+test "a name isn't pushed aside by one in the other row" {
+  canvas_width = each(192, 320, 880)
+  wanted = [name_of(:sly, 100, 0, canvas_width), name_of(:moss, 100, 0, canvas_width)]
+  expect lay_out(wanted).all(name => name.area.center.x.is_near(100.0, 1.0))
 }
 
 // Where a color first and last shows, along a line through the names.

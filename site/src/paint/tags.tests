@@ -19,7 +19,7 @@ fn tags_of(perches: [Perch], position: Position, canvas_width: Int) -> List<Tag>
   lay_out(sightings(perches, position), text_height(canvas_width), [badge(canvas_width)])
 }
 
-fn overlap(one: Area, other: Area) -> Bool {
+pub fn overlap(one: Area, other: Area) -> Bool {
   (one.center.x - other.center.x).abs() < one.half.x + other.half.x
     and (one.center.y - other.center.y).abs() < one.half.y + other.half.y
 }
