@@ -41,7 +41,9 @@ another of its kind.
 
 **Wary insects.** A wary insect is braced while you're less than 20 cm to the left or right of its
 true place. Its grip is then 200, which no push exceeds, so striking it wastes the spit. From 20 cm
-or more it has its usual grip. That's judged from where you spit, and holds for the whole shot.
+or more it has its usual grip. That's judged from where you spit, and holds for the whole shot. An
+ordinary insect's tag is dark. A wary one stares, and has a light tag. A braced one screws up its
+eyes and clamps on, and its tag is square.
 
 **Rivals that creep.** After every fall, whoever ate, each waiting rival moves its post 15 cm toward
 the splash, or to the splash if that's nearer. It swims there as you dive, and races from there next
@@ -82,6 +84,11 @@ needs Node 22.15 or later, and its page tests need Chromium.
   pool lists first.
 - A jet that rises above 80 cm is lost in the treetops, and doesn't come back down.
 - Hints cost nothing, and no pool is locked.
+- A hint's "right angle" is any that wins the ringed insect from the hinted place and strength. If
+  you've strayed from the hints, one may be offered whose way on needs a certain one of those.
+- A look ahead tries every 6 cm, the edges of each brace and every 10% of strength. So it may miss
+  a way that needs a finer shot.
+- After a shot, the line along the surface keeps the posts of that race until you dive.
 
 ## The rules, and how they're kept
 
@@ -109,6 +116,8 @@ needs Node 22.15 or later, and its page tests need Chromium.
 - Proved: that insect falls if that push is greater than its grip, and holds on if it's equal or
   less. A spit that fells nothing leaves every insect where it was, and none is taken off its leaf
   in the replay before the jet gets to it.
+- Proved: that grip is 200 if the insect is wary and you spat from less than 20 cm to its side, and
+  otherwise it's the usual one. A braced insect never falls.
 - Only tested, against plain models: the jet's arc and the shape of the wood, which those proofs
   take as given, and that a jet can only graze something between two steps.
 - Only tested: that a miss's report gives a place where the jet really was, and blames the wood
@@ -121,14 +130,14 @@ needs Node 22.15 or later, and its page tests need Chromium.
 - Checked on every fall: that it lands within six seconds. Boughs that trapped an insect would make
   the spit panic, and it's proved that they can't make it hang.
 - Only tested: that no pool has such boughs or a leaf in a bough, that an insect never lies still,
-  and that it doesn't cross wood between two steps. The tests try a spread of shots in the nine
+  and that it doesn't cross wood between two steps. The tests try a spread of shots in the fifteen
   pools, and falls in every direction between random wild boughs. The shape of the wood, and how an
   insect flies, bounces and scrambles, are only tested too.
 
 **Each fallen insect feeds exactly one fish, the first that can reach it** (rules/tumble.stet,
 rules/race.stet, rules/supper.stet).
-- Proved: the fish race for the spot where the tumble ends, to the nearest millimeter, from where
-  the pool puts them.
+- Proved: the fish race for the spot where the tumble ends, to the nearest millimeter, from their
+  present posts.
 - Proved: a fall adds one meal, for one of the fish in the pool. No other fish could have reached
   the splash in fewer milliseconds, and a dead heat is yours, or else the first listed rival's.
   Every insect is either on its leaf or in one meal, so none is lost or eaten twice.
@@ -137,6 +146,23 @@ rules/race.stet, rules/supper.stet).
   then does the canvas write "Gulp!" if it's yours, or "Stolen!" if it isn't.
 - Only tested: that every jet comes to an end. So is what you see of it all: the jet, the tumbling
   insect, the fishes' dash, the line's colors, the score and the race times.
+
+**Rivals creep, and race from where they're shown** (rules/pool.stet, rules/play.stet).
+- Proved: where rivals creep, a fall moves each waiting one 15 cm toward the splash, or to it if
+  that's nearer. A follower keeps its distance. No post moves in any other pool, or after a spit
+  that fells nothing.
+- Proved: while you aim, each fish's pose and the line along the surface go by the posts that a
+  spit would then race from.
+- Only tested: that Start over puts everyone back, and that a rival swims to its new post.
+- Proved: the places that are worked out for a row of names don't overlap. Only tested: that the
+  two rows are clear of each other and on the canvas. A few pixels show that they're drawn there.
+
+**Hints** (rules/hints.stet, rules/drops.stet) are only tested.
+- In the second evening and in a dozen wary pools, the tests follow the hints and spit at every
+  angle. Three or more win each time, and every supper that they lead to earns three stars. A wary
+  pool is only kept once the hints' own search has found such a way through it.
+- The two seconds were measured by hand, on one computer. The slowest of 1,800 hints took 0.2 s. The
+  slowest of 4,000 wary pools took 0.4 s to find, and of 4,000 wild ones, 0.7 s.
 
 **You only aim in the fish's view** (rules/play.stet).
 - Proved: the aim can't be changed, and a spit does nothing, unless the view is fully distorted.
@@ -147,16 +173,17 @@ rules/race.stet, rules/supper.stet).
   places aren't described while you aim.
 
 **While you aim, each grip can be read, and is plainly its insect's** (paint/tags.stet).
-- Proved: each insect on its leaf gets a tag with its own grip on it. If the search for room
-  succeeds, each tag is on the canvas and above the water. It's clear of the other tags and of the
-  areas that it was told to avoid, and any other insect is 1.3 times as far from it, or more.
+- Proved: each insect on its leaf gets a tag with the grip that a jet from your place would meet. If
+  the search for room succeeds, each tag is on the canvas and above the water. It's clear of the
+  other tags and of the areas that it was told to avoid, and any other insect is 1.3 times as far
+  from it, or more.
 - Only tested: that the search does succeed, that a tag is clear of its own insect, and that the
   writing is 10 pixels high, or at least 8 on a canvas that's under 236 wide. The tests try every
-  position in the nine pools, and random wild ones, on canvases from 192 pixels wide. Forty screens
-  from 320 by 240 up are shown to have such a canvas. A window that's lower still may have a
-  smaller one, and if there's no room, each number goes right over its insect.
+  position in the fifteen pools, and random wild and wary ones, on canvases from 192 pixels wide.
+  Forty screens from 320 by 240 up are shown to have such a canvas. A window that's lower still may
+  have a smaller one, and if there's no room, each number goes right over its insect.
 - Only tested, by a few pixels: that the tags are drawn there, that the page has them avoid the
-  badge, and that the arrow doesn't cover them.
+  badge, that the arrow doesn't cover them, and that a tag's shade and shape give its stance.
 
 **Stars** (rules/supper.stet, rules/progress.stet).
 - Proved: a supper has a star or more just when you've eaten at least half of the pool's insects,
@@ -169,8 +196,9 @@ assume that Stet's page runtime behaves as its model says. A few conditions are 
 runs, wherever they aren't proved: a pool has an insect, a race has a fish, a leaf is in the air
 between the trunks, and a point that's refracted is no more than ten meters out or up.
 
-Tests show that each of the nine pools can be won with three stars. A random pool's insects are only
-kept once a winning shot has been found for each. Page tests play by pointer, touch, keys and
+Tests show that each of the fifteen pools can be won with three stars, and try the advice of the
+last five on a spread of shots. A wild pool's insects are only kept once a winning shot has been
+found for each. Page tests play by pointer, touch, keys and
 sliders, and read back the words and some of the canvas's pixels. They work out where an image
 should be by hand, or with a ray tracer of their own in pixels.tests. They also check that the pool
 is in sight from the main button in low windows, and that the "What you see" badge hides no insect
@@ -181,8 +209,8 @@ on fourteen screens. Which sounds are cued is tested, but not how they sound.
 It's all in site/src.
 
 - rules/ has the physics, the pools and the turn of play. It has no vars or views.
-- paint/ draws on the canvas. Whatever is above the water goes through paint/lens.stet, and
-  paint/tags.stet finds room for the grips.
+- paint/ draws on the canvas. Whatever is above the water goes through paint/lens.stet.
+  paint/tags.stet finds room for the grips, and paint/names.stet for the rivals' names.
 - game.stet has the state, and the other files beside it are the views, the keys and the sound.
 
 The page uses Stet's look, icons, dialogs, tooltips and shortcuts. It leaves out extra/data_table,
