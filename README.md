@@ -25,6 +25,12 @@ While you aim, each insect has a tag that gives its grip and points at it. Where
 crowded they're just numbers, on whichever side has room. On a tiny screen the pool stays at the
 top, and the panel scrolls under it.
 
+From the dive until your next spit, the panel has a reminder headed "Last shot". It gives that
+shot's position, angle and strength, and what its report said, with the first two times of a race
+and yours. Nothing changes it but the next spit, and a fresh supper has none. It comes after a hint,
+and before the pool's advice and the fishes' speeds. It never moves the pool or the controls, so
+where room is short, the words scroll.
+
 Wood is solid. An insect that lands on top of a bough scrambles to its free end, uphill or down, and
 hops off. It bounces off a trunk, the underside of a bough, and any bark that's steeper than 60°.
 The elbow of The Thicket's stump counts as a free end too.
@@ -89,6 +95,7 @@ needs Node 22.15 or later, and its page tests need Chromium.
 - A look ahead tries every 6 cm, the edges of each brace and every 10% of strength. So it may miss
   a way that needs a finer shot.
 - After a shot, the line along the surface keeps the posts of that race until you dive.
+- A hint takes the place of the pool's advice and the fishes' speeds, with or without a reminder.
 
 ## The rules, and how they're kept
 
