@@ -181,6 +181,21 @@ canvas {
 .race li:first-child { font-weight: 700 }
 .race .bar { height: 0.4rem; border-radius: 1rem; background: var(--fish) }
 
+.reminder {
+  display: grid;
+  gap: 0.2rem;
+  padding: 0.45rem 0.65rem 0.5rem;
+  border-radius: var(--radius);
+  background: var(--secondary);
+  font-size: 0.85rem;
+}
+
+.reminder :is(header, ol) { display: flex; flex-wrap: wrap; align-items: baseline; gap: 0 0.7rem }
+.reminder header { justify-content: space-between }
+.reminder h3 { font-size: 1rem }
+.reminder ol { padding: 0; list-style: none }
+.reminder li { margin: 0; color: var(--fish) }
+
 .sliders { display: grid; gap: 0.35rem; margin: 0; padding: 0; border: 0 }
 .sliders:disabled { opacity: 0.55 }
 

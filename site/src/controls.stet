@@ -70,7 +70,7 @@ view Sliders() {
       low={least_strength}
       high={100}
       number={@aim.strength}
-      reading="{@aim.strength}%"
+      reading={report.strength_words(@aim.strength)}
       on.slide={game.set_aim(Aim { ..game.play.aim, strength: value })}
     />
     <small>

@@ -1,4 +1,4 @@
-// What's written beside the pool: the score, the advice and the report on a shot.
+// What's written beside the pool: the score, the advice, and a shot's report and reminder.
 import icons { Icon }
 import ./game
 import ./paint/fish as fish_paint
@@ -32,7 +32,9 @@ pub view Note() {
       <ShotReport account={report.of(shot)}/>
     } else if game.hint is some(hint) {
       <HintNote hint={hint}/>
+      <Reminder/>
     } else {
+      <Reminder/>
       <p>{game.play.shown.pool.advice}</p>
       <Form/>
     }
@@ -80,9 +82,32 @@ view ShotReport(account: Report) {
         <li style.--fish={fish_paint.color(finish.fish)}>
           <span>"{finish.fish.label} "</span>
           <span class="bar" style.width="{finish.ms * 100 / slowest.ms}%"></span>
-          <span class="number">"{(F64(finish.ms) / 1000.0).to_fixed(3)} s"</span>
+          <span class="number">{time_words(finish.ms)}</span>
         </li>
       }
     </ol>
   }
 }
+
+view Reminder() {
+  shot = game.play.recalled_shot() else return
+  account = report.of(shot)
+  <section class="reminder">
+    <header>
+      <h3>"Last shot"</h3>
+      <p>{report.aim_words(shot.aim)}</p>
+    </header>
+    <p><b>"{account.headline}."</b>" {account.sentences.join(" ")}"</p>
+    if not account.race.is_empty() {
+      <ol aria-label="Time to reach the splash">
+        for finish in account.brief_race() {
+          <li style.--fish={fish_paint.color(finish.fish)}>
+            "{finish.fish.label} {time_words(finish.ms)}"
+          </li>
+        }
+      </ol>
+    }
+  </section>
+}
+
+fn time_words(ms: Int) -> Text { "{(F64(ms) / 1000.0).to_fixed(3)} s" }

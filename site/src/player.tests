@@ -32,7 +32,10 @@ pub fn shoot(tab: BrowserTab, position: Int, angle: Int, strength: Int) {
 }
 
 pub fn tally(tab: BrowserTab) -> List<Text> { tab.texts(css(".tally li, .spits")) }
-pub fn headline(tab: BrowserTab) -> List<Text> { tab.texts(css(".note h3")) }
+
+// The headline of the report or the hint.
+pub fn headline(tab: BrowserTab) -> List<Text> { tab.texts(css(".note h3:not(.reminder h3)")) }
+
 pub fn readings(tab: BrowserTab) -> List<Text> { tab.texts(css(".reading")) }
 
 pub fn pool_name(tab: BrowserTab) -> List<Text> { tab.texts(css("#pool-name")) }

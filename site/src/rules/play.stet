@@ -118,6 +118,12 @@ pub fn Play.advance(edit self, seconds: F64) {
   }
 }
 
+// The shot that the player is reminded of, from the dive until the next spit.
+pub fn Play.recalled_shot(self) -> read Shot? {
+  if @phase is :watching | :reviewing { return none }
+  try @last_shot
+}
+
 pub fn Play.spits_left(self) -> Int { @supper.spits_left() }
 pub fn Play.is_finished(self) -> Bool { @phase == :reviewing and @shown.is_over() }
 

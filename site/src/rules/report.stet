@@ -11,6 +11,16 @@ import ./wood { trunks }
 pub data Report { headline: Text, sentences: List<Text>, race: List<Finish> = [] }
 pub data Finish { key fish: Fish, ms: Int }
 
+// As much of the race as a reminder gives: the first two fish, and you.
+pub fn Report.brief_race(self) -> List<Finish> {
+  var brief = List<Finish>()
+  for place, finish in @race {
+    if place < 2 or finish.fish == :you { brief.push(finish) }
+  }
+
+  brief
+}
+
 pub fn of(shot: Shot) -> Report {
   match shot.outcome {
     :fell(fall) => of_fall(shot, fall)
@@ -128,6 +138,12 @@ pub fn angle_words(degrees: Int) -> Text {
 
 pub fn position_words(centimeters: Int) -> Text {
   if centimeters == 0 { "middle" } else { "{centimeters.abs()} cm {left_or_right(centimeters)}" }
+}
+
+pub fn strength_words(percent: Int) -> Text { "{percent}%" }
+
+pub fn aim_words(aim: Aim) -> Text {
+  "{position_words(aim.position)}, {angle_words(aim.angle)}, {strength_words(aim.strength)}"
 }
 
 // A post that has crept to a splash is seldom at a whole centimeter.

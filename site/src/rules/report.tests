@@ -130,3 +130,16 @@ test "a miss is told of a place where the jet really was, or of a bough that rea
     expect way.any(place => is_as_told(place, perch, report.sentences[0]))
   }
 }
+
+test "a brief race has the first two fish, and you wherever you came" {
+  (order, brief): (List<Fish>, List<Fish>) = each(
+    ([], []),
+    ([:you, :moss], [:you, :moss]),
+    ([:pip, :you, :moss], [:pip, :you]),
+    ([:pip, :sly, :you, :moss], [:pip, :sly, :you]),
+    ([:pip, :sly, :duchess, :moss, :you], [:pip, :sly, :you]),
+  )
+  race = order.map(fish => Finish { fish, ms: fish.reaction_ms })
+  expect Report { headline: "", sentences: [], race }.brief_race()
+    == brief.map(fish => Finish { fish, ms: fish.reaction_ms })
+}
