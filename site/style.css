@@ -138,13 +138,20 @@ canvas {
 .tally li { color: var(--fish); background: color-mix(in srgb, var(--fish) 14%, transparent) }
 .spits { display: flex; align-items: center; gap: 0.25rem; margin-left: auto; padding-right: 0 }
 
-.note {
-  flex: 1;
-  display: flex;
-  flex-direction: column;
-  gap: 0.5rem;
-  padding-top: 0.75rem;
-  border-top: 1px solid var(--border);
+.note, .words { display: flex; flex-direction: column; gap: 0.5rem }
+.note { position: relative; flex: 1; padding-top: 0.75rem; border-top: 1px solid var(--border) }
+
+/* A reminder mustn't move the controls. So an unseen copy of the other words gives the note the
+   height that it would have without one, and all of them scroll over that. */
+
+.spacer { display: contents; visibility: hidden }
+
+.words {
+  position: absolute;
+  inset: 0.75rem -1rem 0 0;
+  padding-right: 1rem;
+  overflow-y: auto;
+  scrollbar-width: thin;
 }
 
 .note h3 { font-size: 1.2rem; color: var(--gold) }
@@ -259,7 +266,6 @@ canvas {
 
 @media (max-height: 38rem) {
   .game { align-content: start }
-  .note { order: 1 }
 }
 
 /* On an upright screen, or a narrow one that isn't low, the panel goes under the pool, with the
@@ -274,7 +280,16 @@ canvas {
   canvas, .panel { border-radius: 0 }
   .panel { padding: 0.75rem 1rem 1.5rem }
   .panel h2 { font-size: 1.2rem }
+}
+
+/* On all of those screens the words come last, so a reminder can lengthen the page. Its scroll bar
+   is always there, since one that came with the reminder would push the pool aside. */
+
+@media (max-height: 38rem), (max-width: 44rem), (max-aspect-ratio: 1) {
+  body { overflow-y: scroll }
   .note { order: 1 }
+  .words { position: static; padding: 0; overflow-y: visible }
+  .spacer { display: none }
 }
 
 /* On a tiny screen, a pool beside the panel would be too small for the grips to be read, and one

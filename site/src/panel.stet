@@ -5,6 +5,7 @@ import ./paint/fish as fish_paint
 import ./rules/hints { Hint }
 import ./rules/race { Fish }
 import ./rules/report { Report }
+import ./rules/shot { Shot }
 
 live diners = [Fish.you] + game.play.shown.pool.rivals.map(rival => rival.fish)
 
@@ -30,15 +31,28 @@ pub view Note() {
   <div class="note" role="status">
     if game.play.phase == :reviewing and game.play.last_shot is some(shot) {
       <ShotReport account={report.of(shot)}/>
-    } else if game.hint is some(hint) {
-      <HintNote hint={hint}/>
-      <Reminder/>
+    } else if game.play.recalled_shot() is some(shot) {
+      // The key scrolls the words back to their top, where a new hint is.
+      <div class="words" key={game.hint is none}>
+        <Guidance><Reminder shot={shot}/></Guidance>
+      </div>
+      <div class="spacer"><Guidance/></div>
     } else {
-      <Reminder/>
-      <p>{game.play.shown.pool.advice}</p>
-      <Form/>
+      <Guidance/>
     }
   </div>
+}
+
+// The hint or else the advice. Its children come after a hint, and before the advice.
+view Guidance(children: view()) {
+  if game.hint is some(hint) {
+    <HintNote hint={hint}/>
+    children()
+  } else {
+    children()
+    <p>{game.play.shown.pool.advice}</p>
+    <Form/>
+  }
 }
 
 view HintNote(hint: Hint) {
@@ -89,8 +103,7 @@ view ShotReport(account: Report) {
   }
 }
 
-view Reminder() {
-  shot = game.play.recalled_shot() else return
+view Reminder(shot: Shot) {
   account = report.of(shot)
   <section class="reminder">
     <header>
