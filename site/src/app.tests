@@ -117,6 +117,12 @@ test "the help gives the second evening's rules" {
   expect tab.has_text(css(".help"), "a hint is dropped when a rival's post moves")
 }
 
+test "the help mentions the reminder" {
+  tab = open_game()
+  tab.click("How to play")
+  expect tab.has_text(css(".help"), "until your next spit, “Last shot” in the panel reminds you")
+}
+
 test "the sound stays off after a reload" {
   tab = open_game()
   tab.click("Turn sound off")

@@ -31,6 +31,11 @@ pub view Help(on.close) {
       " it has to wait for the insect to land. The line along the surface has the color of the fish"
       " that would get there first, so drop your supper on the gold."
     </p>
+    <h3>"Correct your last shot"</h3>
+    <p>
+      "From the dive until your next spit, “Last shot” in the panel reminds you of that shot's"
+      " position, angle and strength, and of what came of it. It stays the same while you aim."
+    </p>
     <h3>"Wary insects brace"</h3>
     <p>
       "In the second evening and in wary pools, an insect with staring eyes and a light tag is wary."
