@@ -249,6 +249,7 @@ canvas {
   display: grid;
   gap: 0.4rem;
   justify-items: center;
+  text-align: center;
   padding: 2.4rem 0.75rem 0.7rem;
   border-radius: var(--radius);
   background: linear-gradient(var(--zenith), var(--horizon) 1.8rem, #12414d 1.8rem, #0b2c38);

@@ -83,7 +83,8 @@ view Evening(title: Str, from: Int, to: Int, on.visit) {
             on.visit()
           }
         >
-          <span>"{number + 1}. {pool.name}"</span>
+          // The inner span hugs the words, so a test can tell where they are.
+          <span><span class="name">"{number + 1}. {pool.name}"</span></span>
           <StarRow stars={game.earned.stars(pool.name)}/>
         </button>
       }

@@ -154,6 +154,17 @@ test "the pools are listed as two evenings, and none is locked" {
   ]
 }
 
+test "on a phone each pool's name is centered in its button, on one line or two" {
+  tab = open_game()
+  tab.resize(360, 740)
+  tab.click("Pools")
+  names = tab.bounding_boxes(css(".pools .name"))
+  expect names.size == 15 and names[1].height > names[0].height * 1.5
+  for i, button in tab.bounding_boxes(css(".pools button")) {
+    expect (names[i].x + names[i].width / 2.0 - (button.x + button.width / 2.0)).abs() < 0.5
+  }
+}
+
 test "a wild pool's supper isn't saved" {
   set_time_limit(120s)
   tab = open_game()
