@@ -192,6 +192,15 @@ rules/race.stet, rules/supper.stet).
 - Only tested, by a few pixels: that the tags are drawn there, that the page has them avoid the
   badge, that the arrow doesn't cover them, and that a tag's shade and shape give its stance.
 
+**The reminder is of this supper's latest shot** (rules/play.stet, panel.stet).
+- Proved: the shot that's recalled is the one that the latest spit took, with that spit's aim and
+  posts. It's recalled just from the dive until the next spit, and neither aiming nor time changes
+  it. A fresh supper recalls none.
+- Only tested: the reminder's words and figures, which are worked out from that shot alone, and that
+  Start over, Try again, another pool and a reload each begin a fresh supper.
+- Only tested, in Lanterns on eleven screens: that it moves neither the pool nor the controls. The
+  tests' browser hides its scroll bars, so 99 sizes of window with real ones were compared by hand.
+
 **Stars** (rules/supper.stet, rules/progress.stet).
 - Proved: a supper has a star or more just when you've eaten at least half of the pool's insects,
   two or more just when you've eaten them all, and three just when every spit also felled one.

@@ -5,7 +5,7 @@ import ./pool { Pool }
 import ./race { Swimmer }
 import ./replay { Pose, ease }
 import ./shot { Shot }
-import ./supper { Supper }
+import ./supper { Meal, Supper }
 
 const unfolding_seconds = 0.6
 
@@ -30,12 +30,18 @@ pub type Play {
   claim if @phase == :watching and @last_shot is some(taken) {
     supper.leads_to(@shown, taken, @supper)
   }
+  // No shot is left over from another supper, and none tells of any meal but the latest.
+  claim (@last_shot is none) == (@supper.meals.is_empty() and @supper.wasted_spits == 0)
+  claim if @last_shot is some(taken) and taken.outcome is :fell(fall) {
+    @supper.meals.last() == Meal { perch: fall.perch, eater: fall.eater.fish }
+  }
 
 pub fn Play.new(take pool: Pool) -> Play {
   require not pool.perches.is_empty()
   claim result.phase == :aiming and identical(result.shown.pool, old pool)
   claim identical(result.shown.fresh_pool, old pool)
   claim result.shown.meals.is_empty() and result.shown.wasted_spits == 0
+  claim result.recalled_shot() is none
 
   fresh = Supper(pool)
   Play { supper: fresh, shown: fresh }
@@ -70,6 +76,7 @@ pub fn Play.spit(edit self) {
   }
 
   claim identical(@shown, old @shown)
+  claim if old @phase == :aiming { @recalled_shot() is none }
 
   if @phase != :aiming { return }
   @last_shot = @supper.spit(@aim)
@@ -103,6 +110,7 @@ pub fn Play.advance(edit self, seconds: F64) {
   }
 
   claim if @phase == :watching { identical(@shown, old @shown) }
+  claim (@recalled_shot() is none) == (old @recalled_shot() is none)
 
   shot = @last_shot else return
 
@@ -120,6 +128,9 @@ pub fn Play.advance(edit self, seconds: F64) {
 
 // The shot that the player is reminded of, from the dive until the next spit.
 pub fn Play.recalled_shot(self) -> read Shot? {
+  claim (result is not none) == (@phase is :diving | :aiming and @last_shot is not none)
+  claim if result is some(recalled) { @last_shot is some(taken) and identical(recalled, taken) }
+
   if @phase is :watching | :reviewing { return none }
   try @last_shot
 }

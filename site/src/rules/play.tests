@@ -97,3 +97,29 @@ test "whatever the player does, a spit is only taken in the fish's view" (steps:
     expect play.poses().all(pose => pose.eye.y < 0.0)
   }
 }
+
+test "whatever the player does, the latest shot is recalled from its dive on" (steps: List<Step>) {
+  var play = Play(pools.all[9])
+  var latest: Shot? = none, recalled: Shot? = none
+  for step in steps {
+    match step {
+      :aim(aim) => play.set_aim(aim)
+      :spit => {
+        if play.phase == :aiming {
+          latest = Shot(play.aim, play.shown.pool, play.shown.perched)
+          recalled = none
+        }
+
+        play.spit()
+      }
+      :dive => {
+        if play.phase == :reviewing and not play.is_finished() { recalled = latest }
+        play.dive()
+      }
+      :wait_a_little => play.advance(0.25)
+      :wait_a_while => play.wait(4)
+    }
+
+    expect play.recalled_shot() == recalled
+  }
+}
