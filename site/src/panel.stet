@@ -105,6 +105,7 @@ view ShotReport(account: Report) {
 
 view Reminder(shot: Shot) {
   account = report.of(shot)
+
   <section class="reminder">
     <header>
       <h3>"Last shot"</h3>
