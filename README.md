@@ -99,34 +99,37 @@ needs Node 22.15 or later, and its page tests need Chromium.
 
 ## The rules, and how they're kept
 
-**Apparent positions always follow one law of refraction** (rules/optics.stet, paint/).
-- Proved: the light from a point in the air is taken to cross the surface within a micron of where
-  Snell's law holds, with an index of 4/3. The image lies on the straight line from the eye through
-  that crossing, as far beyond it as the point is, to a hundredth of a millimeter.
-- Proved: while you aim, the lens gives exactly that image, from where your fish is, and every
-  point that it gives is inside the fan. The part of a thing that dips into the water is seen at
-  the surface. The canvas has two layers, the still scenery and all that moves, and both are given
-  that one lens.
-- Proved: the outlines of the wood, the sky, the clouds and the far shore come out of the lens, as
-  do the stars, the marks on the bark and the last jet's trail. The sun, each leaf and each insect
-  on its leaf go to a helper that asks the lens where they're seen. An insect's own place is what's
-  asked for, but for the rest the proofs don't say which points the lens is given.
-- Only tested: that the helper then draws there, and that the scenery is repainted when the lens
-  changes. Pixels show that the insects, their leaves and tags, the wood, the hint's ring and the
-  last jet's trail are at their images and not at their true places, and that nothing of the air
-  shows in three patches outside the fan. No pixel test looks at the sun, the shore or the canopy.
+The proofs cover what the game works out, and a few of its drawing calls. None says what ends up on
+the screen: the canvas's pixels and the panel's words are at most tested. The proofs also assume
+that Stet's page runtime behaves as its model says.
+
+**Apparent positions always follow one law of refraction** (rules/optics.stet, paint/). One piece of
+code, the lens, turns a true place into its image, which is where it's seen.
+- Proved: light bends at the surface by Snell's law, with an index of 4/3, to within a micron. You
+  see a point straight along the ray that reaches your eye, and as far beyond the surface as the
+  light has come, to a hundredth of a millimeter.
+- Proved: while you aim, the lens gives exactly that image, from where your fish is, and always
+  inside the fan. The part of a thing that dips into the water is seen at the surface. The still
+  scenery and all that moves are given the same lens.
+- Proved: the lens is asked where each insect on its leaf is seen. It's also used for the wood, the
+  leaves, the sky, the sun, the stars, the clouds, the far shore and the last jet's trail, but the
+  proofs don't say that it's given the right points for those.
+- Only tested: that the insects, their leaves and tags, the wood, the hint's ring and the last jet's
+  trail are drawn at their images and not at their true places, that the scenery is repainted when
+  the view changes, and that nothing of the air shows in three patches outside the fan. No test
+  looks at where the sun, the shore or the canopy is drawn.
 
 **An insect falls only if the jet's push exceeds its grip** (rules/jet.stet, rules/shot.stet).
 - Proved: a jet is followed in steps of 1/300 s, and ends at the first step at which it touches wood
   or an insect, or has left the air. An insect that's struck is one that it touches there. The push
   is what's left after the way that the jet has come, to the nearest millinewton.
 - Proved: that insect falls if that push is greater than its grip, and holds on if it's equal or
-  less. A spit that fells nothing leaves every insect where it was, and none is taken off its leaf
-  in the replay before the jet gets to it.
+  less. A spit that fells nothing leaves every insect where it was.
 - Proved: that grip is 200 if the insect is wary and you spat from less than 20 cm to its side, and
   otherwise it's the usual one. A braced insect never falls.
 - Only tested, against plain models: the jet's arc and the shape of the wood, which those proofs
   take as given, and that a jet can only graze something between two steps.
+- Only tested: that the replay keeps an insect on its leaf until the jet is seen to get there.
 - Only tested: that a miss's report gives a place where the jet really was, and blames the wood
   only if a bough stopped it.
 
@@ -149,17 +152,17 @@ rules/race.stet, rules/supper.stet).
   the splash in fewer milliseconds, and a dead heat is yours, or else the first listed rival's.
   Every insect is either on its leaf or in one meal, so none is lost or eaten twice.
 - Proved: each millimeter of the line along the surface is given to the fish that would win there.
-  The replay has no insect eaten before it has landed and its eater has had time to get there. Only
-  then does the canvas write "Gulp!" if it's yours, or "Stolen!" if it isn't.
-- Only tested: that every jet comes to an end. So is what you see of it all: the jet, the tumbling
-  insect, the fishes' dash, the line's colors, the score and the race times.
+- Proved: the replay has no insect eaten before it has landed and its eater has had time to get
+  there. Only then does the canvas write "Gulp!" if it's yours, or "Stolen!" if it isn't.
+- Only tested: that every jet comes to an end, and how the jet, the tumbling insect, the fishes'
+  dash, the line's colors, the score and the race times are shown.
 
 **Rivals creep, and race from where they're shown** (rules/pool.stet, rules/play.stet).
 - Proved: where rivals creep, a fall moves each waiting one 15 cm toward the splash, or to it if
   that's nearer. A follower keeps its distance. No post moves in any other pool, or after a spit
   that fells nothing.
-- Proved: while you aim, each fish's pose and the line along the surface go by the posts that a
-  spit would then race from.
+- Proved: while you aim, each fish's place and the line along the surface are worked out from the
+  posts that a spit would then race from.
 - Only tested: that Start over puts everyone back, and that a rival swims to its new post.
 - Proved: the places that are worked out for a row of names don't overlap. Only tested: that the
   two rows are clear of each other and on the canvas. A few pixels show that they're drawn there.
@@ -169,21 +172,25 @@ rules/race.stet, rules/supper.stet).
   angle. Three or more win each time, and every supper that they lead to earns three stars. A wary
   pool is only kept once the hints' own search has found such a way through it.
 - The two seconds were measured by hand, on one computer. The slowest of 1,800 hints took 0.2 s. The
-  slowest of 4,000 wary pools took 0.4 s to find, and of 4,000 wild ones, 0.7 s.
+  slowest of 4,000 wary pools took 0.4 s to find, and of 4,000 wild ones, 0.7 s. A later review
+  timed 3,400 wild ones in Chromium, and the slowest took 1.6 s, so a slower device may go over.
 
 **You only aim in the fish's view** (rules/play.stet).
-- Proved: the aim can't be changed, and a spit does nothing, unless the view is fully distorted.
-  There a spit always takes one shot, with the aim that was set, at the insects that are left. The
-  view is the true scene by 0.7 s into its replay, and the meal is counted when the replay ends.
-- Proved: the jet, its splash and the ghost of an image aren't painted while you aim.
+- Proved: you can only change the aim or spit in the fish's view. There a spit always takes one
+  shot, with the aim that was set, at the insects that are left. Its meal is counted when its
+  replay ends.
+- Proved: the jet, its splash and the "it looked here" ghost aren't painted while you aim.
+- A spit reveals the true scene. It's proved that the game calls for that view by 0.7 s into the
+  replay, and only tested that the canvas follows.
 - Only tested: that the pointer, the keys and the sliders set that aim and spit, and that the true
   places aren't described while you aim.
 
 **While you aim, each grip can be read, and is plainly its insect's** (paint/tags.stet).
-- Proved: each insect on its leaf gets a tag with the grip that a jet from your place would meet. If
-  the search for room succeeds, each tag is on the canvas and above the water. It's clear of the
-  other tags and of the areas that it was told to avoid, and any other insect is 1.3 times as far
-  from it, or more.
+- Proved: whenever the tags are painted, they include each perched insect's grip against a jet from
+  your place. Only tested: that they're painted while you aim, and that each is at its own insect.
+- Proved: if the search for room succeeds, the place that it finds for each tag is on the canvas,
+  above the water, and clear of the other tags and of the areas that it was told to avoid. Any other
+  insect is at least 1.3 times as far from the tag as its own is.
 - Only tested: that the search does succeed, that a tag is clear of its own insect, and that the
   writing is 10 pixels high, or at least 8 on a canvas that's under 236 wide. The tests try every
   position in the fifteen pools, and random wild and wary ones, on canvases from 192 pixels wide.
@@ -193,13 +200,14 @@ rules/race.stet, rules/supper.stet).
   badge, that the arrow doesn't cover them, and that a tag's shade and shape give its stance.
 
 **The reminder is of this supper's latest shot** (rules/play.stet, panel.stet).
-- Proved: the shot that's recalled is the one that the latest spit took, with that spit's aim and
-  posts. It's recalled just from the dive until the next spit, and neither aiming nor time changes
-  it. A fresh supper recalls none.
-- Only tested: the reminder's words and figures, which are worked out from that shot alone, and that
-  Start over, Try again, another pool and a reload each begin a fresh supper.
+- Proved: the shot that the game offers for the reminder is your latest, with the aim and the posts
+  that it had. It's offered from the dive until the next spit and at no other time, and neither
+  aiming nor waiting changes it. A fresh supper has none.
+- Only tested: that the panel shows that shot, with the right words and figures, and that Start
+  over, Try again, another pool and a reload each begin a fresh supper.
 - Only tested, in Lanterns on eleven screens: that it moves neither the pool nor the controls. The
   tests' browser hides its scroll bars, so 99 sizes of window with real ones were compared by hand.
+  The tests leave out a page that's scrolled to its foot, where both do move (see REVIEWS.md).
 
 **Stars** (rules/supper.stet, rules/progress.stet).
 - Proved: a supper has a star or more just when you've eaten at least half of the pool's insects,
@@ -207,10 +215,9 @@ rules/race.stet, rules/supper.stet).
   Playing on never costs a star, and recording a supper never lowers a pool's saved stars.
 - Only tested: that the page shows those stars, and saves each as soon as it's earned.
 
-The proofs about what's painted say which drawing calls are made, and not which pixels result. They
-assume that Stet's page runtime behaves as its model says. A few conditions are checked as the game
-runs, wherever they aren't proved: a pool has an insect, a race has a fish, a leaf is in the air
-between the trunks, and a point that's refracted is no more than ten meters out or up.
+A few conditions are checked as the game runs, wherever they aren't proved: a pool has an insect, a
+race has a fish, a leaf is in the air between the trunks, and a point that's refracted is no more
+than ten meters out or up.
 
 Tests show that each of the fifteen pools can be won with three stars, and try the advice of the
 last five on a spread of shots. A wild pool's insects are only kept once a winning shot has been
