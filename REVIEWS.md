@@ -55,3 +55,56 @@ README.md allows for each of these, but a player could mind.
   the jet arrives. README.md now says that those things are only tested.
 
 No other browser was tried, and no real phone.
+
+## 2027-01-09, a second review, of eb22074
+
+This one looked where the first didn't. It found one small bug, in the painting. The first review's
+bug and questions are still open.
+
+### Bug: after the browser resets its graphics, the scenery is gone and the rest smears
+
+- **Input.** In Chromium with accelerated canvases, choose The Thicket. Have the browser restart its
+  GPU process, as it does after a driver's reset. Then turn the aim from straight up to 27° left.
+  Here the GPU was emulated (`--enable-gpu --ignore-gpu-blocklist --use-angle=swiftshader`), and the
+  restart came from DevTools' `Browser.crashGpuProcess`.
+- **Right answer.** Once the browser has restored the canvas, it shows the fish's view as before,
+  with one arrow. You can't choose a shot without seeing the wood.
+- **What it did.** The sky, the fan, the leaves and all the wood were missing, so every insect looked
+  to be in the clear. Nothing was erased between frames, so each angle left an arrow behind and the
+  bubbles left streaks. It was still so 20 s later, and after Start over from the middle. Swimming or
+  spitting brought the scenery back, and nothing was lost.
+
+### For the owner to decide
+
+Nothing in SPEC.md or README.md rules these out, but a player could mind.
+
+1. **In a middling window, the pool and the controls jump at each report and each dive.** At 900 by
+   700, in The Procession, spit from the middle, 60° right, at 50%, and click Dive again. The pool
+   jumps 82 px up and the button 82 px down, which leaves the mouse on the Strength slider. Click
+   there again to spit, and you set the strength to 13% instead. They jump 77 px at 960 by 900 and
+   53 at 1024 by 768, and the button stays put at 1280 by 720. This isn't the first review's bug: the
+   page isn't scrolled, and the button goes back to where a fresh supper has it.
+2. **On a phone, the ending hides the last shot.** In Close Enough, spit seven times from 5 cm left,
+   12° left, at 90%. As the last miss ends, "Still hungry" covers the beetles and the place where the
+   jet went by, and it can't be put away. It covers all three at 320 by 568 and 740 by 360, two at
+   360 by 740 and 390 by 844, and none at 1280 by 800.
+3. **A second finger on the pool stops the first from working.** Swim with one thumb, and touch the
+   air with the other to aim. The first thumb no longer moves the fish, even after the second lifts.
+
+### What was tried
+
+- The second evening's advice. From a fresh supper, at every place and strength, and every angle
+  within 8° of the direct one, nothing won The Lure's moth or To and Fro's beetles, as it says.
+  Following it never came to a dead end in 16,000 ways through The Lure and 4,802 through To and Fro.
+- The replays of 26,658 falls in the fifteen pools. The eater was always at the splash, nearer than
+  any loser, and first in the report. No fish had left the water or the canvas.
+- Doing things twice: a double click or tap on each dialog's closing button on eleven screens, Enter
+  held on Pools and on How to play, and steady tapping on the main button. No supper was lost. A
+  double click on "Back to the water" can land on the pool and move your fish.
+- A slider held through a spit and a dive, a large default font and high-contrast colors. With
+  storage blocked, the game plays on and says that it couldn't save. With a Russian keyboard, A, D
+  and H do nothing.
+- Swimming across all fifteen pools on two small screens, where no frame took over 50 ms. In four
+  minutes of play, the page's script heap stayed under 5 MB.
+
+Only Chromium was tried, and no real phone or GPU. The sounds weren't listened to.
