@@ -129,6 +129,34 @@ test "it says when the wood was in the way" {
   expect reminder(tab)[2].starts_with("The wood was in the way. Swim to where you have a clear")
 }
 
+test "it says where a missed insect looked, and only the report says where it was" {
+  set_time_limit(120s)
+  tab = open_game()
+  visit_pool(tab, "The Watchers")
+  shoot(tab, 0, -19, 50)
+  expect tab.has_text(css(".note"), "The fly looked 19° left, but it was 24° left.")
+  dive(tab)
+  if each(false, true) { tab.click("Hint") }
+  expect reminder(tab) == [
+    "Last shot",
+    "middle, 19° left, 50%",
+    "A miss. The jet passed 1 cm to the right of the fly. The fly looked 19° left.",
+  ]
+
+  expect not tab.screen().contains("24° left")
+}
+
+test "nor does it give the true angle when wood stops the jet, or say that a look was true" {
+  set_time_limit(120s)
+  blocked = "The wood was in the way. Swim to where you have a clear line."
+  tab = after_dive("The Low Bough", -45, 18, 80)
+  expect reminder(tab)[2] == "{blocked} The fly looked 13° right."
+  shoot(tab, -30, 0, 80)
+  expect tab.has_text(css(".note"), "The fly was straight up, just as it looked.")
+  dive(tab)
+  expect reminder(tab)[2] == "{blocked} The fly looked straight up."
+}
+
 test "of a race between five, it gives the first two" {
   set_time_limit(120s)
   expect reminder(after_dive("Lanterns", -38, 0, 100)) == [
