@@ -1,8 +1,14 @@
 // The reminder of the last shot, which the panel has while you aim.
 import test_tabs { BoundingBox, BrowserTab, css, wait }
+import ./pixels { image_of }
 import ./player {
   description, dive, headline, open_game, readings, set_aim, shoot, visit_pool, wait_for_turn,
 }
+import ./rules/jet { Aim }
+import ./rules/pool { Pool }
+import ./rules/pools
+import ./rules/report
+import ./rules/vector { at }
 
 with test_tabs
 
@@ -155,6 +161,39 @@ test "nor does it give the true angle when wood stops the jet, or say that a loo
   expect tab.has_text(css(".note"), "The fly was straight up, just as it looked.")
   dive(tab)
   expect reminder(tab)[2] == "{blocked} The fly looked straight up."
+}
+
+// Where a pool's insects look to be from `position`, by the tests' own optics. Those are a hair
+// less exact than the game's, so an angle that's on the half degree is rounded both ways.
+fn looks_from(position: Int, pool: Pool) -> List<Text> {
+  pool.perches.flat_map(perch => {
+    lean = (image_of(perch.place(), position) - at(F64(position) * 10.0, -90.0)).lean()
+    [lean - 0.01, lean + 0.01].map(it => report.angle_words(it.round().to_int_clamped(-90, 90)))
+  })
+}
+
+// All that's shown or read aloud, but for your own aim and where the insects look or looked to be.
+fn other_words(tab: BrowserTab, pool: Pool, taken: Aim) -> Text {
+  var words = tab.screen().replace(report.aim_words(taken), "")
+  words = words.replace("Angle{report.angle_words(taken.angle)}", "")
+  position = tab.value("Position").to_int() else panic("the slider has no number")
+  for look in looks_from(position, pool) { words = words.replace("looks {look}.", "") }
+  for look in looks_from(taken.position, pool) { words = words.replace("looked {look}.", "") }
+  words
+}
+
+test "after any shot, the only angles given are your own and those that you saw" (
+  number: u8,
+  aim: Aim,
+  is_hinted: Bool,
+) {
+  set_time_limit(120s)
+  pool = pools.all[Int(number) % pools.all.size]
+  tab = after_dive(pool.name, aim.position, aim.angle, aim.strength)
+  if is_hinted { tab.click("Hint") }
+  words = other_words(tab, pool, aim)
+  expect words.contains("Last shot")
+  expect ["°", "straight up", "looked"].filter(it => words.contains(it)) == []
 }
 
 test "of a race between five, it gives the first two" {
