@@ -27,9 +27,10 @@ top, and the panel scrolls under it.
 
 From the dive until your next spit, the panel has a reminder headed "Last shot". It gives that
 shot's position, angle and strength, and what its report said, with the first two times of a race
-and yours. Nothing changes it but the next spit, and a fresh supper has none. It comes after a hint,
-and before the pool's advice and the fishes' speeds. It never moves the pool or the controls, so
-where room is short, the words scroll.
+and yours. Of a missed insect it says only where it looked, since nothing that's shown or read aloud
+after the dive gives an insect's true angle or place. Nothing changes it but the next spit, and a
+fresh supper has none. It comes after a hint, and before the pool's advice and the fishes' speeds.
+It never moves the pool or the controls, so where room is short, the words scroll.
 
 Wood is solid. An insect that lands on top of a bough scrambles to its free end, uphill or down, and
 hops off. It bounces off a trunk, the underside of a bough, and any bark that's steeper than 60°.
@@ -94,6 +95,7 @@ needs Node 22.15 or later, and its page tests need Chromium.
   you've strayed from the hints, one may be offered whose way on needs a certain one of those.
 - A look ahead tries every 6 cm, the edges of each brace and every 10% of strength. So it may miss
   a way that needs a finer shot.
+- The dive takes 0.6 s, in which the true scene folds back into the fan. You can't aim until it has.
 - After a shot, the line along the surface keeps the posts of that race until you dive.
 - A hint takes the place of the pool's advice and the fishes' speeds, with or without a reminder.
 
@@ -182,8 +184,8 @@ rules/race.stet, rules/supper.stet).
 - Proved: the jet, its splash and the "it looked here" ghost aren't painted while you aim.
 - A spit reveals the true scene. It's proved that the game calls for that view by 0.7 s into the
   replay, and only tested that the canvas follows.
-- Only tested: that the pointer, the keys and the sliders set that aim and spit, and that the true
-  places aren't described while you aim.
+- Only tested: that the pointer, the keys and the sliders set that aim and spit. After random shots,
+  the page and the canvas's description give no angle but your own and those that you saw.
 
 **While you aim, each grip can be read, and is plainly its insect's** (paint/tags.stet).
 - Proved: whenever the tags are painted, they include each perched insect's grip against a jet from

@@ -104,7 +104,7 @@ view ShotReport(account: Report) {
 }
 
 view Reminder(shot: Shot) {
-  account = report.of(shot)
+  account = report.reminder_of(shot)
 
   <section class="reminder">
     <header>

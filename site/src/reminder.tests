@@ -1,4 +1,5 @@
 // The reminder of the last shot, which the panel has while you aim.
+import random
 import test_tabs { BoundingBox, BrowserTab, css, wait }
 import ./pixels { image_of }
 import ./player {
@@ -118,7 +119,7 @@ test "it follows each miss but the one that ends the supper, and Try again has n
   tab = after_dive("Hard Shells", 48, 0, 100)
   for strength in 95..99 {
     shoot(tab, 48, 0, strength)
-    said = tab.texts(css(".note p"))[0]
+    said = tab.texts(css(".note p"))[0].cut_text(", but it was").0 + "."
     dive(tab)
     expect reminder(tab) == ["Last shot", "48 cm right, straight up, {strength}%", "A miss. {said}"]
   }
@@ -182,18 +183,19 @@ fn other_words(tab: BrowserTab, pool: Pool, taken: Aim) -> Text {
   words
 }
 
-test "after any shot, the only angles given are your own and those that you saw" (
-  number: u8,
-  aim: Aim,
-  is_hinted: Bool,
-) {
+test "after a random shot in each pool, the only angles given are yours and those that you saw" {
   set_time_limit(120s)
-  pool = pools.all[Int(number) % pools.all.size]
+  number = each(0..pools.all.size)
+  pool = pools.all[number]
+  var rng = random.new(number)
+  aim = Aim {}.nudged(rng.between(-48, 48), rng.between(-65, 65), rng.between(-40, 50))
   tab = after_dive(pool.name, aim.position, aim.angle, aim.strength)
-  if is_hinted { tab.click("Hint") }
-  words = other_words(tab, pool, aim)
-  expect words.contains("Last shot")
-  expect ["°", "straight up", "looked"].filter(it => words.contains(it)) == []
+  for is_hinted in [false, true] {
+    if is_hinted { tab.click("Hint") }
+    words = other_words(tab, pool, aim)
+    expect words.contains("Last shot")
+    expect ["°", "straight up", "looked"].filter(it => words.contains(it)) == []
+  }
 }
 
 test "of a race between five, it gives the first two" {

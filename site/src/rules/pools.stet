@@ -124,7 +124,7 @@ pub const second_evening: List<Pool> = [
   },
   Pool {
     name: "The Lure",
-    advice: "Pip waits right under the moth, and you can't beat him to it. Lure him away with two"
+    advice: "Pip guards the moth, and you can't beat him to it. Lure him away with two"
       + " splashes on the left, and have the moth last.",
     light: :afternoon,
     perches: [wary(:fly, -380, 340), wary(:cricket, -130, 400), wary(:moth, 250, 420)],

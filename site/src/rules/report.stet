@@ -21,11 +21,17 @@ pub fn Report.brief_race(self) -> List<Finish> {
   brief
 }
 
-pub fn of(shot: Shot) -> Report {
+pub fn of(shot: Shot) -> Report { tell(shot, illusion) }
+
+// This is read while you aim, so it says where an insect looked to be and not where it was.
+pub fn reminder_of(shot: Shot) -> Report { tell(shot, appearance) }
+
+// `sighting` gives the last sentence of a miss.
+fn tell(shot: Shot, sighting: fn(Aim, Perch) -> Text) -> Report {
   match shot.outcome {
     :fell(fall) => of_fall(shot, fall)
     :held(perch, push) => of_hold(shot.aim, perch, push)
-    :missed | :blocked => of_miss(shot)
+    :missed | :blocked => of_miss(shot, sighting)
   }
 }
 
@@ -53,13 +59,13 @@ fn of_fall(shot: Shot, fall: Fall) -> Report {
   }
 }
 
-fn of_miss(shot: Shot) -> Report {
+fn of_miss(shot: Shot, sighting: fn(Aim, Perch) -> Text) -> Report {
   perch = target(shot)
   seconds = nearest_seconds(shot.aim, perch)
   if is_stopped_by_bough(shot) and shot.flight.seconds() < seconds {
     return Report {
       headline: "The wood was in the way",
-      sentences: ["Swim to where you have a clear line.", illusion(shot.aim, perch)],
+      sentences: ["Swim to where you have a clear line.", sighting(shot.aim, perch)],
     }
   }
 
@@ -69,7 +75,7 @@ fn of_miss(shot: Shot) -> Report {
     headline: "A miss",
     sentences: [
       "The jet passed {clearance.to_fixed(0)} cm {side_of(offset)} the {perch.insect.label}.",
-      illusion(shot.aim, perch),
+      sighting(shot.aim, perch),
     ],
   }
 }
@@ -96,6 +102,10 @@ fn illusion(aim: Aim, perch: Perch) -> Text {
   }
 
   "The {perch.insect.label} looked {seemed}, but it was {was}."
+}
+
+fn appearance(aim: Aim, perch: Perch) -> Text {
+  "The {perch.insect.label} looked {angle_words(seeming_angle(aim, perch))}."
 }
 
 pub fn seeming_angle(aim: Aim, perch: Perch) -> Int {

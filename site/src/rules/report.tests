@@ -131,6 +131,22 @@ test "a miss is told of a place where the jet really was, or of a bough that rea
   }
 }
 
+test "a reminder is the report, but for where an insect that was missed really was" {
+  pool = pools.all[each(0..pools.all.size)]
+  for (position, strength) in [(-45, 80), (0, 50), (20, 13)] {
+    for angle in -65..=65 {
+      shot = Shot(Aim { position, angle, strength }, pool, pool.perches)
+      var told = of(shot)
+      if shot.outcome is :missed | :blocked {
+        look = angle_words(seeming_angle(shot.aim, target(shot)))
+        told.sentences[1] = "The {target(shot).insect.label} looked {look}."
+      }
+
+      expect reminder_of(shot) == told
+    }
+  }
+}
+
 test "a brief race has the first two fish, and you wherever you came" {
   (order, brief): (List<Fish>, List<Fish>) = each(
     ([], []),
