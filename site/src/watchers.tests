@@ -150,6 +150,20 @@ test "with two spits left for three insects, a hint says that it offers just one
   expect tab.is_visible("No way was found to win all that's left, but you can win this one.")
 }
 
+test "a hint finds the fine shot that's all that is left between you and three stars" {
+  set_time_limit(120s)
+  tab = open_game()
+  visit_pool(tab, "Close Enough")
+  shoot(tab, 7, 18, 90)
+  shoot(tab, 3, -25, 90)
+  dive(tab)
+  tab.click("Hint")
+  expect headline(tab) == ["Try the ringed beetle"]
+  expect readings(tab) == ["19 cm left", "25° left", "82%"]
+  shoot(tab, -19, 20, 82)
+  expect ending(tab)[0] == "3 stars"
+}
+
 test "when nothing can be won, a hint says so, leaves the aim alone and suggests starting over" {
   set_time_limit(120s)
 
