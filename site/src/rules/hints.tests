@@ -1,5 +1,7 @@
+import random
 import ./pools
 import ./race { Across }
+import ./shot { Shot }
 import ./vector { at }
 import ./wood { Wood }
 
@@ -125,4 +127,48 @@ test "however a supper has gone, a hint's shot wins its insect" (number: u8, aim
   if of(supper).opening() is some(opening) {
     expect after_winning(opening, supper).size == opening.leeway >= 1
   }
+}
+
+// The most angles that feed you from any one place and strength. It takes every shot there is.
+fn most_winning_angles(supper: Supper) -> Int {
+  var most = 0
+  for position in -48..=48 {
+    for strength in 10..=100 {
+      var wins = 0
+      for angle in -65..=65 {
+        outcome = Shot(Aim { position, angle, strength }, supper.pool, supper.perched).outcome
+        if outcome is :fell(fall) and fall.eater.fish == :you { wins += 1 }
+      }
+
+      most = max(most, wins)
+    }
+  }
+
+  most
+}
+
+// Fells a pool's insects with random shots, whoever eats them, until a hint offers none.
+fn dead_end(pool: Pool, seed: Int) -> Supper? {
+  var rng = random.new(seed), supper = Supper(pool)
+  for _ in 0..1000 {
+    aim = Aim {}.nudged(rng.between(-48, 48), rng.between(-65, 65), rng.between(-40, 50))
+    if Shot(aim, supper.pool, supper.perched).outcome is not :fell(_) { continue }
+    _ = supper.spit(aim)
+    if supper.is_over() { return none }
+    if of(supper).opening() is none { return supper }
+  }
+
+  none
+}
+
+test "when a hint gives up, taking every shot there is doesn't show it to be wrong" {
+  set_time_limit(120s)
+
+  // No dead end has been found in The Watchers.
+  pool = each(pools.second_evening[1..])
+  var seed = each(0, 1000)
+  while dead_end(pool, seed) is none { seed += 1 }
+  supper = dead_end(pool, seed) else panic("it's no longer a dead end")
+  most = most_winning_angles(supper)
+  expect if of(supper) == :no_way { most == 0 } else { supper.perched.size > 1 or most < 3 }
 }
