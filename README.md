@@ -59,8 +59,15 @@ everyone back. Rivals may share a post, and in every pool their names move apart
 
 **Hints look ahead.** A hint goes by the braces and the present posts, and is dropped when a post
 moves. From a fresh supper, following the hints with the right angles earns three stars. If it finds
-no way to win all that's left, it offers one insect. If it finds none, it says so and suggests Start
-over. Neither a hint nor finding a pool should take over two seconds.
+no way to win all that's left, it offers one insect. Neither a hint nor finding a pool should take
+over two seconds.
+
+**Before a hint gives up,** in any pool, it goes by every centimeter, degree and percent. With one
+insect left it tries every shot that could fell it, and offers the place and strength that the most
+angles win from. With more, it counts each insect's places and strengths that have push enough, and
+tries up to 6,000 of them in all, evenly spread and at every angle. If that was all of them and none
+wins, it says that there's no way to win with your next spit. If it wasn't, it says that it found
+none and that a finer shot may still win. Either way it suggests Start over.
 
 ## Settled rules
 
@@ -94,7 +101,7 @@ needs Node 22.15 or later, and its page tests need Chromium.
 - A hint's "right angle" is any that wins the ringed insect from the hinted place and strength. If
   you've strayed from the hints, one may be offered whose way on needs a certain one of those.
 - A look ahead tries every 6 cm, the edges of each brace and every 10% of strength. So it may miss
-  a way that needs a finer shot.
+  a way to win them all that needs a finer shot. The finer search doesn't look ahead.
 - The dive takes 0.6 s, in which the true scene folds back into the fan. You can't aim until it has.
 - After a shot, the line along the surface keeps the posts of that race until you dive.
 - A hint takes the place of the pool's advice and the fishes' speeds, with or without a reminder.
@@ -169,13 +176,17 @@ rules/race.stet, rules/supper.stet).
 - Proved: the places that are worked out for a row of names don't overlap. Only tested: that the
   two rows are clear of each other and on the canvas. A few pixels show that they're drawn there.
 
-**Hints** (rules/hints.stet, rules/drops.stet) are only tested.
+**Hints** (rules/hints.stet, rules/drops.stet, rules/finer.stet) are only tested.
 - In the second evening and in a dozen wary pools, the tests follow the hints and spit at every
   angle. Three or more win each time, and every supper that they lead to earns three stars. A wary
   pool is only kept once the hints' own search has found such a way through it.
-- The two seconds were measured by hand, on one computer. The slowest of 1,800 hints took 0.2 s. The
-  slowest of 4,000 wary pools took 0.4 s to find, and of 4,000 wild ones, 0.7 s. A later review
-  timed 3,400 wild ones in Chromium, and the slowest took 1.6 s, so a slower device may go over.
+- In ten suppers that call for the finer search, the tests take every shot there is. The hint's
+  opening is as good as the best, and it says that there's no way just when none wins. For random
+  insects, they check that the search passes over no shot that fells one.
+- The two seconds were measured by hand, on one computer. The slowest of 2,700 hints took 1.1 s, in
+  a finer search. The slowest of 4,000 wary pools took 0.4 s to find, and of 4,000 wild ones, 0.7 s.
+  A later review timed 3,400 wild ones in Chromium, and the slowest took 1.6 s, so a slower device
+  may go over.
 
 **You only aim in the fish's view** (rules/play.stet).
 - Proved: you can only change the aim or spit in the fish's view. There a spit always takes one

@@ -54,7 +54,7 @@ pub view Help(on.close) {
       "A hint takes you to a good place and strength, and leaves the angle to you. Follow the hints"
       " from the start, and the right angles earn three stars. Ask again after each meal, since a"
       " hint is dropped when a rival's post moves. If it finds no way to win all that's left, it"
-      " offers one insect, or else suggests Start over."
+      " offers one insect. It tries finer shots before it gives up and suggests Start over."
     </p>
     <div class="wide-only">
       <h3>"Keys"</h3>

@@ -68,7 +68,11 @@ view HintNote(hint: Hint) {
     }
   } else {
     <h3>"No winning shot was found"</h3>
-    <p>"There seems to be no way to win any insect that's left. Try Start over."</p>
+    if hint == :no_way {
+      <p>"There's no way to win an insect with your next spit. Try Start over."</p>
+    } else {
+      <p>"There were too many shots to try, so a finer shot may still win. Or try Start over."</p>
+    }
   }
 }
 

@@ -175,10 +175,25 @@ test "when nothing can be won, a hint says so, leaves the aim alone and suggests
   dive(tab)
   tab.click("Hint")
   expect tally(tab)[0] == "You 2" and headline(tab) == ["No winning shot was found"]
-  expect tab.has_text(css(".note"), "Try Start over.")
+  expect tab.is_visible("There's no way to win an insect with your next spit. Try Start over.")
   expect readings(tab) == ["6 cm right", "29° right", "60%"]
   tab.click("Start over")
   expect headline(tab).is_empty()
+}
+
+test "a hint that couldn't try every shot doesn't say that there's no way" {
+  set_time_limit(120s)
+  tab = open_game()
+  visit_pool(tab, "The Procession")
+  shoot(tab, 20, -49, 83)
+  shoot(tab, 10, -30, 20)
+  shoot(tab, -45, 43, 90)
+  dive(tab)
+  tab.click("Hint")
+  expect headline(tab) == ["No winning shot was found"]
+  expect tab.texts(css(".note p"))[0]
+    == "There were too many shots to try, so a finer shot may still win. Or try Start over."
+  expect readings(tab) == ["45 cm left", "43° right", "90%"]
 }
 
 test "in the first evening no rival creeps" {

@@ -25,7 +25,11 @@ pub fn best_opening_at(perch: Perch, pool: Pool, perched: [Perch]) -> Opening? {
     }
   }
 
-  found.max_by(opening => (opening.leeway, -opening.aim.strength))
+  most_forgiving(found)
+}
+
+pub fn most_forgiving(openings: [Opening]) -> Opening? {
+  openings.max_by(opening => (opening.leeway, -opening.aim.strength))
 }
 
 // Whether the best opening has so much leeway. It's quicker than finding that one.
@@ -44,14 +48,19 @@ fn opening_from(
   pool: Pool,
   perched: [Perch],
 ) -> Opening? {
-  var wins = List<Aim>()
+  var aims = List<Aim>()
   middle = direct_angle(Aim { position, strength }, perch)
   for degrees in middle - 4..=middle + 4 {
     angle = Angle.of(degrees) else continue
-    aim = Aim { position, angle, strength }
-    if feeds_you(Shot(aim, pool, perched), perch) { wins.push(aim) }
+    aims.push(Aim { position, angle, strength })
   }
 
+  opening_among(aims, perch, pool, perched)
+}
+
+// The aims are from one place and strength, in the order of their angles.
+pub fn opening_among(aims: [Aim], perch: Perch, pool: Pool, perched: [Perch]) -> Opening? {
+  wins = aims.filter(aim => feeds_you(Shot(aim, pool, perched), perch))
   Opening { perch, aim: try wins.get(wins.size / 2), leeway: wins.size }
 }
 

@@ -1,13 +1,15 @@
 // What a hint offers. Where rivals creep, one meal can cost you the next, so it looks ahead.
 import ./coach { Opening }
 import ./drops { Drop, Stand, stands_in }
+import ./finer
 import ./insect { Perch }
 import ./jet { Aim }
 import ./pool { Pool, Rival }
 import ./supper { Supper }
 
-// A `lone` insect is offered when no way is found to win all that's left.
-pub type Hint = first(Opening) | lone(Opening) | no_way
+// A `lone` insect is offered when no way is found to win all that's left. There's `no_way` if no
+// shot at all wins, and `none_found` if there were too many shots to try.
+pub type Hint = first(Opening) | lone(Opening) | no_way | none_found
 
 pub fn Hint.opening(self) -> Opening? {
   if self is :first(opening) | :lone(opening) { opening } else { none }
@@ -25,8 +27,19 @@ pub fn Hint.lasts(self, before: Supper, after: Supper) -> Bool {
 }
 
 pub fn of(supper: Supper) -> Hint {
+  if rough_hint(supper) is some(hint) { return hint }
+  match finer.search(supper.pool, supper.perched) {
+    :found(opening) if supper.pool.rivals_creep and supper.perched.size > 1 => :lone(opening)
+    :found(opening) => :first(opening)
+    :no_way => :no_way
+    :none_found => :none_found
+  }
+}
+
+// This only tries a spread of places and strengths, which is quick enough to look ahead with.
+fn rough_hint(supper: Supper) -> Hint? {
   if not supper.pool.rivals_creep {
-    return :first(coach.best_opening(supper.pool, supper.perched) else return :no_way)
+    return :first(try coach.best_opening(supper.pool, supper.perched))
   }
 
   pool = Pool { ..supper.pool, perches: supper.perched }
@@ -37,7 +50,7 @@ pub fn of(supper: Supper) -> Hint {
     }
   }
 
-  :lone((choices_in(pool, stands).first() else return :no_way).opening)
+  :lone((try choices_in(pool, stands).first()).opening)
 }
 
 // A hint leaves the angle to you, and each angle draws the rivals to another splash. So on a `sure`

@@ -102,6 +102,22 @@ test "an insect that only one or two angles win is still a way to win them all" 
   expect of(Supper(pool)) is :first(opening) and opening.leeway < 3
 }
 
+test "in any pool, a hint finds an insect that only a finer shot wins" {
+  var close = Supper(pools.all[11])
+  _ = close.spit(Aim { position: 7, angle: 18, strength: 90 })
+  _ = close.spit(Aim { position: 3, angle: -25, strength: 90 })
+  beetle = close.perched[0]
+  hopeless = Perch { ..right_beetle, y: 830, is_wary: true }
+  perches: List<Perch> = each([beetle], [hopeless, beetle])
+  rivals_creep = each(false, true)
+  supper = Supper(Pool { ..close.pool, perches, rivals_creep })
+  expect rough_hint(supper) is none
+  hint = of(supper)
+  opening = hint.opening() else panic("it gave up")
+  expect opening.perch == beetle and after_winning(opening, supper).size == opening.leeway == 6
+  expect (hint is :lone(_)) == (rivals_creep and perches.size == 2)
+}
+
 test "a hint outlasts another insect's fall, unless that moves a post" {
   rivals_creep = each(false, true)
   before = Supper(Pool { ..pools.all[9], rivals_creep })
@@ -147,28 +163,28 @@ fn most_winning_angles(supper: Supper) -> Int {
   most
 }
 
-// Fells a pool's insects with random shots, whoever eats them, until a hint offers none.
-fn dead_end(pool: Pool, seed: Int) -> Supper? {
+// Fells a pool's insects with random shots, whoever eats them, until no rough shot wins one.
+fn tight_spot(pool: Pool, seed: Int) -> Supper? {
   var rng = random.new(seed), supper = Supper(pool)
   for _ in 0..1000 {
     aim = Aim {}.nudged(rng.between(-48, 48), rng.between(-65, 65), rng.between(-40, 50))
     if Shot(aim, supper.pool, supper.perched).outcome is not :fell(_) { continue }
     _ = supper.spit(aim)
     if supper.is_over() { return none }
-    if of(supper).opening() is none { return supper }
+    if rough_hint(supper) is none { return supper }
   }
 
   none
 }
 
-test "when a hint gives up, taking every shot there is doesn't show it to be wrong" {
+test "in a tight spot, a hint does as well as taking every shot there is" {
   set_time_limit(120s)
 
-  // No dead end has been found in The Watchers.
+  // No tight spot has been found in The Watchers.
   pool = each(pools.second_evening[1..])
   var seed = each(0, 1000)
-  while dead_end(pool, seed) is none { seed += 1 }
-  supper = dead_end(pool, seed) else panic("it's no longer a dead end")
-  most = most_winning_angles(supper)
-  expect if of(supper) == :no_way { most == 0 } else { supper.perched.size > 1 or most < 3 }
+  while tight_spot(pool, seed) is none { seed += 1 }
+  supper = tight_spot(pool, seed) else panic("the same shots went another way")
+  (hint, most) = (of(supper), most_winning_angles(supper))
+  expect (hint == :no_way) == (most == 0) and (hint.opening()?.leeway else 0) == most
 }

@@ -110,13 +110,31 @@ pub fn fly(aim: Aim, boughs: [Wood], perches: [Perch]) -> Flight {
   Flight { steps, ending: :nothing }
 }
 
+// This holds for every jet that strikes the insect, and for few others. It's far quicker than
+// flying: a jet is never faster than when it sets off, so it can leap the gap that's left.
+pub fn Aim.comes_near(self, perch: Perch) -> Bool {
+  (muzzle, direction) = (@muzzle(), @direction())
+  var head = muzzle, seconds = 0.0
+  while head.y >= 0.0 {
+    clearance = head.distance_to(perch.place()) - reach(perch)
+    if clearance < 1.0 { return true }
+    seconds += clearance / @speed()
+    head = along_arc(muzzle, direction, @speed(), seconds)
+  }
+
+  false
+}
+
 fn is_in_wood(head: Vector, woods: [Wood]) -> Bool { woods.any(wood => wood.touches(head, 0.0)) }
 
 fn is_struck(perch: Perch, head: Vector) -> Bool {
   claim result == meets_insect(head, perch)
 
-  perch.place().distance_to(head) < perch.insect.radius + jet_radius
+  perch.place().distance_to(head) < reach(perch)
 }
+
+// How near the middle of a jet has to come to an insect's, to strike it.
+pub fn reach(perch: Perch) -> F64 { perch.insect.radius + jet_radius }
 
 // The jet goes on until it meets something, and its ending says what that was. An insect gets the
 // push that's left after the way that the jet has come.
