@@ -1,6 +1,6 @@
 // Playing never moves the pool or the controls.
 import test_tabs { BoundingBox, BrowserTab, css, open_blank_tab, wait }
-import ./player { dive, open_game, set_aim, shoot, visit_pool, wait_for_turn }
+import ./player { dive, ending, open_game, set_aim, shoot, visit_pool, wait_for_turn }
 
 with test_tabs
 
@@ -50,5 +50,86 @@ test "at the foot of the page, nothing moves through a shot, its report and the 
     expect places(tab) == first
     wait_for_turn(tab)
     expect places(tab) == first
+  }
+}
+
+// Wide screens whose panel is full or taller than the pool, low ones, upright ones and a tiny one.
+const screens: List<(Int, Int)> = [
+  (1280, 800), (1280, 640), (1024, 768), (720, 700), (1280, 600), (740, 360),
+  (320, 568), (390, 844), (700, 1100), (820, 1180), (320, 240),
+]
+
+// These have panels from 240 to 352 pixels wide, so each line of the panel wraps in some of them.
+fn low_screens() -> List<(Int, Int)> { List.filled_by(17, i => (480 + 14 * i, 360)) }
+
+// It has the size of the page too, since a page that gets shorter is pulled down as it does.
+fn places_on(tab: BrowserTab, sizes: [(Int, Int)]) -> List<List<BoundingBox>> {
+  found = sizes.map(((width, height)) => {
+    tab.resize(width, height)
+    places(tab) + [tab.bounding_box(css(".game"))]
+  })
+
+  tab.resize(1280, 800)
+  found
+}
+
+// Plays a supper of The Procession with a meal, a theft, a hold, misses and hints, to its end.
+fn play_supper(tab: BrowserTab, check: fn(Str)) {
+  set_aim(tab, -10, 0, 100)
+  tab.press("space")
+  check("a spit")
+  wait_for_turn(tab)
+  check("a hold's report")
+  tab.press("space")
+  wait_for_turn(tab)
+  check("a dive")
+  tab.press("h")
+  check("a hint")
+  shots = [(20, -49, 83), (10, -30, 20), (-45, 43, 90), (0, 60, 50), (0, 60, 10), (0, 60, 100)]
+  for i, (position, angle, strength) in shots {
+    set_aim(tab, position, angle, strength)
+    tab.press("space")
+    wait_for_turn(tab)
+    if i == 2 { check("a race's report") }
+    tab.press("space")
+    wait_for_turn(tab)
+  }
+
+  tab.press("h")
+  check("a hint that gives up, with one spit left")
+  tab.press("space")
+  wait_for_turn(tab)
+  expect ending(tab)[1] == "Still hungry"
+  check("the ending")
+}
+
+test "on any screen, nothing moves from the start of a supper to its end" {
+  set_time_limit(240s)
+  sizes = each(screens, low_screens())
+  tab = open_game()
+  visit_pool(tab, "The Procession")
+  first = places_on(tab, sizes)
+  play_supper(tab, moment => {
+    for i, now in places_on(tab, sizes) {
+      expect (moment, sizes[i], now) == (moment, sizes[i], first[i])
+    }
+  })
+}
+
+test "nor do the keys scroll the page, though the main button is out of sight" {
+  set_time_limit(120s)
+  (width, height, scroll) = each((740, 300, 0.0), (740, 360, 5000.0), (320, 240, 5000.0))
+  tab = open_game()
+  tab.resize(width, height)
+  visit_pool(tab, "Lanterns")
+  tab.focus("Pools")
+  tab.focus("Position")
+  tab.scroll_by(css("canvas"), 0.0, scroll)
+  wait(1s)
+  first = places(tab)
+  for key in ["h", "space", "space"] {
+    tab.press(key)
+    wait_for_turn(tab)
+    expect (key, places(tab)) == (key, first)
   }
 }
