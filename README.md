@@ -30,7 +30,10 @@ shot's position, angle and strength, and what its report said, with the first tw
 and yours. Of a missed insect it says only where it looked, since nothing that's shown or read aloud
 after the dive gives an insect's true angle or place. Nothing changes it but the next spit, and a
 fresh supper has none. It comes after a hint, and before the pool's advice and the fishes' speeds.
-It never moves the pool or the controls, so where room is short, the words scroll.
+
+Within one supper, nothing that you play moves the pool, the sliders or the buttons, or scrolls the
+page. The words always have the same room, which is enough for the pool's advice and a reminder if
+the window allows. Where room is short, they scroll.
 
 Wood is solid. An insect that lands on top of a bough scrambles to its free end, uphill or down, and
 hops off. It bounces off a trunk, the underside of a bough, and any bark that's steeper than 60°.
@@ -218,9 +221,11 @@ rules/race.stet, rules/supper.stet).
   aiming nor waiting changes it. A fresh supper has none.
 - Only tested: that the panel shows that shot, with the right words and figures, and that Start
   over, Try again, another pool and a reload each begin a fresh supper.
-- Only tested, in Lanterns on eleven screens: that it moves neither the pool nor the controls. The
-  tests' browser hides its scroll bars, so 99 sizes of window with real ones were compared by hand.
-  The tests leave out a page that's scrolled to its foot, where both do move (see REVIEWS.md).
+
+**Playing never moves the pool or the controls** (style.css, steady.stet) is only tested.
+- The tests measure them through a whole supper of The Procession on 28 screens, and through a shot
+  on pages that are scrolled. Their browser hides its scroll bars, so 137 sizes of window with real
+  ones were compared by hand, in three pools.
 
 **Stars** (rules/supper.stet, rules/progress.stet).
 - Proved: a supper has a star or more just when you've eaten at least half of the pool's insects,

@@ -123,10 +123,16 @@ canvas {
   display: flex;
   flex-direction: column;
   gap: 0.75rem;
+  max-height: calc(100dvh - 5rem);
   padding: 1rem 1.25rem 1.25rem;
   border-radius: 14px;
   background: var(--card);
+  font-variant-numeric: tabular-nums;
 }
+
+.steady { display: grid }
+.steady::after { content: attr(data-widest); visibility: hidden }
+.steady::after, .steady span { grid-area: 1 / 1 }
 
 .panel hgroup { display: flex; flex-flow: row-reverse; align-items: baseline }
 .panel hgroup p { color: var(--muted-foreground); font-size: 0.85rem }
@@ -138,13 +144,21 @@ canvas {
 .tally li { color: var(--fish); background: color-mix(in srgb, var(--fish) 14%, transparent) }
 .spits { display: flex; align-items: center; gap: 0.25rem; margin-left: auto; padding-right: 0 }
 
-.note, .words { display: flex; flex-direction: column; gap: 0.5rem }
-.note { position: relative; flex: 1; padding-top: 0.75rem; border-top: 1px solid var(--border) }
+/* Words mustn't move the controls, or change the length of the page. So the note's height is that
+   of an unseen copy of the pool's advice, with room for a reminder, or as much of that as the
+   window has. The words lie over it, and scroll if they have to. */
 
-/* A reminder mustn't move the controls. So an unseen copy of the other words gives the note the
-   height that it would have without one, and all of them scroll over that. */
+.note {
+  position: relative;
+  flex: auto;
+  min-height: 0;
+  padding-top: 0.75rem;
+  border-top: 1px solid var(--border);
+  overflow-y: clip;
+}
 
-.spacer { display: contents; visibility: hidden }
+.spacer, .words { display: flex; flex-direction: column; gap: 0.5rem }
+.spacer { padding-bottom: 8rem; visibility: hidden }
 
 .words {
   position: absolute;
@@ -218,7 +232,7 @@ canvas {
 .sliders .reading {
   grid-area: 1 / 3;
   text-align: right;
-  font-variant-numeric: tabular-nums;
+  white-space: nowrap;
   font-weight: 400;
 }
 
@@ -283,14 +297,13 @@ canvas {
   .panel h2 { font-size: 1.2rem }
 }
 
-/* On all of those screens the words come last, so a reminder can lengthen the page. Its scroll bar
-   is always there, since one that came with the reminder would push the pool aside. */
+/* On all of those screens the words come last, and the page scrolls to them. Its scroll bar is
+   always there, so that the pool's width doesn't hang on the page's length. */
 
 @media (max-height: 38rem), (max-width: 44rem), (max-aspect-ratio: 1) {
   body { overflow-y: scroll }
+  .panel { max-height: none }
   .note { order: 1 }
-  .words { position: static; padding: 0; overflow-y: visible }
-  .spacer { display: none }
 }
 
 /* On a tiny screen, a pool beside the panel would be too small for the grips to be read, and one

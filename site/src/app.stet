@@ -18,7 +18,7 @@ var overlay: Overlay? = none
 fn close_overlay() {
   @overlay = none
   await next_draw()
-  keys.focus_main_button()
+  Window.focus("go")
 }
 
 view Page() {

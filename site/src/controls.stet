@@ -4,6 +4,7 @@ import ./game
 import ./keys
 import ./rules/jet { Aim, furthest_position, least_strength, widest_angle }
 import ./rules/report
+import ./steady { Steady }
 
 pub view Controls() {
   <Sliders/>
@@ -73,10 +74,12 @@ view Sliders() {
       reading={report.strength_words(@aim.strength)}
       on.slide={game.set_aim(Aim { ..game.play.aim, strength: value })}
     />
-    <small>
-      "The jet pushes with {@aim.push_after(0.0)} at your lips, and {@aim.push_after(500.0)} at 50 cm."
-    </small>
+    <small><Steady words={push_words(@aim)} widest={push_words(Aim { strength: 100 })}/></small>
   </fieldset>
+}
+
+fn push_words(aim: Aim) -> Text {
+  "The jet pushes with {aim.push_after(0.0)} at your lips, and {aim.push_after(500.0)} at 50 cm."
 }
 
 view Slider(label: Str, low: Int, high: Int, number: Int, reading: Str, on.slide: Int) {

@@ -1,4 +1,5 @@
 // The keyboard.
+import browser
 import widgets/shortcuts { Command }
 import ./game
 
@@ -34,8 +35,9 @@ pub fn press(event: KeyEvent) {
   }
 }
 
-// After another button has done its job, Space should spit and not press that button again.
-pub fn focus_main_button() { Window.focus("go") }
+// After another button has done its job, Space should spit and not press that button again. The
+// page doesn't scroll to it, since that would move the controls.
+pub fn focus_main_button() { document.element("button#go").focus(prevent_scroll: true) }
 
 // A button that has the focus keeps Space for itself. Holding a key down only presses it once.
 pub fn press_in_buttons(event: KeyEvent) {

@@ -6,11 +6,14 @@ import ./rules/hints { Hint }
 import ./rules/race { Fish }
 import ./rules/report { Report }
 import ./rules/shot { Shot }
+import ./rules/supper { Supper }
+import ./steady { Steady }
 
 live diners = [Fish.you] + game.play.shown.pool.rivals.map(rival => rival.fish)
 
 pub view Tally() {
   live supper = game.play.shown
+  live first_spits = Supper(@supper.fresh_pool).spits_left()
 
   <div class="tally">
     <ul aria-label="Insects eaten">
@@ -22,37 +25,29 @@ pub view Tally() {
     </ul>
     <p class="spits">
       <Icon name={icons.droplet}/>
-      "{game.play.spits_left().with_noun("spit", "spits")} left"
+      <Steady words={spits_words(game.play.spits_left())} widest={spits_words(@first_spits)}/>
     </p>
   </div>
 }
 
+fn spits_words(spits: Int) -> Text { "{spits.with_noun("spit", "spits")} left" }
+
 pub view Note() {
   <div class="note" role="status">
     if game.play.phase == :reviewing and game.play.last_shot is some(shot) {
-      <ShotReport account={report.of(shot)}/>
-    } else if game.play.recalled_shot() is some(shot) {
-      // The key scrolls the words back to their top, where a new hint is.
-      <div class="words" key={game.hint is none}>
-        <Guidance><Reminder shot={shot}/></Guidance>
-      </div>
-      <div class="spacer"><Guidance/></div>
+      <div class="words"><ShotReport account={report.of(shot)}/></div>
     } else {
-      <Guidance/>
+      // The key scrolls the words back to their top, where a new hint is.
+      <div class="words" key={game.hint is none}><Guidance/></div>
     }
+    <div class="spacer"><Advice/></div>
   </div>
 }
 
-// The hint or else the advice. Its children come after a hint, and before the advice.
-view Guidance(children: view()) {
-  if game.hint is some(hint) {
-    <HintNote hint={hint}/>
-    children()
-  } else {
-    children()
-    <p>{game.play.shown.pool.advice}</p>
-    <Form/>
-  }
+view Guidance() {
+  if game.hint is some(hint) { <HintNote hint={hint}/> }
+  if game.play.recalled_shot() is some(shot) { <Reminder shot={shot}/> }
+  if game.hint is none { <Advice/> }
 }
 
 view HintNote(hint: Hint) {
@@ -76,8 +71,9 @@ view HintNote(hint: Hint) {
   }
 }
 
-// How each fish races.
-view Form() {
+// The pool's advice, and how each fish races.
+view Advice() {
+  <p>{game.play.shown.pool.advice}</p>
   <ul class="form">
     for fish in @diners {
       <li style.--fish={fish_paint.color(fish)}>

@@ -243,7 +243,7 @@ test "it doesn't move the pool, the sliders or the buttons, with a hint or witho
 test "where room is short the words scroll above the sliders, and a hint is brought into sight" {
   set_time_limit(120s)
   tab = after_dive("Lanterns", -38, 0, 100)
-  tab.resize(900, 700)
+  tab.resize(900, 640)
   words = tab.bounding_box(css(".words"))
   expect words.y + words.height <= tab.bounding_box(css(".sliders")).y
   expect tab.bounding_box(css(".reminder")).y == words.y
