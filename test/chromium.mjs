@@ -50,7 +50,7 @@ export async function withPage(setUp, use) {
     await toPage("Page.enable");
     await toPage("Page.addScriptToEvaluateOnNewDocument", { source: `(${setUp})()` });
 
-    // Nothing moves by itself then, so two pictures of one scene are the same.
+    // Nothing moves by itself then, so two pictures of one scene are alike.
     const features = [{ name: "prefers-reduced-motion", value: "reduce" }];
     await toPage("Emulation.setEmulatedMedia", { features });
     await toPage("Page.navigate", { url: `http://127.0.0.1:${server.address().port}/` });
