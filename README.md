@@ -86,7 +86,7 @@ It's written in Stet, whose pages are experimental. This one has only been tried
 needs Node 22.15 or later, and its page tests need Chromium.
 
     stet run --watch    # serves it at http://127.0.0.1:8080
-    stet test
+    stet test --scripts
     stet prove
     stet release        # writes the site to site/dist
 
@@ -227,6 +227,10 @@ rules/race.stet, rules/supper.stet).
   on pages that are scrolled. Their browser hides its scroll bars, so 137 sizes of window with real
   ones were compared by hand, in three pools.
 
+**The picture comes back after the browser resets its graphics** (stage.stet) is only tested.
+- test/graphics_reset.mjs restarts Chromium's GPU process, on an emulated GPU, while you aim. It also
+  acts out the loss of each canvas, in either order and in both views.
+
 **Stars** (rules/supper.stet, rules/progress.stet).
 - Proved: a supper has a star or more just when you've eaten at least half of the pool's insects,
   two or more just when you've eaten them all, and three just when every spit also felled one.
@@ -247,7 +251,7 @@ on fourteen screens. Which sounds are cued is tested, but not how they sound.
 
 ## The code
 
-It's all in site/src.
+It's all in site/src, but for a script in test/ that drives Chromium.
 
 - rules/ has the physics, the pools and the turn of play. It has no vars or views.
 - paint/ draws on the canvas. Whatever is above the water goes through paint/lens.stet.

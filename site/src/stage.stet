@@ -19,6 +19,9 @@ type Drag { pointer: Int, purpose: Purpose }
 
 var drag: Drag? = none
 
+// A browser that resets its graphics gives each canvas back blank, in its own time.
+var is_wiped = false
+
 pub view Stage() {
   <div class="stage">
     <canvas
@@ -102,8 +105,14 @@ fn description() -> Text {
 
 fn animate(canvas: HTMLCanvasElement) {
   var scenery = Backdrop()
+  for surface in [canvas, scenery.sheet] { surface.on_contextrestored(_ => @is_wiped = true) }
   loop {
     now = await Window.next_frame()
+    if @is_wiped {
+      scenery.forget()
+      @is_wiped = false
+    }
+
     pixels = F64(canvas.client_width) * min(window.device_pixel_ratio, 2.0)
     pen = brush.pen_for(canvas, pixels.round().to_int_clamped(4, 2400)) else return
     is_calm = Window.matches_media("(prefers-reduced-motion: reduce)")

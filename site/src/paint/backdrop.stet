@@ -9,9 +9,11 @@ import ./palette
 import ./sky
 import ./water
 
-pub type Backdrop { sheet: HTMLCanvasElement, painted: (Pool, Lens)? = none }
+pub type Backdrop { pub readonly sheet: HTMLCanvasElement, painted: (Pool, Lens)? = none }
 
 pub fn Backdrop.new() -> Backdrop { Backdrop { sheet: document.create_element("canvas") } }
+
+pub fn Backdrop.forget(edit self) { @painted = none }
 
 // Covers the whole of the pen's canvas.
 pub fn Backdrop.paint(edit self, pen: Pen, pool: Pool, lens: Lens) {
