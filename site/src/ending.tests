@@ -1,7 +1,7 @@
 // The ending leaves the last shot in sight.
 import test_tabs { BoundingBox, BrowserTab, css, wait }
 import ./pixels { image_of }
-import ./player { ending, open_game, shoot, visit_pool }
+import ./player { clear_first_pool, ending, open_game, shoot, visit_pool }
 import ./rules/pools
 import ./rules/vector { Vector, at }
 
@@ -41,5 +41,44 @@ test "after a last miss on a phone, the verdict, the beetles and the ghost are a
   for place in beetles + [image_of(beetles[0], -5)] {
     box = box_of(place, insect_half, tab.bounding_box(css("canvas")))
     expect is_in_window(box, width, height) and not box.overlaps(card)
+  }
+}
+
+// Each insect of the evenings and of a random pool's corners, and its ghosts from across the pool.
+fn insects_and_ghosts() -> List<Vector> {
+  corners = [-400.0, 400.0].flat_map(x => [at(x, 280.0), at(x, 480.0)])
+  insects = pools.all.flat_map(pool => pool.perches.map(perch => perch.place())) + corners
+  insects + insects.flat_map(place => [-48, -24, 0, 24, 48].map(from => image_of(place, from)))
+}
+
+fn earn(tab: BrowserTab, stars: Int) {
+  match stars {
+    0 => for _ in 0..8 { shoot(tab, 48, 65, 100) }
+    1 => {
+      shoot(tab, -48, 57, 60)
+      for position in [-31, 4] { shoot(tab, position, 0, 30) }
+    }
+    else => {
+      if stars == 2 { shoot(tab, 48, 65, 100) }
+      clear_first_pool(tab)
+    }
+  }
+
+  wait(1s)
+  expect ending(tab)[0] == stars.with_noun("star", "stars")
+}
+
+test "on any screen, each ending is in sight, and clear of wherever an insect or a ghost can be" {
+  set_time_limit(120s)
+  places = insects_and_ghosts()
+  tab = open_game()
+  earn(tab, each(0..4))
+  for width in [320, 390, 480, 740, 950, 1280, 1920] {
+    for height in [240, 360, 740, 1080] {
+      tab.resize(width, height)
+      (canvas, card) = (tab.bounding_box(css("canvas")), tab.bounding_box(css(".ending")))
+      expect places.all(place => not box_of(place, insect_half, canvas).overlaps(card))
+      expect is_in_window(card, width, height) and not tab.overflows_horizontally(css(".ending"))
+    }
   }
 }
