@@ -41,7 +41,8 @@ The elbow of The Thicket's stump counts as a free end too.
 
 Eating half of a pool's insects earns a star, eating all of them earns two, and doing that without a
 wasted spit earns three. The browser keeps your best stars for the fifteen pools, from the
-moment that they're earned. The random pools keep none.
+moment that they're earned. The random pools keep none. The ending gives the stars and a verdict at
+the foot of the pool, where it may cover a fish, but no insect or "it looked here" ghost.
 
 ## The second evening
 
@@ -235,7 +236,8 @@ rules/race.stet, rules/supper.stet).
 - Proved: a supper has a star or more just when you've eaten at least half of the pool's insects,
   two or more just when you've eaten them all, and three just when every spit also felled one.
   Playing on never costs a star, and recording a supper never lowers a pool's saved stars.
-- Only tested: that the page shows those stars, and saves each as soon as it's earned.
+- Only tested: that the page shows those stars, and saves each as soon as it's earned. On 28 screens,
+  each ending is in sight, and clear of the fifteen pools' insects and a spread of their ghosts.
 
 A few conditions are checked as the game runs, wherever they aren't proved: a pool has an insect, a
 race has a fish, a leaf is in the air between the trunks, and a point that's refracted is no more

@@ -79,23 +79,30 @@ canvas {
   pointer-events: none;
 }
 
+/* The ending lies on the pool's bed, where no insect, ghost or jet ever is. */
+
 .ending {
   position: absolute;
-  top: 0.5rem;
+  bottom: 1cqw;
   left: 50%;
   translate: -50%;
+  display: flex;
+  flex-wrap: wrap;
+  align-items: center;
+  justify-content: center;
+  column-gap: 0.6em;
   width: max-content;
-  max-width: 100%;
-  padding: 0.9rem 2rem 1rem;
+  max-width: 98%;
+  padding: 0.3em 1.2em;
   border-radius: 14px;
   background: var(--background);
   box-shadow: 0 6px 30px rgb(0 0 0 / 0.35);
+  line-height: 1.25;
   text-align: center;
   animation: arrive 0.5s ease-out;
 }
 
-.ending h3 { font-size: 1.5rem }
-.ending .stars { font-size: 1.9rem }
+.ending h3, .ending .stars { font-size: 1.4em }
 .stars { display: inline-flex; gap: 0.15em; color: #5b7d89 }
 .stars svg { width: 1em; height: 1em }
 .stars .earned { color: var(--gold); fill: currentColor }
@@ -113,8 +120,7 @@ canvas {
   }
 
   .viewpoint svg { display: none }
-  .ending { top: 0.25rem; padding: 0.4rem 1rem 0.5rem; font-size: 0.85rem }
-  .ending h3, .ending .stars { font-size: 1.1rem }
+  .ending { padding-inline: 0.6em; font-size: clamp(min(9px, 4.7cqw), 3.6cqw, 0.85rem) }
 }
 
 /* The panel */
