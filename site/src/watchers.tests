@@ -128,7 +128,7 @@ test "a hint stands clear of the brace, lasts through a miss, and is dropped whe
   tab = open_watchers()
   tab.type("Angle", "5")
   tab.click("Hint")
-  expect headline(tab) == ["Try the ringed cricket"] and tab.count(css(".note p")) == 1
+  expect headline(tab) == ["Try the ringed cricket"] and tab.count(css(".words p")) == 1
   expect readings(tab) == ["38 cm right", "5° right", "50%"]
   shoot(tab, 38, 5, 50)
   dive(tab)
