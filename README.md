@@ -28,7 +28,7 @@ top, and the panel scrolls under it.
 From the dive until your next spit, the panel has a reminder headed "Last shot". It gives that
 shot's position, angle and strength, and what its report said, with the first two times of a race
 and yours. Of a missed insect it says only where it looked, since nothing that's shown or read aloud
-after the dive gives an insect's true angle or place. Nothing changes it but the next spit, and a
+while you aim gives an insect's true angle or place. Nothing changes it but the next spit, and a
 fresh supper has none. It comes after a hint, and before the pool's advice and the fishes' speeds.
 
 Within one supper, nothing that you play moves the pool, the sliders or the buttons, or scrolls the
@@ -229,15 +229,15 @@ rules/race.stet, rules/supper.stet).
   ones were compared by hand, in three pools.
 
 **The picture comes back after the browser resets its graphics** (stage.stet) is only tested.
-- test/graphics_reset.mjs restarts Chromium's GPU process, on an emulated GPU, while you aim. It also
-  acts out the loss of each canvas, in either order and in both views.
+- test/graphics_reset.mjs restarts Chromium's GPU process, on an emulated GPU, while you aim. It
+  also acts out the loss of each canvas, in either order and in both views.
 
 **Stars** (rules/supper.stet, rules/progress.stet).
 - Proved: a supper has a star or more just when you've eaten at least half of the pool's insects,
   two or more just when you've eaten them all, and three just when every spit also felled one.
   Playing on never costs a star, and recording a supper never lowers a pool's saved stars.
-- Only tested: that the page shows those stars, and saves each as soon as it's earned. On 28 screens,
-  each ending is in sight, and clear of the fifteen pools' insects and a spread of their ghosts.
+- Only tested: that the page shows those stars, and saves each as soon as it's earned. On 28
+  screens, each ending is in sight, and clear of the fifteen pools' insects and a spread of ghosts.
 
 A few conditions are checked as the game runs, wherever they aren't proved: a pool has an insect, a
 race has a fish, a leaf is in the air between the trunks, and a point that's refracted is no more

@@ -56,7 +56,8 @@ await withPage(watchCanvases, async ({ run, restartGpu }) => {
   });
 
   async function expectPicture(expected, when) {
-    assert(await becomesTrue(async () => areAlike(await picture(), expected)), `it differs ${when}`);
+    const isBack = async () => areAlike(await picture(), expected);
+    assert(await becomesTrue(isBack), `it differs ${when}`);
   }
 
   await click("Pools");
@@ -101,9 +102,11 @@ await withPage(watchCanvases, async ({ run, restartGpu }) => {
   await expectEveryLossToBeMended("the fish's view");
   await setAngle(65);
   await click("Spit");
-  assert(await becomesTrue(() => run(() => document.querySelector("#go").ariaDisabled !== "true")));
+  const offeredMove = () => document.querySelector("#go:not([aria-disabled=true])")?.innerText;
+  assert(await becomesTrue(async () => await run(offeredMove) === "Dive again"), "no report came");
 
-  // The last drops are still falling when the report comes.
+  // The last drops are still falling when the report comes, and for longer if frames are slow.
   await sleep(1500);
+  assert(await becomesTrue(async () => areAlike(await picture(), await picture())));
   await expectEveryLossToBeMended("the true scene");
 });
