@@ -3,6 +3,7 @@ import test_tabs { BoundingBox, BrowserTab, css, wait }
 import ./pixels { image_of }
 import ./player { clear_first_pool, ending, open_game, shoot, visit_pool }
 import ./rules/pools
+import ./rules/samples { pool_named }
 import ./rules/vector { Vector, at }
 
 with test_tabs
@@ -37,7 +38,7 @@ test "after a last miss on a phone, the verdict, the beetles and the ghost are a
   card = tab.bounding_box(css(".ending"))
   expect is_in_window(card, width, height)
 
-  beetles = pools.all[11].perches.map(perch => perch.place())
+  beetles = pool_named("Close Enough").perches.map(perch => perch.place())
   for place in beetles + [image_of(beetles[0], -5)] {
     box = box_of(place, insect_half, tab.bounding_box(css("canvas")))
     expect is_in_window(box, width, height) and not box.overlaps(card)

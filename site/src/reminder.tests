@@ -9,6 +9,7 @@ import ./rules/jet { Aim }
 import ./rules/pool { Pool }
 import ./rules/pools
 import ./rules/report
+import ./rules/samples { random_aim }
 import ./rules/vector { at }
 
 with test_tabs
@@ -188,7 +189,7 @@ test "after a random shot in each pool, the only angles given are yours and thos
   number = each(0..pools.all.size)
   pool = pools.all[number]
   var rng = random.new(number)
-  aim = Aim {}.nudged(rng.between(-48, 48), rng.between(-65, 65), rng.between(-40, 50))
+  aim = random_aim(edit rng)
   tab = after_dive(pool.name, aim.position, aim.angle, aim.strength)
   for is_hinted in [false, true] {
     if is_hinted { tab.click("Hint") }

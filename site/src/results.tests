@@ -5,6 +5,7 @@ import ./player {
 }
 import ./rules/coach
 import ./rules/hints
+import ./rules/samples { pool_named }
 import ./rules/supper { Supper }
 
 with test_tabs
@@ -114,7 +115,7 @@ test "Lanterns leads on to The Watchers" {
   set_time_limit(120s)
   tab = open_game()
   visit_pool(tab, "Lanterns")
-  var rest = Supper(pools.all[8])
+  var rest = Supper(pool_named("Lanterns"))
   while coach.best_opening(rest.pool, rest.perched) is some(opening) {
     aim = copy opening.aim
     shoot(tab, aim.position, aim.angle, aim.strength)
@@ -193,7 +194,7 @@ test "the last pool's hints earn three stars, and it leads on to a wary pool" {
   set_time_limit(120s)
   tab = open_game()
   visit_pool(tab, "The Procession")
-  var rest = Supper(pools.all[14])
+  var rest = Supper(pool_named("The Procession"))
   while hints.of(rest).opening() is some(opening) {
     aim = copy opening.aim
     if tab.is_visible("Dive again") { dive(tab) }

@@ -3,6 +3,7 @@ import ../pixels { image_of }
 import ../player { open_game }
 import ../rules/insect { Perch }
 import ../rules/pools
+import ../rules/samples { pool_named }
 
 fn is_always_in_sight(perch: Perch) -> Bool {
   [-480.0, 0.0, 480.0].all(eye_x => {
@@ -39,7 +40,7 @@ fn is_clear_of(corner: Vector, perch: Perch, position: Int) -> Bool {
 test "on a phone that's held sideways, the badge doesn't hide The Thicket's spider" with test_tabs {
   tab = open_game()
   tab.resize(740, 360)
-  expect is_clear_of(badge_corner(tab), pools.all[7].perches[0], 48)
+  expect is_clear_of(badge_corner(tab), pool_named("The Thicket").perches[0], 48)
 }
 
 test "the badge hides no insect, on any screen or from anywhere in the pool" with test_tabs {

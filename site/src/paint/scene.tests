@@ -2,14 +2,12 @@ import test_tabs { BrowserTab, TestColor, wait }
 import ../pixels { colors_now }
 import ../player { open_game, set_aim, visit_pool, wait_for_turn }
 import ../rules/jet { Aim }
-import ../rules/pools
+import ../rules/samples { fall_of, first_shot, pool_named }
 
 with test_tabs
 
 // This knocks the left fly of the first pool up and to the right, and you're first to it.
 const at_fly = Aim { position: -42, angle: 15, strength: 40 }
-
-fn shot_in_first_pool(aim: Aim) -> Shot { Shot(aim, pools.all[0], pools.all[0].perches) }
 
 // A fly's middle is darker than any leaf or sky, though a wing may cover a part of it.
 fn shows_fly(tab: BrowserTab, place: Vector) -> Bool {
@@ -26,8 +24,8 @@ fn start_shot(aim: Aim) -> BrowserTab {
 
 test "an insect that's knocked off is drawn along its tumble, at one place in each frame" {
   set_time_limit(120s)
-  shot = shot_in_first_pool(at_fly)
-  :fell(fall) = shot.outcome else panic("it didn't fall")
+  shot = first_shot(pool_named("First Bite"), at_fly)
+  fall = fall_of(shot)
   places = [1.0, 1.25, 1.5, 1.75].map(now => fall.tumble.place_at(now - replay.impact(shot)))
 
   // There are four frames a second, so these are successive ones.
@@ -48,8 +46,8 @@ test "an insect on a bough is drawn head first, on its way to the free end" {
 
   // This knocks The Low Bough's left fly onto the left bough, which rises to the right by 9°.
   aim = Aim { position: 12, angle: -38, strength: 60 }
-  shot = Shot(aim, pools.all[1], pools.all[1].perches)
-  :fell(fall) = shot.outcome else panic("it didn't fall")
+  shot = first_shot(pool_named("The Low Bough"), aim)
+  fall = fall_of(shot)
   tab = open_game()
   visit_pool(tab, "The Low Bough")
   set_aim(tab, aim.position, aim.angle, aim.strength)
@@ -66,7 +64,7 @@ test "an insect on a bough is drawn head first, on its way to the free end" {
 test "the jet is drawn on its way, before the insect that it will strike has let go" {
   // At 0.75 s the scene has unfolded, and this jet has been rising toward the moth for 0.45 s.
   aim = Aim { position: -48, angle: 42, strength: 30 }
-  shot = shot_in_first_pool(aim)
+  shot = first_shot(pool_named("First Bite"), aim)
   expect replay.impact(shot) > 0.75
   tab = start_shot(aim)
   wait(750ms)
@@ -84,8 +82,8 @@ fn has_eye(tab: BrowserTab, place: Vector) -> Bool { colors_now(tab, [place])[0]
 test "the fish that ate is drawn at the splash, and the loser short of it" {
   set_time_limit(120s)
   aim = each(at_fly, Aim { position: -48, angle: 42, strength: 30 })
-  shot = shot_in_first_pool(aim)
-  :fell(fall) = shot.outcome else panic("it didn't fall")
+  shot = first_shot(pool_named("First Bite"), aim)
+  fall = fall_of(shot)
   tab = start_shot(aim)
   wait_for_turn(tab)
   wait(500ms)

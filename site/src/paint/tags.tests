@@ -4,6 +4,7 @@ import ../player { open_game, set_aim, visit_pool }
 import ../rules/insect { Insect, Perch }
 import ../rules/jet { Position }
 import ../rules/pools
+import ../rules/samples { pool_named }
 import ./lens { Lens }
 
 fn sightings(perches: [Perch], position: Position) -> List<Sighting> {
@@ -27,14 +28,14 @@ pub fn overlap(one: Area, other: Area) -> Bool {
 fn grip_on(tag: Tag) -> Int? { tag.words.words().list().last()?.to_int() }
 
 // The grips on the tags that no other tag overlaps, from 48 cm right on a canvas of 360 pixels.
-fn clear_grips(pool_number: Int) -> List<Int> {
-  all = tags_of(pools.all[pool_number].perches, 48, 360)
+fn clear_grips(name: Str) -> List<Int> {
+  all = tags_of(pool_named(name).perches, 48, 360)
   all.filter(tag => all.count(other => overlap(tag.area, other.area)) == 1).filter_map(grip_on)
 }
 
 test "on a phone, no tag hides another from the right of The Low Bough or Lanterns" {
-  expect clear_grips(1) == [30, 20, 30]
-  expect clear_grips(8) == [40, 40, 110, 40, 40]
+  expect clear_grips("The Low Bough") == [30, 20, 30]
+  expect clear_grips("Lanterns") == [40, 40, 110, 40, 40]
 }
 
 // The "What you see" badge stays within this, as a test below shows.
@@ -96,15 +97,15 @@ test "there's room for an insect that's hemmed in by the badge, and for a close 
 }
 
 test "a tag is in full and right over its insect while they all have room for that" {
-  expect tags_of(pools.all[0].perches, 0, 880).map(tag => tag.words)
-    == ["grip 30", "grip 20", "grip 30"]
-  for tag in tags_of(pools.all[0].perches, 0, 880) {
+  all = tags_of(pool_named("First Bite").perches, 0, 880)
+  expect all.map(tag => tag.words) == ["grip 30", "grip 20", "grip 30"]
+  for tag in all {
     expect tag.area.center.distance_to(tag.insect.image + at(0.0, 68.4)) < 0.01
   }
 }
 
 fn words_in_watchers(position: Position) -> List<Text> {
-  tags_of(pools.all[9].perches, position, 1400).map(tag => tag.words)
+  tags_of(pool_named("The Watchers").perches, position, 1400).map(tag => tag.words)
 }
 
 test words_in_watchers {
@@ -168,7 +169,7 @@ fn is_written(row: [TestColor]) -> Bool {
 
 test "on a phone, each of those tags is drawn where it was laid out" with test_tabs {
   set_time_limit(120s)
-  pool = pools.all[each(1, 8)]
+  pool = pool_named(each("The Low Bough", "Lanterns"))
   tab = open_game()
   tab.resize(360, 740, pixel_ratio: 2.0)
   visit_pool(tab, pool.name)
@@ -178,7 +179,7 @@ test "on a phone, each of those tags is drawn where it was laid out" with test_t
 
 test "the page keeps The Thicket's spider's tag out from under the real badge" with test_tabs {
   set_time_limit(120s)
-  thicket = pools.all[7]
+  thicket = pool_named("The Thicket")
   tab = open_game()
   tab.resize(480, 320, pixel_ratio: 2.0)
   visit_pool(tab, thicket.name)
@@ -205,7 +206,7 @@ test "as you swim, a tag shows its insect's stance by its shade and shape" with 
   visit_pool(tab, "The Watchers")
   for (position, looks) in [(-20, [braced, ordinary, wary]), (0, [wary, ordinary, braced])] {
     set_aim(tab, position, 60, 10)
-    for i, tag in tags_of(pools.all[9].perches, position, 320) {
+    for i, tag in tags_of(pool_named("The Watchers").perches, position, 320) {
       expect shade_and_shape(tab, tag) == looks[i]
     }
   }
@@ -215,6 +216,6 @@ test "the aiming arrow doesn't cover a grip" with test_tabs {
   // The handle is at a height of 366 mm, which is behind the tag of the fly that's right overhead.
   tab = open_game()
   set_aim(tab, -31, 0, 51)
-  row = row_through(tab, tags_of(pools.all[0].perches, -31, 880)[0])
+  row = row_through(tab, tags_of(pool_named("First Bite").perches, -31, 880)[0])
   expect is_written(row) and not row.has(pixels.gold)
 }

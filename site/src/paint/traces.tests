@@ -1,14 +1,14 @@
 import test_tabs { BrowserTab, TestColor, wait }
 import ../pixels { colors_at }
 import ../player { headline, open_game, shoot }
-import ../rules/pools
 import ../rules/jet { Aim }
+import ../rules/samples { fall_of, first_shot, pool_named }
 
 with test_tabs
 
 // The colors along a line through the words that rise over a splash.
 fn row_over_splash(tab: BrowserTab, aim: Aim) -> List<TestColor> {
-  :fell(fall) = Shot(aim, pools.all[0], pools.all[0].perches).outcome else panic("it didn't fall")
+  fall = fall_of(first_shot(pool_named("First Bite"), aim))
   wait(500ms)
   colors_at(tab, List.filled_by(51, i => at(F64(fall.splash + (i - 25) * 4), 95.0)))
 }

@@ -3,6 +3,7 @@ import ./drops { stands_in }
 import ./jet { Aim }
 import ./pool { Pool }
 import ./pools { first_evening, second_evening }
+import ./samples { pool_named }
 import ./shot { Fall }
 import ./supper { Supper }
 
@@ -21,10 +22,6 @@ test "the second evening has six pools of three to five insects, all wary but on
 
 test "nothing in the first evening is wary or creeps" {
   expect first_evening.all(pool => not pool.rivals_creep and not pool.perches.any(it => it.is_wary))
-}
-
-fn supper_at(name: Str) -> Supper {
-  Supper(second_evening.first_where(pool => pool.name == name) else panic("there's no such pool"))
 }
 
 // A shot that feeds you, and the supper that it leaves.
@@ -68,12 +65,12 @@ fn pip_in(supper: Supper) -> Int { supper.pool.swimmers(0)[1].x }
 
 test "in The Lure, the moth can only be won last" {
   set_time_limit(120s)
-  expect orders_from(supper_at("The Lure")) == ["123", "213"]
+  expect orders_from(Supper(pool_named("The Lure"))) == ["123", "213"]
 }
 
 test "in Close Enough, only a close, hard shot wins, and each beetle is won from just 20 cm" {
   set_time_limit(120s)
-  var supper = supper_at("Close Enough")
+  var supper = Supper(pool_named("Close Enough"))
   for win in wins_in(supper) {
     expect (win.fall.perch.x - win.aim.position * 10).abs() < 300 and win.aim.strength > 80
   }
@@ -88,7 +85,8 @@ test "in Close Enough, only a close, hard shot wins, and each beetle is won from
 }
 
 test "in Special Delivery, the boughs bring the cricket and the spider back to the middle" {
-  wins = wins_in(supper_at("Special Delivery")).filter(it => it.fall.perch.insect != :firefly)
+  supper = Supper(pool_named("Special Delivery"))
+  wins = wins_in(supper).filter(it => it.fall.perch.insect != :firefly)
   expect Set.of(wins.map(it => it.fall.perch)).size == 2
   for win in wins {
     expect any tenths in 0..60 {
@@ -101,11 +99,11 @@ test "in Special Delivery, the boughs bring the cricket and the spider back to t
 
 test "in To and Fro, each beetle has to follow the moth on the other side" {
   set_time_limit(120s)
-  expect orders_from(supper_at("To and Fro")) == ["1342", "4213"]
+  expect orders_from(Supper(pool_named("To and Fro"))) == ["1342", "4213"]
 }
 
 test "in The Procession, everything goes left, and the right firefly is won once the rest go by" {
-  var supper = supper_at("The Procession")
+  var supper = Supper(pool_named("The Procession"))
   expect wins_in(supper).all(win => win.aim.angle < 0 and win.fall.splash < win.aim.position * 10)
   for (position, angle, strength) in [(10, -25, 80), (25, -19, 60), (-5, -17, 20), (-20, -21, 30)] {
     _ = supper.spit(Aim { position, angle, strength })

@@ -1,6 +1,7 @@
 import random
 import ./pools
 import ./race { Across }
+import ./samples { pool_named, pool_with, random_aim }
 import ./shot { Shot }
 import ./vector { at }
 import ./wood { Wood }
@@ -50,10 +51,6 @@ test "in the first evening, a hint is the coach's best opening at the first inse
   expect opening == coach.best_opening_at(pool.perches[0], pool, pool.perches)
 }
 
-fn pool_with(perches: [Perch], rivals: [Rival]) -> Pool {
-  Pool { name: "", advice: "", light: :dusk, perches, rivals, rivals_creep: true }
-}
-
 fn pip_at(x: Across) -> Rival { Rival { fish: :pip, post: :waits_at(x) } }
 
 // These are so high that they can hardly be knocked aside.
@@ -63,7 +60,7 @@ const low_moth = Perch { insect: :moth, x: -400, y: 250 }
 
 test "a hint passes over an easy insect whose fall would draw a rival to the other" {
   beetle = Perch { ..left_beetle, x: -130 }
-  pool = pool_with([low_moth, beetle], [pip_at(50)])
+  pool = pool_with([low_moth, beetle], rivals: [pip_at(50)], rivals_creep: true)
   easiest = choices_in(pool, stands_in(pool))[0].opening
   expect easiest.perch == low_moth
   expect after_winning(easiest, Supper(pool)).all(supper => of(supper) == :no_way)
@@ -73,7 +70,7 @@ test "a hint passes over an easy insect whose fall would draw a rival to the oth
 test "a hint clears away an insect that screens another" {
   // The beetle can only be felled from almost straight below, and the moth is just under it.
   moth = Perch { insect: :moth, x: -420, y: 700 }
-  pool = pool_with([Perch { ..left_beetle, x: -420, y: 800 }, moth], [])
+  pool = pool_with([Perch { ..left_beetle, x: -420, y: 800 }, moth], rivals_creep: true)
   expect choices_in(pool, stands_in(pool)).all(choice => choice.opening.perch == moth)
   expect_hints_to_earn_three_stars(pool)
 }
@@ -81,13 +78,13 @@ test "a hint clears away an insect that screens another" {
 test "if one insect can't be won, a hint offers another, and then says that it has none" {
   // No jet comes near the beetle with enough push but from where it's braced.
   hopeless = Perch { ..right_beetle, y: 830, is_wary: true }
-  supper = Supper(pool_with([hopeless, low_moth], [pip_at(0)]))
+  supper = Supper(pool_with([hopeless, low_moth], rivals: [pip_at(0)], rivals_creep: true))
   :lone(opening) = of(supper) else panic("it didn't offer one insect")
   expect opening.perch == low_moth and of(after_winning(opening, supper)[0]) == :no_way
 }
 
 test "with too few spits left to win them all, a hint offers one insect" {
-  var supper = Supper(pools.all[9])
+  var supper = Supper(pool_named("The Watchers"))
   for _ in 0..4 { _ = supper.spit(Aim { position: 48, angle: 60 }) }
   expect of(supper) is :first(_)
   _ = supper.spit(Aim { position: 48, angle: 60 })
@@ -98,12 +95,12 @@ test "an insect that only one or two angles win is still a way to win them all" 
   // It's small, and far beyond where you can swim.
   far = Perch { insect: :firefly, x: 640, y: 790, is_wary: true }
   roof = Wood { from: at(690.0, 100.0), to: at(0.0, 100.0), radius: 15.0 }
-  pool = Pool { ..pool_with([far], []), boughs: [roof] }
+  pool = pool_with([far], boughs: [roof], rivals_creep: true)
   expect of(Supper(pool)) is :first(opening) and opening.leeway < 3
 }
 
 test "in any pool, a hint finds an insect that only a finer shot wins" {
-  var close = Supper(pools.all[11])
+  var close = Supper(pool_named("Close Enough"))
   _ = close.spit(Aim { position: 7, angle: 18, strength: 90 })
   _ = close.spit(Aim { position: 3, angle: -25, strength: 90 })
   beetle = close.perched[0]
@@ -120,7 +117,7 @@ test "in any pool, a hint finds an insect that only a finer shot wins" {
 
 test "a hint outlasts another insect's fall, unless that moves a post" {
   rivals_creep = each(false, true)
-  before = Supper(Pool { ..pools.all[9], rivals_creep })
+  before = Supper(Pool { ..pool_named("The Watchers"), rivals_creep })
   var after = copy before
   expect after.spit(Aim {}).outcome is :fell(_)
   hint = Hint.first(Opening { perch: before.perched[0], aim: Aim {}, leeway: 1 })
@@ -167,7 +164,7 @@ fn most_winning_angles(supper: Supper) -> Int {
 fn tight_spot(pool: Pool, seed: Int) -> Supper? {
   var rng = random.new(seed), supper = Supper(pool)
   for _ in 0..1000 {
-    aim = Aim {}.nudged(rng.between(-48, 48), rng.between(-65, 65), rng.between(-40, 50))
+    aim = random_aim(edit rng)
     if Shot(aim, supper.pool, supper.perched).outcome is not :fell(_) { continue }
     _ = supper.spit(aim)
     if supper.is_over() { return none }

@@ -1,4 +1,4 @@
-import ./pools
+import ./samples { pool_named }
 
 const overhead = Perch { insect: :fly, x: 0, y: 400 }
 
@@ -71,7 +71,7 @@ fn Drop.clearance(self, perch: Perch) -> F64 {
 }
 
 test "a jet goes where a finely stepped drop does, and only grazes what it doesn't strike" {
-  pool = pools.all[each(1, 7, 8)]
+  pool = pool_named(each("The Low Bough", "The Thicket", "Lanterns"))
   (position, strength) = each((-48, 100), (-13, 10), (30, 55))
   var strikes = 0
   for angle in -65..=65 by 2 {

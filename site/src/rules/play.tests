@@ -1,4 +1,4 @@
-import ./pools
+import ./samples { pool_named }
 import ./vector { at }
 
 fn Play.wait(edit self, seconds: Int) {
@@ -9,7 +9,7 @@ fn Play.wait(edit self, seconds: Int) {
 const at_moth = Aim { position: 4, angle: 0, strength: 30 }
 
 fn after_spit(aim: Aim) -> Play {
-  var play = Play(pools.all[0])
+  var play = Play(pool_named("First Bite"))
   play.set_aim(aim)
   play.spit()
   play
@@ -61,7 +61,7 @@ test "at each moment of a shot, an insect is on its leaf, loose or eaten, and on
 
 test "a rival that creeps is shown to race from its old post, and swims to the new one in the dive" {
   // Moss waits at 180, and this fly drops straight down at -310.
-  var play = Play(Pool { ..pools.all[0], rivals_creep: true })
+  var play = Play(Pool { ..pool_named("First Bite"), rivals_creep: true })
   play.set_aim(Aim { position: -31, strength: 30 })
   play.spit()
   var moss = play.poses()[1].eye
@@ -82,7 +82,7 @@ test "a rival that creeps is shown to race from its old post, and swims to the n
 type Step = aim(Aim) | spit | dive | wait_a_little | wait_a_while
 
 test "whatever the player does, a spit is only taken in the fish's view" (steps: List<Step>) {
-  var play = Play(pools.all[2])
+  var play = Play(pool_named("Pip"))
   for step in steps {
     (spits, distortion) = (play.supper.spits_left(), play.distortion())
     match step {
@@ -99,7 +99,7 @@ test "whatever the player does, a spit is only taken in the fish's view" (steps:
 }
 
 test "whatever the player does, the latest shot is recalled from its dive on" (steps: List<Step>) {
-  var play = Play(pools.all[9])
+  var play = Play(pool_named("The Watchers"))
   var latest: Shot? = none, recalled: Shot? = none
   for step in steps {
     match step {

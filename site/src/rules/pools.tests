@@ -1,11 +1,12 @@
 import ./coach
 import ./falls { expect_never_stuck, expect_solid_wood }
 import ./jet { Aim, Strength }
+import ./samples { fall_of, first_shot, pool_named }
 import ./shot { Fall, Shot }
 import ./supper { Supper }
 
 test "each of the first evening's pools can be won with three stars, with some room for error" {
-  var supper = Supper(first_evening[each(0..first_evening.size)])
+  var supper = Supper(each(first_evening))
   while not supper.is_over() {
     opening = coach.best_opening(supper.pool, supper.perched) else panic("there's no way to win")
     expect opening.leeway >= 3
@@ -16,7 +17,7 @@ test "each of the first evening's pools can be won with three stars, with some r
 }
 
 test "no insect is inside a bough, and no fish is in a pool twice" {
-  pool = all[each(0..all.size)]
+  pool = each(all)
   for it in pool.perches {
     expect not pool.boughs.any(wood => wood.touches(it.place(), it.insect.radius))
   }
@@ -25,21 +26,10 @@ test "no insect is inside a bough, and no fish is in a pool twice" {
 }
 
 test "the first evening's insects can be won in any order, so there's always a hint to give" {
-  pool = first_evening[each(0..first_evening.size)]
+  pool = each(first_evening)
   for it in pool.perches {
     expect coach.best_opening_at(it, pool, pool.perches) is not none
   }
-}
-
-fn named(name: Str) -> Pool {
-  all.first_where(pool => pool.name == name) else panic("there's no such pool")
-}
-
-fn first_shot(name: Str, aim: Aim) -> Shot { Shot(aim, named(name), named(name).perches) }
-
-fn fall_of(shot: Shot) -> Fall {
-  :fell(fall) = shot.outcome else panic("it didn't fall")
-  fall
 }
 
 fn race_times(shot: Shot) -> List<(Fish, Int)> {
@@ -48,8 +38,9 @@ fn race_times(shot: Shot) -> List<(Fish, Int)> {
 
 // The insects that wood shields from a shot straight up.
 fn shielded(name: Str) -> List<Insect> {
-  named(name).perches
-    .filter(it => first_shot(name, Aim { position: it.x / 10, strength: 100 }).outcome == :blocked)
+  pool = pool_named(name)
+  pool.perches
+    .filter(it => first_shot(pool, Aim { position: it.x / 10, strength: 100 }).outcome == :blocked)
     .map(it => it.insect)
 }
 
@@ -60,7 +51,7 @@ test shielded {
 }
 
 test "in Off the Trunk, a hard shot bounces the right cricket back to you" {
-  shot = first_shot("Off the Trunk", Aim { position: 20, angle: 27, strength: 100 })
+  shot = first_shot(pool_named("Off the Trunk"), Aim { position: 20, angle: 27, strength: 100 })
   fall = fall_of(shot)
   expect fall.perch == perch(:cricket, 420, 340) and fall.push == 148
   expect fall.splash == 204 and fall.eater.fish == :you
@@ -68,7 +59,7 @@ test "in Off the Trunk, a hard shot bounces the right cricket back to you" {
 }
 
 test "the first fish there keeps the spot, though you too could be there before the insect" {
-  shot = first_shot("Pip", Aim { position: -24, angle: 12, strength: 60 })
+  shot = first_shot(pool_named("Pip"), Aim { position: -24, angle: 12, strength: 60 })
   fall = fall_of(shot)
   expect fall.perch == perch(:fly, -140, 380) and fall.push == 88
   expect fall.splash.abs() < 5 and fall.tumble.seconds().is_near(1.94, 0.005)
@@ -81,7 +72,7 @@ fn sampled_falls(pool: Pool, strengths: [Strength] = [20, 40, 60, 80, 100]) -> L
   for position in -48..=48 by 6 {
     for angle in -64..=64 by 4 {
       for strength in strengths {
-        shot = Shot(Aim { position, angle, strength }, pool, pool.perches)
+        shot = first_shot(pool, Aim { position, angle, strength })
         if shot.outcome is :fell(fall) { falls.push(fall) }
       }
     }
@@ -92,7 +83,7 @@ fn sampled_falls(pool: Pool, strengths: [Strength] = [20, 40, 60, 80, 100]) -> L
 
 // How many fall, how many of those you eat, and the sums of their splashes and of their steps.
 fn totals(name: Str) -> (Int, Int, Int, Int) {
-  falls = sampled_falls(named(name))
+  falls = sampled_falls(pool_named(name))
   (
     falls.size,
     falls.count(fall => fall.eater.fish == :you),
@@ -113,8 +104,9 @@ test totals {
 }
 
 test "in The Duchess, each insect can be won with only just enough push" {
-  falls = sampled_falls(named("The Duchess"), strengths: [25, 45, 60])
-  for it in named("The Duchess").perches {
+  pool = pool_named("The Duchess")
+  falls = sampled_falls(pool, strengths: [25, 45, 60])
+  for it in pool.perches {
     expect falls.any(fall => {
       fall.perch == it and fall.push <= it.insect.grip + 10 and fall.eater.fish == :you
     })
@@ -122,20 +114,22 @@ test "in The Duchess, each insect can be won with only just enough push" {
 }
 
 test "The Low Bough's moth doesn't drop through the left bough" {
-  fall = fall_of(first_shot("The Low Bough", Aim { position: 1, angle: -12, strength: 90 }))
+  pool = pool_named("The Low Bough")
+  fall = fall_of(first_shot(pool, Aim { position: 1, angle: -12, strength: 90 }))
   expect fall.perch.insect == :moth and fall.push == 120
-  expect_solid_wood(fall.tumble, :moth, named("The Low Bough").boughs)
+  expect_solid_wood(fall.tumble, :moth, pool.boughs)
 }
 
 test "The Thicket's cricket doesn't slip through the left bough, beside the trunk" {
-  fall = fall_of(first_shot("The Thicket", Aim { position: 47, angle: -35, strength: 84 }))
+  pool = pool_named("The Thicket")
+  fall = fall_of(first_shot(pool, Aim { position: 47, angle: -35, strength: 84 }))
   expect fall.perch.insect == :cricket and fall.push == 121
-  expect_solid_wood(fall.tumble, :cricket, named("The Thicket").boughs)
+  expect_solid_wood(fall.tumble, :cricket, pool.boughs)
 }
 
 test "in every pool, what falls stays out of the wood, keeps moving and lands in six seconds" {
   set_time_limit(120s)
-  pool = all[each(0..all.size)]
+  pool = each(all)
   for fall in sampled_falls(pool) {
     expect_solid_wood(fall.tumble, fall.perch.insect, pool.boughs)
     expect_never_stuck(fall.tumble)

@@ -1,8 +1,7 @@
-import ./pools
+import ./samples { first_shot, pool_named }
 
 fn heard(aim: Aim) -> List<Cue> {
-  pool = pools.all[0]
-  shot = Shot(aim, pool, pool.perches)
+  shot = first_shot(pool_named("First Bite"), aim)
   var all = List<Cue>()
   for frame in 0..500 {
     all.extend(cues(shot, F64(frame) / 50.0, F64(frame + 1) / 50.0))
@@ -19,8 +18,7 @@ test "each thing that happens is heard once, in order" {
 }
 
 test "a fish is seen to wait out its reaction time, and then to swim at its own speed" {
-  pool = pools.all[0]
-  shot = Shot(Aim { position: -48, angle: 57, strength: 60 }, pool, pool.perches)
+  shot = first_shot(pool_named("First Bite"), Aim { position: -48, angle: 57, strength: 60 })
 
   // Moss sets off after 1.3 s at 180 mm a second, and an eye goes a little slower than the lips.
   moss = shot.swimmers[1]

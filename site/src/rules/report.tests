@@ -1,5 +1,6 @@
-import ./pool { Pool, Rival }
+import ./pool { Rival }
 import ./pools
+import ./samples { first_shot, pool_named, pool_with }
 import ./vector { at }
 import ./wood { Wood }
 
@@ -12,8 +13,7 @@ fn report_on(aim: Aim, boughs: [Wood] = []) -> Report {
     Rival { fish: :pip, post: :waits_at(-200) },
     Rival { fish: :duchess, post: :waits_at(-50) },
   ]
-  pool = Pool { name: "", advice: "", light: :dusk, perches: [beetle, fly], boughs, rivals }
-  of(Shot(aim, pool, pool.perches))
+  of(first_shot(pool_with([beetle, fly], rivals: rivals, boughs: boughs), aim))
 }
 
 test "a shot at the image is told how far above it went, and why" {
@@ -33,8 +33,8 @@ test "a jet that passes the insect and then meets a trunk is a miss" {
 }
 
 test "a shot at one insect's image is about that insect, though it passes nearer another" {
-  pool = pools.all[0]
-  expect target(Shot(Aim { position: -20, angle: 36 }, pool, pool.perches)).x == 330
+  pool = pool_named("First Bite")
+  expect target(first_shot(pool, Aim { position: -20, angle: 36 })).x == 330
 }
 
 test "a steep miss is to one side" {
@@ -57,7 +57,7 @@ test "a weak hit gives the push and the grip" {
 }
 
 fn report_on_wary_beetle(aim: Aim) -> List<Text> {
-  of(Shot(aim, pools.all[0], [Perch { ..beetle, is_wary: true }])).sentences
+  of(Shot(aim, pool_named("First Bite"), [Perch { ..beetle, is_wary: true }])).sentences
 }
 
 test "a hit on a braced insect says to swim aside, and not to spit harder" {
@@ -85,15 +85,15 @@ test "every shot has a report" (aim: Aim) { expect not report_on(aim).sentences.
 
 test "a jet that's lost in the treetops isn't said to have come back down past an insect" {
   // It leaves the air at (-25, 800), which is 522 mm from the fly at (380, 470).
-  pool = pools.all[7]
-  report = of(Shot(Aim { position: -40, angle: 15, strength: 16 }, pool, pool.perches))
+  pool = pool_named("The Thicket")
+  report = of(first_shot(pool, Aim { position: -40, angle: 15, strength: 16 }))
   expect report.sentences[0] == "The jet passed 50 cm above the fly."
 }
 
 test "a trunk isn't blamed, since it's never between you and an insect" {
   // Lanterns has no bough, and this is aimed at the right trunk.
-  pool = pools.all[8]
-  report = of(Shot(Aim { position: 48, angle: 30, strength: 46 }, pool, pool.perches))
+  pool = pool_named("Lanterns")
+  report = of(first_shot(pool, Aim { position: 48, angle: 30, strength: 46 }))
   expect report.headline == "A miss"
 }
 
@@ -113,11 +113,11 @@ fn is_as_told(place: Vector, perch: Perch, sentence: Str) -> Bool {
 }
 
 test "a miss is told of a place where the jet really was, or of a bough that really stopped it" {
-  pool = pools.all[each(0..pools.all.size)]
+  pool = each(pools.all)
   (position, strength) = each((-44, 16), (-40, 16), (-12, 10), (0, 100), (20, 13), (48, 46))
   for angle in -65..=65 {
     aim = Aim { position, angle, strength }
-    shot = Shot(aim, pool, pool.perches)
+    shot = first_shot(pool, aim)
     if shot.outcome is not :missed | :blocked { continue }
     report = of(shot)
     if report.headline == "The wood was in the way" {
@@ -132,10 +132,10 @@ test "a miss is told of a place where the jet really was, or of a bough that rea
 }
 
 test "a reminder is the report, but for where an insect that was missed really was" {
-  pool = pools.all[each(0..pools.all.size)]
+  pool = each(pools.all)
   for (position, strength) in [(-45, 80), (0, 50), (20, 13)] {
     for angle in -65..=65 {
-      shot = Shot(Aim { position, angle, strength }, pool, pool.perches)
+      shot = first_shot(pool, Aim { position, angle, strength })
       var told = of(shot)
       if shot.outcome is :missed | :blocked {
         look = angle_words(seeming_angle(shot.aim, target(shot)))

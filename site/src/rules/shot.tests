@@ -1,19 +1,13 @@
 import ./insect { Insect }
 import ./pool { Rival }
+import ./samples { fall_of, first_shot, pool_with }
 import ./wood { Wood }
 
 // A spider, whose grip is 80 mN, with Pip waiting a little to its right.
 const spider = Perch { insect: :spider, x: 0, y: 280 }
+const test_pool: Pool = pool_with([spider], rivals: [Rival { fish: :pip, post: :waits_at(250) }])
 
-const test_pool = Pool {
-  name: "",
-  advice: "",
-  light: :dusk,
-  perches: [spider],
-  rivals: [Rival { fish: :pip, post: :waits_at(250) }],
-}
-
-fn outcome_of(aim: Aim) -> Outcome { Shot(aim, test_pool, [spider]).outcome }
+fn outcome_of(aim: Aim) -> Outcome { first_shot(test_pool, aim).outcome }
 
 test "a push that only equals the grip isn't enough, and one more millinewton is" {
   // The jet meets the spider after 250 mm, with four fifths of its push.
@@ -27,14 +21,8 @@ test "a jet that goes wide is missed or blocked" {
 }
 
 test "the side that you shoot from decides who eats" {
-  :fell(toward_pip) = outcome_of(Aim { position: -15, angle: 21, strength: 70 }) else {
-    panic("it didn't fall")
-  }
-
-  :fell(away) = outcome_of(Aim { position: 15, angle: -21, strength: 70 }) else {
-    panic("it didn't fall")
-  }
-
+  toward_pip = fall_of(first_shot(test_pool, Aim { position: -15, angle: 21, strength: 70 }))
+  away = fall_of(first_shot(test_pool, Aim { position: 15, angle: -21, strength: 70 }))
   expect toward_pip.splash > 100 and toward_pip.eater.fish == :pip
   expect away.splash == -toward_pip.splash and away.eater.fish == :you
 }
@@ -64,8 +52,7 @@ test "an insect flies the way that the jet was going when it struck, and not the
   // The jet leaves at 60° from the vertical, and has drooped to 82° by the time that it strikes.
   moth = Perch { insect: :moth, x: 434, y: 266 }
   shot = Shot(Aim { position: -48, angle: 60, strength: 25 }, test_pool, [moth])
-  :fell(fall) = shot.outcome else panic("it didn't fall")
-  expect (fall.tumble.path[1] - moth.place()).lean().is_near(84.0, 3.0)
+  expect (fall_of(shot).tumble.path[1] - moth.place()).lean().is_near(84.0, 3.0)
 }
 
 const wary_spider = Perch { ..spider, is_wary: true }
@@ -86,7 +73,7 @@ test "a braced insect holds on against the hardest push there is" {
 
 test "a wary insect that isn't braced falls just as an ordinary one does" {
   aim = Aim { position: -20, angle: 28, strength: 70 }
-  :fell(ordinary) = outcome_of(aim) else panic("it didn't fall")
+  ordinary = fall_of(first_shot(test_pool, aim))
   expect Shot(aim, test_pool, [wary_spider]).outcome
     == :fell(Fall { ..ordinary, perch: wary_spider })
   expect Shot(Aim { ..aim, position: -19 }, test_pool, [wary_spider]).outcome is :held(_, _)

@@ -1,15 +1,12 @@
 import ./pool { Rival }
+import ./samples { pool_with }
+
+const pip = Rival { fish: :pip, post: :waits_at(300) }
 
 // Pip waits right under the third fly, so a shot straight up at that one feeds Pip.
 fn three_flies() -> Supper {
-  Supper(Pool {
-    name: "",
-    advice: "",
-    light: :dusk,
-    perches: [-400, -200, 300].map(x => Perch { insect: :fly, x, y: 300 }),
-    rivals: [Rival { fish: :pip, post: :waits_at(300) }],
-    spare_spits: 2,
-  })
+  flies = [-400, -200, 300].map(x => Perch { insect: :fly, x, y: 300 })
+  Supper(Pool { ..pool_with(flies, rivals: [pip]), spare_spits: 2 })
 }
 
 // The supper after a shot straight up from each position.
@@ -64,7 +61,6 @@ fn creeping(rivals: [Rival]) -> Supper {
   Supper(Pool { ..three_flies().pool, rivals, rivals_creep: true })
 }
 
-const pip = Rival { fish: :pip, post: :waits_at(300) }
 const moss = Rival { fish: :moss, post: :waits_at(-290) }
 const sly = Rival { fish: :sly, post: :follows(-200) }
 
