@@ -1,6 +1,7 @@
 // The ending leaves the last shot in sight.
 import test_tabs { BoundingBox, BrowserTab, css, wait }
-import ./pixels { image_of }
+import ./paint/tags { Area }
+import ./pixels { box_of, canvas_box, image_of }
 import ./player { clear_first_pool, ending, open_game, shoot, visit_pool }
 import ./rules/pools
 import ./rules/samples { pool_named }
@@ -8,19 +9,8 @@ import ./rules/vector { Vector, at }
 
 with test_tabs
 
-// Where a part of the world is in the window. `half` is from its middle to a corner.
-fn box_of(middle: Vector, half: Vector, canvas: BoundingBox) -> BoundingBox {
-  scale = canvas.width / 1400.0
-  BoundingBox {
-    x: canvas.x + (middle.x - half.x + 700.0) * scale,
-    y: canvas.y + (780.0 - middle.y - half.y) * scale,
-    width: half.x * 2.0 * scale,
-    height: half.y * 2.0 * scale,
-  }
-}
-
 // No insect or ghost reaches further from its middle than a cricket's feelers do.
-const insect_half = at(44.0, 44.0)
+fn insect_at(place: Vector) -> Area { Area { center: place, half: at(44.0, 44.0) } }
 
 fn is_in_window(box: BoundingBox, width: Int, height: Int) -> Bool {
   0.0 <= box.x <= F64(width) - box.width and 0.0 <= box.y <= F64(height) - box.height
@@ -40,7 +30,7 @@ test "after a last miss on a phone, the verdict, the beetles and the ghost are a
 
   beetles = pool_named("Close Enough").perches.map(perch => perch.place())
   for place in beetles + [image_of(beetles[0], -5)] {
-    box = box_of(place, insect_half, tab.bounding_box(css("canvas")))
+    box = box_of(canvas_box(tab), insect_at(place))
     expect is_in_window(box, width, height) and not box.overlaps(card)
   }
 }
@@ -77,8 +67,8 @@ test "on any screen, each ending is in sight, and clear of wherever an insect or
   for width in [320, 390, 480, 740, 950, 1280, 1920] {
     for height in [240, 360, 740, 1080] {
       tab.resize(width, height)
-      (canvas, card) = (tab.bounding_box(css("canvas")), tab.bounding_box(css(".ending")))
-      expect places.all(place => not box_of(place, insect_half, canvas).overlaps(card))
+      (canvas, card) = (canvas_box(tab), tab.bounding_box(css(".ending")))
+      expect places.all(place => not box_of(canvas, insect_at(place)).overlaps(card))
       expect is_in_window(card, width, height) and not tab.overflows_horizontally(css(".ending"))
     }
   }

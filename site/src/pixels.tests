@@ -1,21 +1,42 @@
-// Reading the canvas back, by places in the world.
-import test_tabs { BrowserTab, TestColor, css, wait }
+// Reading the canvas back, by places in the world. The tests do their own geometry here, so that a
+// slip in the game's shows.
+import test_tabs { BoundingBox, BrowserTab, TestColor, css, wait }
+import ./paint/tags { Area }
 import ./rules/vector { Vector, at }
 
 pub const gold = TestColor { r: 255, g: 212, b: 94, a: 255 }
 pub const moss_green = TestColor { r: 159, g: 208, b: 122, a: 255 }
 pub const pip_orange = TestColor { r: 255, g: 143, b: 107, a: 255 }
 
-// The pixel for a place in the world, which the canvas shows from x = -700 and y = 780.
-pub fn pixel(tab: BrowserTab, x: F64, y: F64) -> (F64, F64) {
-  scale = tab.bounding_box(css("canvas")).width / 1400.0
-  ((x + 700.0) * scale, (780.0 - y) * scale)
+pub fn canvas_box(tab: BrowserTab) -> BoundingBox { tab.bounding_box(css("canvas")) }
+
+// How many pixels across and down the canvas a place is. It shows the world from x = -700 to 700,
+// and from y = 780 down.
+pub fn pixel(canvas: BoundingBox, place: Vector) -> (F64, F64) {
+  scale = canvas.width / 1400.0
+  ((place.x + 700.0) * scale, (780.0 - place.y) * scale)
+}
+
+// Where a part of the world is in the window.
+pub fn box_of(canvas: BoundingBox, area: Area) -> BoundingBox {
+  to_top_left = at(-area.half.x, area.half.y)
+  (left, top) = pixel(canvas, area.center + to_top_left)
+  (right, bottom) = pixel(canvas, area.center - to_top_left)
+  BoundingBox { x: canvas.x + left, y: canvas.y + top, width: right - left, height: bottom - top }
+}
+
+pub fn overlap(one: Area, other: Area) -> Bool {
+  (one.center.x - other.center.x).abs() < one.half.x + other.half.x
+    and (one.center.y - other.center.y).abs() < one.half.y + other.half.y
 }
 
 // The colors in the frame that's showing now.
 pub fn colors_now(tab: BrowserTab, places: [Vector]) -> List<TestColor> {
-  (scale, _) = pixel(tab, -699.0, 0.0)
-  places.map(it => tab.color_at(css("canvas"), (it.x + 700.0) * scale, (780.0 - it.y) * scale))
+  canvas = canvas_box(tab)
+  places.map(place => {
+    (across, down) = pixel(canvas, place)
+    tab.color_at(css("canvas"), across, down)
+  })
 }
 
 // The colors once the canvas has caught up with the last step.

@@ -1,11 +1,11 @@
 import test_tabs { BrowserTab, css, open_blank_tab, wait }
-import ./pixels { color_at, gold, has_fly, moss_green, pixel }
+import ./pixels { canvas_box, color_at, gold, has_fly, moss_green, pixel }
 import ./player { open_game, readings, set_aim, shoot, tally, wait_for_turn }
 
 with test_tabs
 
 fn point_at(tab: BrowserTab, x: F64, y: F64) {
-  (across, down) = pixel(tab, x, y)
+  (across, down) = pixel(canvas_box(tab), at(x, y))
   tab.point_at(css("canvas"), across, down)
 }
 
@@ -85,7 +85,7 @@ test "a finger aims until the browser cancels its touch" {
   tab = open_blank_tab()
   tab.add_touch_screen()
   tab.visit("/")
-  (across, down) = pixel(tab, 300.0, 310.0)
+  (across, down) = pixel(canvas_box(tab), at(300.0, 310.0))
   tab.finger_down(css("canvas"), across, down)
   tab.cancel_touch()
   point_at(tab, -300.0, 500.0)
@@ -113,7 +113,7 @@ test "after a miss, a ghost is left where the insect looked to be" {
 }
 
 fn has_blue_dot_near(tab: BrowserTab, x: F64, y: F64) -> Bool {
-  (across, down) = pixel(tab, x, y)
+  (across, down) = pixel(canvas_box(tab), at(x, y))
   for dx in -4..=4 by 2 {
     for dy in -6..=6 {
       color = tab.color_at(css("canvas"), across + F64(dx), down + F64(dy))

@@ -1,9 +1,10 @@
 import test_tabs { BrowserTab, css }
-import ../pixels { image_of }
+import ../pixels { box_of, canvas_box, image_of }
 import ../player { open_game }
 import ../rules/insect { Perch }
 import ../rules/pools
 import ../rules/samples { pool_named }
+import ./tags { Area }
 
 fn is_always_in_sight(perch: Perch) -> Bool {
   [-480.0, 0.0, 480.0].all(eye_x => {
@@ -22,25 +23,21 @@ test "so is the highest and furthest insect that a wild pool can have" {
   expect is_always_in_sight(Perch { insect: :moth, x: each(-400, 400), y: 480 })
 }
 
-// The part of the world that the "What you see" badge covers, as its bottom right corner.
-fn badge_corner(tab: BrowserTab) -> Vector {
-  (canvas, badge) = (tab.bounding_box(css("canvas")), tab.bounding_box(css(".viewpoint")))
-  scale = 1400.0 / canvas.width
-  at(
-    (badge.x + badge.width - canvas.x) * scale - 700.0,
-    780.0 - (badge.y + badge.height - canvas.y) * scale,
-  )
-}
-
-fn is_clear_of(corner: Vector, perch: Perch, position: Int) -> Bool {
-  image = image_of(perch.place(), position)
-  image.x - perch.insect.radius > corner.x or image.y + perch.insect.radius < corner.y
+// The insects that reach into the corner where the "What you see" badge is, from any of the
+// positions.
+fn under_badge(tab: BrowserTab, perches: [Perch], positions: [Int]) -> List<Perch> {
+  (canvas, badge) = (canvas_box(tab), tab.bounding_box(css(".viewpoint")))
+  perches.filter(perch => positions.any(position => {
+    half = at(perch.insect.radius, perch.insect.radius)
+    box = box_of(canvas, Area { center: image_of(perch.place(), position), half })
+    not (box.x > badge.x + badge.width or box.y > badge.y + badge.height)
+  }))
 }
 
 test "on a phone that's held sideways, the badge doesn't hide The Thicket's spider" with test_tabs {
   tab = open_game()
   tab.resize(740, 360)
-  expect is_clear_of(badge_corner(tab), pool_named("The Thicket").perches[0], 48)
+  expect under_badge(tab, pool_named("The Thicket").perches[..1], [48]) == []
 }
 
 test "the badge hides no insect, on any screen or from anywhere in the pool" with test_tabs {
@@ -53,9 +50,6 @@ test "the badge hides no insect, on any screen or from anywhere in the pool" wit
     (932, 430), (960, 500), (1024, 560), (1280, 800), (320, 240), (480, 320),
   ] {
     tab.resize(across, down)
-    corner = badge_corner(tab)
-    for position in -48..=48 by 8 {
-      expect perches.filter(perch => not is_clear_of(corner, perch, position)) == []
-    }
+    expect under_badge(tab, perches, List.filled_by(13, i => 8 * i - 48)) == []
   }
 }

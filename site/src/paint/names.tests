@@ -1,8 +1,7 @@
 import test_tabs { BrowserTab, TestColor }
-import ../pixels { colors_at }
+import ../pixels { colors_at, overlap }
 import ../player { open_game, set_aim, visit_pool }
 import ../rules/race { Across, Fish }
-import ./tags { overlap }
 
 fn lefts(wanted: [Int]) -> List<Int> {
   spread(wanted.map(left => Span { left, width: 100 })).map(span => span.left)

@@ -1,5 +1,5 @@
 import test_tabs { BrowserTab, TestColor, css }
-import ../pixels { colors_at }
+import ../pixels { box_of, canvas_box, colors_at, overlap }
 import ../player { open_game, set_aim, visit_pool }
 import ../rules/insect { Insect, Perch }
 import ../rules/jet { Position }
@@ -18,11 +18,6 @@ fn sightings(perches: [Perch], position: Position) -> List<Sighting> {
 
 fn tags_of(perches: [Perch], position: Position, canvas_width: Int) -> List<Tag> {
   lay_out(sightings(perches, position), text_height(canvas_width), [badge(canvas_width)])
-}
-
-pub fn overlap(one: Area, other: Area) -> Bool {
-  (one.center.x - other.center.x).abs() < one.half.x + other.half.x
-    and (one.center.y - other.center.y).abs() < one.half.y + other.half.y
 }
 
 fn grip_on(tag: Tag) -> Int? { tag.words.words().list().last()?.to_int() }
@@ -147,11 +142,11 @@ test "from 320 pixels wide, a screen's canvas and badge are as those tests take 
   for width in [320, 360, 427, 479, 480, 568, 667, 705, 950, 1280] {
     for height in [240, 320, 490, 740] {
       tab.resize(width, height)
-      (canvas, shown) = (tab.bounding_box(css("canvas")), tab.bounding_box(css(".viewpoint")))
+      (canvas, shown) = (canvas_box(tab), tab.bounding_box(css(".viewpoint")))
       expect canvas.width >= F64(smallest_canvas)
-      most = badge(canvas.width.to_int_clamped(0, 9999)).half * 2.0 * (canvas.width / 1400.0)
-      expect shown.x + shown.width - canvas.x <= most.x
-      expect shown.y + shown.height - canvas.y <= most.y
+      most = box_of(canvas, badge(canvas.width.to_int_clamped(0, 9999)))
+      expect shown.x + shown.width <= most.x + most.width
+      expect shown.y + shown.height <= most.y + most.height
     }
   }
 }

@@ -1,9 +1,9 @@
 import ./falls { expect_never_stuck, expect_solid_wood }
-import ./hints { expect_hints_to_earn_three_stars }
 import ./jet { Aim }
 import ./supper { Supper }
 import ./tumble { Tumble }
 import ./vector { leaning }
+import ./winning { expect_hints_to_earn_three_stars }
 
 test "a wild pool has four insects, and can be won with three stars" {
   var supper = Supper(grow(each(0..25)))
