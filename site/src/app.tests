@@ -1,5 +1,8 @@
 import test_tabs { css, wait }
-import ./player { headline, open_game, readings, set_aim, shoot, tally, visit_pool, wait_for_turn }
+import ./player {
+  description, dive, headline, open_game, open_pool, race, readings, set_aim, shoot, tally,
+  wait_for_turn,
+}
 
 with test_tabs
 
@@ -65,62 +68,22 @@ test "the canvas is described by where things look, and not where they are" {
       + " A fly with a grip of 30 looks 28° right. Moss: 18 cm right."
 }
 
-test "a hint gives a place and a strength that win, and lasts until its insect has gone" {
+test "in the first evening no rival creeps" {
   set_time_limit(120s)
-  tab = open_game()
-  visit_pool(tab, "The Low Bough")
-  tab.type("Angle", "5")
-  tab.click("Hint")
-  expect headline(tab) == ["Try the ringed fly"]
-  expect readings(tab) == ["12 cm right", "5° right", "60%"]
-  expect tab.is_visible("Position: 12 cm right. Strength: about 60%. The angle is up to you.")
-
-  shoot(tab, 12, 5, 60)
-  tab.click("Dive again")
-  expect headline(tab) == ["Try the ringed fly"]
-  wait_for_turn(tab)
-  shoot(tab, 12, -37, 60)
-  expect headline(tab) == ["You ate the fly"]
-  tab.click("Dive again")
-  expect headline(tab).is_empty()
+  tab = open_pool("Lanterns")
+  shoot(tab, -38, 0, 100)
+  expect tab.is_visible("Your push of 147 broke its grip of 40, and the race was on.")
+  expect headline(tab) == ["You ate the firefly"] and race(tab)[..2] == ["You", "1.073 s"]
+  dive(tab)
+  expect description(tab)
+    .ends_with("Duchess: 48 cm left. Pip: 56 cm right. Moss: 6 cm right. Sly: 23 cm left.")
 }
 
 test "each fish's reaction and speed are listed" {
-  tab = open_game()
-  visit_pool(tab, "The Duchess")
+  tab = open_pool("The Duchess")
   expect tab.texts(css(".form b")) == ["You", "Duchess"]
   expect tab.texts(css(".form span"))
     == ["off in 0.80 s, then 33 cm/s", "off in 1.35 s, then 70 cm/s"]
-}
-
-test "the help lists the keys, and leaves the game as it was" {
-  tab = open_game()
-  set_aim(tab, 10, 20, 30)
-  tab.click("How to play")
-  expect tab.is_visible("Swim left")
-  tab.click("Back to the water")
-  expect not tab.is_visible("Swim left") and readings(tab) == ["10 cm right", "20° right", "30%"]
-}
-
-test "the help says what an insect does on a bough, and who keeps the spot" {
-  tab = open_game()
-  tab.click("How to play")
-  expect tab.has_text(css(".help"), "lands on top of a bough scrambles to its free end")
-  expect tab.has_text(css(".help"), "The first fish there keeps the spot, even if it has to wait")
-}
-
-test "the help gives the second evening's rules" {
-  tab = open_game()
-  tab.click("How to play")
-  expect tab.has_text(css(".help"), "less than 20 cm to the left or right of its true place")
-  expect tab.has_text(css(".help"), "each waiting rival moves its post 15 cm toward the splash")
-  expect tab.has_text(css(".help"), "a hint is dropped when a rival's post moves")
-}
-
-test "the help mentions the reminder" {
-  tab = open_game()
-  tab.click("How to play")
-  expect tab.has_text(css(".help"), "until your next spit, “Last shot” in the panel reminds you")
 }
 
 test "the sound stays off after a reload" {
@@ -130,60 +93,7 @@ test "the sound stays off after a reload" {
   expect tab.is_visible("Turn sound on") and not tab.is_visible("Turn sound off")
 }
 
-test "the pool and the main button both fit the screen" {
-  set_time_limit(120s)
-  (width, height) = each((360, 640), (667, 375), (844, 390), (820, 1180), (1280, 640))
-  tab = open_game()
-  tab.resize(width, height)
-  visit_pool(tab, "Lanterns")
-  expect not tab.overflows_horizontally(css("html"))
-  for part in ["canvas", "#go"] {
-    box = tab.bounding_box(css(part))
-    expect box.y >= 0.0 and box.y + box.height <= F64(height)
-  }
-}
-
-test "in any low window, the whole pool is in sight from the main button" {
-  set_time_limit(120s)
-  tab = open_game()
-  visit_pool(tab, "Lanterns")
-  for width in [568, 640, 704, 705, 844, 1280] {
-    for height in [280, 320, 375, 430, 560] {
-      tab.resize(width, height)
-      tab.focus("Pools")
-      tab.focus("Spit")
-      expect not tab.overflows_horizontally(css("html"))
-      for box in tab.bounding_boxes(css("canvas, #go")) {
-        expect box.y >= 0.0 and box.y + box.height <= F64(height)
-      }
-    }
-  }
-}
-
-test "on a tiny screen, the whole pool is in sight from each control, and doesn't cover it" {
-  set_time_limit(120s)
-  tab = open_game()
-  for (width, height) in [(320, 240), (479, 320), (320, 480)] {
-    tab.resize(width, height)
-    for control in ["Spit", "Strength", "Position"] {
-      tab.focus(control)
-      (pool, focused) = (tab.bounding_box(css("canvas")), tab.bounding_box(css(":focus")))
-      expect pool.y >= 0.0 and pool.y + pool.height <= focused.y
-      expect focused.y + focused.height <= F64(height)
-      expect not tab.overflows_horizontally(css("html"))
-    }
-  }
-}
-
 test "nothing that a player does at random breaks the page" {
   set_time_limit(120s)
   open_game().run_random_steps(60)
-}
-
-test "starting over takes the hint away" {
-  tab = open_game()
-  tab.click("Hint")
-  expect headline(tab) == ["Try the ringed fly"]
-  tab.click("Start over")
-  expect headline(tab).is_empty()
 }

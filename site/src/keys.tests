@@ -1,5 +1,5 @@
 import test_tabs { css, wait }
-import ./player { headline, open_game, readings, set_aim, tally, visit_pool, wait_for_turn }
+import ./player { headline, open_game, open_pool, readings, set_aim, tally, wait_for_turn }
 
 with test_tabs
 
@@ -57,8 +57,7 @@ test "Space presses the button that has the focus, and doesn't spit behind a dia
 }
 
 test "Space spits after a pool has been chosen, or another button pressed" {
-  tab = open_game()
-  visit_pool(tab, "Hard Shells")
+  tab = open_pool("Hard Shells")
   tab.press("space")
   expect tally(tab).last() == "5 spits left"
   tab.click("Start over")

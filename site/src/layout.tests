@@ -1,8 +1,52 @@
-// Playing never moves the pool or the controls.
+// The pool and the controls are in sight on any screen, and playing never moves them.
 import test_tabs { BoundingBox, BrowserTab, css, open_blank_tab, wait }
-import ./player { dive, ending, open_game, set_aim, shoot, visit_pool, wait_for_turn }
+import ./player { dive, ending, open_game, open_pool, set_aim, shoot, visit_pool, wait_for_turn }
 
 with test_tabs
+
+test "the pool and the main button both fit the screen" {
+  set_time_limit(120s)
+  (width, height) = each((360, 640), (667, 375), (844, 390), (820, 1180), (1280, 640))
+  tab = open_game()
+  tab.resize(width, height)
+  visit_pool(tab, "Lanterns")
+  expect not tab.overflows_horizontally(css("html"))
+  for part in ["canvas", "#go"] {
+    box = tab.bounding_box(css(part))
+    expect box.y >= 0.0 and box.y + box.height <= F64(height)
+  }
+}
+
+test "in any low window, the whole pool is in sight from the main button" {
+  set_time_limit(120s)
+  tab = open_pool("Lanterns")
+  for width in [568, 640, 704, 705, 844, 1280] {
+    for height in [280, 320, 375, 430, 560] {
+      tab.resize(width, height)
+      tab.focus("Pools")
+      tab.focus("Spit")
+      expect not tab.overflows_horizontally(css("html"))
+      for box in tab.bounding_boxes(css("canvas, #go")) {
+        expect box.y >= 0.0 and box.y + box.height <= F64(height)
+      }
+    }
+  }
+}
+
+test "on a tiny screen, the whole pool is in sight from each control, and doesn't cover it" {
+  set_time_limit(120s)
+  tab = open_game()
+  for (width, height) in [(320, 240), (479, 320), (320, 480)] {
+    tab.resize(width, height)
+    for control in ["Spit", "Strength", "Position"] {
+      tab.focus(control)
+      (pool, focused) = (tab.bounding_box(css("canvas")), tab.bounding_box(css(":focus")))
+      expect pool.y >= 0.0 and pool.y + pool.height <= focused.y
+      expect focused.y + focused.height <= F64(height)
+      expect not tab.overflows_horizontally(css("html"))
+    }
+  }
+}
 
 // The pool, the sliders, the buttons and the room for words, as they are in the window.
 fn places(tab: BrowserTab) -> List<BoundingBox> {
@@ -106,8 +150,7 @@ fn play_supper(tab: BrowserTab, check: fn(Str)) {
 test "on any screen, nothing moves from the start of a supper to its end" {
   set_time_limit(240s)
   sizes = each(screens, low_screens())
-  tab = open_game()
-  visit_pool(tab, "The Procession")
+  tab = open_pool("The Procession")
   first = places_on(tab, sizes)
   play_supper(tab, moment => {
     for i, now in places_on(tab, sizes) {
@@ -116,7 +159,47 @@ test "on any screen, nothing moves from the start of a supper to its end" {
   })
 }
 
-test "nor do the keys scroll the page, though the main button is out of sight" {
+// The reminder is of a race between five fish, under Lanterns' long list of speeds.
+fn open_reminder() -> BrowserTab {
+  tab = open_pool("Lanterns")
+  shoot(tab, -38, 0, 100)
+  dive(tab)
+  tab
+}
+
+test "a reminder leaves everything where a fresh supper has it, with a hint or without" {
+  set_time_limit(180s)
+  is_hinted = each(false, true)
+  tab = open_reminder()
+  if is_hinted { tab.click("Hint") }
+  expect tab.is_visible("Last shot")
+  reminded = places_on(tab, screens)
+
+  tab.click("Start over")
+  if is_hinted { tab.click("Hint") } else { set_aim(tab, -38, 0, 100) }
+  for i, fresh in places_on(tab, screens) {
+    expect (screens[i], reminded[i]) == (screens[i], fresh)
+  }
+}
+
+test "where room is short the words scroll above the sliders, and a hint is brought into sight" {
+  set_time_limit(120s)
+  tab = open_reminder()
+  tab.resize(900, 640)
+  words = tab.bounding_box(css(".words"))
+  expect words.y + words.height <= tab.bounding_box(css(".sliders")).y
+  expect tab.bounding_box(css(".reminder")).y == words.y
+  expect not tab.bounding_box(css(".words small")).overlaps(words)
+
+  tab.scroll_by(css(".words"), 0.0, 1000.0)
+  wait(1s)
+  last = tab.bounding_box(css(".words small"))
+  expect last.y + last.height <= words.y + words.height + 1.0
+  tab.click("Hint")
+  expect tab.bounding_box(css(".words > h3")).y == tab.bounding_box(css(".words")).y
+}
+
+test "the keys don't scroll the page, though the main button is out of sight" {
   set_time_limit(120s)
   (width, height, scroll) = each((740, 300, 0.0), (740, 360, 5000.0), (320, 240, 5000.0))
   tab = open_game()

@@ -8,6 +8,12 @@ pub fn open_game() -> BrowserTab {
   tab
 }
 
+pub fn open_pool(name: Str) -> BrowserTab {
+  tab = open_game()
+  visit_pool(tab, name)
+  tab
+}
+
 pub fn set_aim(tab: BrowserTab, position: Int, angle: Int, strength: Int) {
   tab.type("Position", "{position}")
   tab.type("Angle", "{angle}")
@@ -35,6 +41,9 @@ pub fn tally(tab: BrowserTab) -> List<Text> { tab.texts(css(".tally li, .spits")
 
 // The headline of the report or the hint.
 pub fn headline(tab: BrowserTab) -> List<Text> { tab.texts(css(".note h3:not(.reminder h3)")) }
+
+// The report's race, as each fish's name and then its time.
+pub fn race(tab: BrowserTab) -> List<Text> { tab.texts(css(".race span:not(.bar)")) }
 
 pub fn readings(tab: BrowserTab) -> List<Text> { tab.texts(css(".reading")) }
 

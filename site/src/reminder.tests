@@ -1,9 +1,9 @@
 // The reminder of the last shot, which the panel has while you aim.
 import random
-import test_tabs { BoundingBox, BrowserTab, css, wait }
+import test_tabs { BrowserTab, css, wait }
 import ./pixels { image_of }
 import ./player {
-  description, dive, headline, open_game, readings, set_aim, shoot, visit_pool, wait_for_turn,
+  description, dive, headline, open_pool, readings, set_aim, shoot, visit_pool, wait_for_turn,
 }
 import ./rules/jet { Aim }
 import ./rules/pool { Pool }
@@ -17,8 +17,7 @@ with test_tabs
 fn reminder(tab: BrowserTab) -> List<Text> { tab.texts(css(".reminder :is(h3, p, li)")) }
 
 fn after_dive(pool: Str, position: Int, angle: Int, strength: Int) -> BrowserTab {
-  tab = open_game()
-  visit_pool(tab, pool)
+  tab = open_pool(pool)
   expect reminder(tab).is_empty()
   shoot(tab, position, angle, strength)
   dive(tab)
@@ -139,8 +138,7 @@ test "it says when the wood was in the way" {
 
 test "it says where a missed insect looked, and only the report says where it was" {
   set_time_limit(120s)
-  tab = open_game()
-  visit_pool(tab, "The Watchers")
+  tab = open_pool("The Watchers")
   shoot(tab, 0, -19, 50)
   expect tab.has_text(css(".note"), "The fly looked 19° left, but it was 24° left.")
   dive(tab)
@@ -208,52 +206,4 @@ test "of a race between five, it gives the first two" {
     "You 1.073 s",
     "Sly 1.174 s",
   ]
-}
-
-// The ticket's three screens, then wide ones whose panel is full or taller than the pool, a low
-// one, upright ones and a tiny one.
-const screens: List<(Int, Int)> = [
-  (1280, 800), (740, 360), (320, 568), (1280, 640), (1024, 768), (720, 700), (1280, 600),
-  (390, 844), (700, 1100), (820, 1180), (320, 240),
-]
-
-fn places_on_each_screen(tab: BrowserTab) -> List<List<BoundingBox>> {
-  screens.map(((width, height)) => {
-    tab.resize(width, height)
-    tab.focus("Pools")
-    tab.bounding_boxes(css("canvas, .sliders input, .actions button"))
-  })
-}
-
-test "it doesn't move the pool, the sliders or the buttons, with a hint or without" {
-  set_time_limit(180s)
-  is_hinted = each(false, true)
-  tab = after_dive("Lanterns", -38, 0, 100)
-  if is_hinted { tab.click("Hint") }
-  expect tab.is_visible("Last shot")
-  reminded = places_on_each_screen(tab)
-
-  tab.resize(1280, 800)
-  tab.click("Start over")
-  if is_hinted { tab.click("Hint") } else { set_aim(tab, -38, 0, 100) }
-  for i, places in places_on_each_screen(tab) {
-    expect places.size == 7 and (screens[i], reminded[i]) == (screens[i], places)
-  }
-}
-
-test "where room is short the words scroll above the sliders, and a hint is brought into sight" {
-  set_time_limit(120s)
-  tab = after_dive("Lanterns", -38, 0, 100)
-  tab.resize(900, 640)
-  words = tab.bounding_box(css(".words"))
-  expect words.y + words.height <= tab.bounding_box(css(".sliders")).y
-  expect tab.bounding_box(css(".reminder")).y == words.y
-  expect not tab.bounding_box(css(".words small")).overlaps(words)
-
-  tab.scroll_by(css(".words"), 0.0, 1000.0)
-  wait(1s)
-  last = tab.bounding_box(css(".words small"))
-  expect last.y + last.height <= words.y + words.height + 1.0
-  tab.click("Hint")
-  expect tab.bounding_box(css(".words > h3")).y == tab.bounding_box(css(".words")).y
 }

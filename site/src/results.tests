@@ -1,6 +1,6 @@
 import test_tabs { css, wait }
 import ./player {
-  clear_first_pool, description, dive, ending, open_game, pool_name, shoot, tally, total,
+  clear_first_pool, description, dive, ending, open_game, open_pool, pool_name, shoot, tally, total,
   visit_pool, wait_for_turn,
 }
 import ./rules/coach
@@ -70,8 +70,7 @@ test "a half-eaten supper begins again after a reload" {
 
 test "running out of spits ends the supper, and offers another try" {
   set_time_limit(120s)
-  tab = open_game()
-  visit_pool(tab, "Hard Shells")
+  tab = open_pool("Hard Shells")
   for _ in 0..6 { shoot(tab, 48, 0, 100) }
   expect ending(tab) == ["0 stars", "Still hungry", "You ate 0 of 3. Eat half of them for a star."]
   expect tally(tab).last() == "0 spits left"
@@ -113,8 +112,7 @@ test "a wild pool is new each time, but starting over keeps it" {
 
 test "Lanterns leads on to The Watchers" {
   set_time_limit(120s)
-  tab = open_game()
-  visit_pool(tab, "Lanterns")
+  tab = open_pool("Lanterns")
   var rest = Supper(pool_named("Lanterns"))
   while coach.best_opening(rest.pool, rest.perched) is some(opening) {
     aim = copy opening.aim
@@ -192,8 +190,7 @@ test "nor is a star that's earned in a wild pool, which leads to another" {
 
 test "the last pool's hints earn three stars, and it leads on to a wary pool" {
   set_time_limit(120s)
-  tab = open_game()
-  visit_pool(tab, "The Procession")
+  tab = open_pool("The Procession")
   var rest = Supper(pool_named("The Procession"))
   while hints.of(rest).opening() is some(opening) {
     aim = copy opening.aim

@@ -1,6 +1,6 @@
 import test_tabs { TestColor }
 import ../pixels { colors_at, colors_now, image_of }
-import ../player { open_game, set_aim, shoot, visit_pool }
+import ../player { open_game, open_pool, set_aim, shoot, visit_pool }
 
 with test_tabs
 
@@ -16,8 +16,7 @@ const in_wood = [
 
 test "wood is drawn only at its image while you aim, and at its place after a spit" {
   set_time_limit(120s)
-  tab = open_game()
-  visit_pool(tab, "The Low Bough")
+  tab = open_pool("The Low Bough")
   for position in [0, 10] {
     set_aim(tab, position, 0, 10)
     expect colors_at(tab, in_wood.map(place => image_of(place, position))).all(is_bark)
@@ -43,8 +42,7 @@ fn is_mirror(color: TestColor) -> Bool { color.r < 30 and color.g < 100 and colo
 
 test "nothing of the air shows outside the fan, though that's where much of it really is" {
   set_time_limit(120s)
-  tab = open_game()
-  visit_pool(tab, "The Low Bough")
+  tab = open_pool("The Low Bough")
   set_aim(tab, -48, 0, 50)
 
   // The first row goes through the sprigs, the second through a fly, and the third through its

@@ -1,6 +1,6 @@
 import test_tabs
 import ../pixels { colors_at, image_of }
-import ../player { open_game, set_aim, visit_pool }
+import ../player { open_pool, set_aim }
 
 with test_tabs
 
@@ -8,8 +8,7 @@ test "the hint's ring is round the insect's image, and follows it as you swim" {
   set_time_limit(120s)
   fly = at(-300.0, 400.0)
   sides = [at(-48.0, 0.0), at(0.0, -48.0), at(48.0, 0.0)]
-  tab = open_game()
-  visit_pool(tab, "The Low Bough")
+  tab = open_pool("The Low Bough")
   tab.click("Hint")
   for position in [12, 40] {
     set_aim(tab, position, 0, 60)

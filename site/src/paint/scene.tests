@@ -1,6 +1,6 @@
 import test_tabs { BrowserTab, TestColor, wait }
 import ../pixels { colors_now }
-import ../player { open_game, set_aim, visit_pool, wait_for_turn }
+import ../player { open_game, open_pool, set_aim, wait_for_turn }
 import ../rules/jet { Aim }
 import ../rules/samples { fall_of, first_shot, pool_named }
 
@@ -48,8 +48,7 @@ test "an insect on a bough is drawn head first, on its way to the free end" {
   aim = Aim { position: 12, angle: -38, strength: 60 }
   shot = first_shot(pool_named("The Low Bough"), aim)
   fall = fall_of(shot)
-  tab = open_game()
-  visit_pool(tab, "The Low Bough")
+  tab = open_pool("The Low Bough")
   set_aim(tab, aim.position, aim.angle, aim.strength)
   tab.click("Spit")
   wait(2500ms)

@@ -1,0 +1,104 @@
+// What the page does when you ask for a hint.
+import test_tabs { css }
+import ./player {
+  dive, ending, headline, open_game, open_pool, readings, shoot, tally, wait_for_turn,
+}
+
+with test_tabs
+
+test "a hint gives a place and a strength that win, and lasts until its insect has gone" {
+  set_time_limit(120s)
+  tab = open_pool("The Low Bough")
+  tab.type("Angle", "5")
+  tab.click("Hint")
+  expect headline(tab) == ["Try the ringed fly"]
+  expect readings(tab) == ["12 cm right", "5° right", "60%"]
+  expect tab.is_visible("Position: 12 cm right. Strength: about 60%. The angle is up to you.")
+
+  shoot(tab, 12, 5, 60)
+  tab.click("Dive again")
+  expect headline(tab) == ["Try the ringed fly"]
+  wait_for_turn(tab)
+  shoot(tab, 12, -37, 60)
+  expect headline(tab) == ["You ate the fly"]
+  tab.click("Dive again")
+  expect headline(tab).is_empty()
+}
+
+test "starting over takes the hint away" {
+  tab = open_game()
+  tab.click("Hint")
+  expect headline(tab) == ["Try the ringed fly"]
+  tab.click("Start over")
+  expect headline(tab).is_empty()
+}
+
+test "a hint stands clear of the brace, lasts through a miss, and is dropped when a post moves" {
+  set_time_limit(120s)
+  tab = open_pool("The Watchers")
+  tab.type("Angle", "5")
+  tab.click("Hint")
+  expect headline(tab) == ["Try the ringed cricket"] and tab.count(css(".words p")) == 1
+  expect readings(tab) == ["38 cm right", "5° right", "50%"]
+  shoot(tab, 38, 5, 50)
+  dive(tab)
+  expect headline(tab) == ["Try the ringed cricket"]
+
+  // The cricket is still on its leaf after this.
+  shoot(tab, 0, 0, 50)
+  dive(tab)
+  expect tally(tab)[0] == "You 1" and headline(tab).is_empty()
+}
+
+test "with two spits left for three insects, a hint says that it offers just one" {
+  set_time_limit(120s)
+  tab = open_pool("The Watchers")
+  for _ in 0..5 { shoot(tab, 48, 60, 100) }
+  dive(tab)
+  tab.click("Hint")
+  expect headline(tab) == ["Try the ringed cricket"]
+  expect tab.is_visible("No way was found to win all that's left, but you can win this one.")
+}
+
+test "a hint finds the fine shot that's all that is left between you and three stars" {
+  set_time_limit(120s)
+  tab = open_pool("Close Enough")
+  shoot(tab, 7, 18, 90)
+  shoot(tab, 3, -25, 90)
+  dive(tab)
+  tab.click("Hint")
+  expect headline(tab) == ["Try the ringed beetle"]
+  expect readings(tab) == ["19 cm left", "25° left", "82%"]
+  shoot(tab, -19, 20, 82)
+  expect ending(tab)[0] == "3 stars"
+}
+
+test "when nothing can be won, a hint says so, leaves the aim alone and suggests starting over" {
+  set_time_limit(120s)
+
+  // Eating both moths brings Pip back to the middle, between the beetles.
+  tab = open_pool("To and Fro")
+  shoot(tab, -8, -26, 60)
+  shoot(tab, 6, 29, 60)
+  dive(tab)
+  tab.click("Hint")
+  expect tally(tab)[0] == "You 2" and headline(tab) == ["No winning shot was found"]
+  expect tab.is_visible("There's no way to win an insect with your next spit. Try Start over.")
+  expect readings(tab) == ["6 cm right", "29° right", "60%"]
+  tab.click("Start over")
+  expect headline(tab).is_empty()
+}
+
+test "a hint that couldn't try every shot doesn't say that there's no way" {
+  set_time_limit(120s)
+  tab = open_pool("The Procession")
+  shoot(tab, 20, -49, 83)
+  shoot(tab, 10, -30, 20)
+  shoot(tab, -45, 43, 90)
+  dive(tab)
+  tab.click("Hint")
+  expect headline(tab) == ["No winning shot was found"]
+  expect tab.texts(css(".note p"))[0]
+    == "There were too many shots to try, so a finer shot may still win. Or try Start over."
+  expect readings(tab) == ["45 cm left", "43° right", "90%"]
+}
