@@ -1,10 +1,40 @@
 // What the page does when you ask for a hint.
-import test_tabs { css }
+import test_tabs { BrowserTab, css }
+import ./pixels { colors_at, gold, image_of, ring_round }
 import ./player {
   dive, ending, headline, open_game, open_pool, readings, shoot, tally, wait_for_turn,
 }
+import ./rules/samples { pool_named }
 
 with test_tabs
+
+// The true places across the pool of the insects that the canvas rings.
+fn ringed(tab: BrowserTab, pool: Str) -> List<Int> {
+  position = tab.value("Position").to_int() else panic("the slider has no number")
+  pool_named(pool).perches
+    .filter(
+      perch => colors_at(tab, ring_round(image_of(perch.place(), position))).all(it => it == gold)
+    )
+    .map(perch => perch.x)
+}
+
+test "a supper's first hint rings an insect, and takes you to a place and a strength" {
+  set_time_limit(120s)
+  (pool, insect, x, position, strength) = each(
+    ("First Bite", "fly", -310, "36 cm left", "20%"),
+    ("Pip", "fly", -140, "6 cm left", "80%"),
+    ("Hard Shells", "beetle", -330, "48 cm left", "80%"),
+    ("The Thicket", "spider", -360, "18 cm left", "60%"),
+    ("Lanterns", "firefly", -380, "36 cm left", "30%"),
+    ("The Lure", "fly", -380, "18 cm left", "90%"),
+    ("Special Delivery", "firefly", 0, "24 cm left", "40%"),
+    ("To and Fro", "moth", -280, "8 cm left", "60%"),
+  )
+  tab = open_pool(pool)
+  tab.click("Hint")
+  expect headline(tab) == ["Try the ringed {insect}"] and ringed(tab, pool) == [x]
+  expect readings(tab) == [position, "straight up", strength]
+}
 
 test "a hint gives a place and a strength that win, and lasts until its insect has gone" {
   set_time_limit(120s)
@@ -58,6 +88,36 @@ test "with two spits left for three insects, a hint says that it offers just one
   tab.click("Hint")
   expect headline(tab) == ["Try the ringed cricket"]
   expect tab.is_visible("No way was found to win all that's left, but you can win this one.")
+}
+
+test "with spits to spare but no way found to win them all, a hint offers one insect" {
+  set_time_limit(120s)
+  tab = open_pool("The Procession")
+  shoot(tab, 8, -27, 35)
+  expect headline(tab) == ["You ate the moth"]
+  shoot(tab, 32, -54, 76)
+  expect headline(tab) == ["Duchess stole the firefly"]
+  dive(tab)
+  tab.press("h")
+  expect tally(tab).last() == "6 spits left"
+  expect tab.is_visible("No way was found to win all that's left, but you can win this one.")
+  expect headline(tab) == ["Try the ringed beetle"] and ringed(tab, "The Procession") == [-100]
+  expect readings(tab) == ["10 cm right", "54° left", "80%"]
+}
+
+test "after a theft, a hint finds a last insect's fine shot, and leaves the angle as it was" {
+  set_time_limit(120s)
+  tab = open_pool("Special Delivery")
+  shoot(tab, 31, -28, 46)
+  expect headline(tab) == ["Pip stole the firefly"]
+  shoot(tab, -17, 47, 79)
+  expect headline(tab) == ["You ate the spider"]
+  dive(tab)
+  tab.click("Hint")
+  expect headline(tab) == ["Try the ringed cricket"] and ringed(tab, "Special Delivery") == [-400]
+  expect readings(tab) == ["middle", "47° right", "46%"]
+  shoot(tab, 0, -34, 46)
+  expect ending(tab)[1..] == ["A fair supper", "You ate 2 of 3. Eat them all for two stars."]
 }
 
 test "a hint finds the fine shot that's all that is left between you and three stars" {

@@ -50,6 +50,11 @@ pub fn color_at(tab: BrowserTab, x: F64, y: F64) -> TestColor { colors_at(tab, [
 // A fly's middle is darker than any leaf or sky.
 pub fn has_fly(tab: BrowserTab, x: F64, y: F64) -> Bool { color_at(tab, x, y + 5.0).g < 90 }
 
+// A hint's ring is 48 mm from the middle of its insect, whose tag may cover the top of it.
+pub fn ring_round(place: Vector) -> List<Vector> {
+  [at(-48.0, 0.0), at(0.0, -48.0), at(48.0, 0.0)].map(side => place + side)
+}
+
 // Where Snell's law puts a place's image, for a fish at `position`. It owes nothing to the game's
 // optics: it turns the fish's look outward until the bent ray has got as far out as the place.
 pub fn image_of(place: Vector, position: Int) -> Vector {

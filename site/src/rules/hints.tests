@@ -82,6 +82,15 @@ test "in any pool, a hint finds an insect that only a finer shot wins" {
   expect (hint is :lone(_)) == (rivals_creep and perches.size == 2)
 }
 
+test "a last insect is offered though only one angle wins it" {
+  var supper = Supper(pool_named("Special Delivery"))
+  _ = supper.spit(Aim { position: 31, angle: -28, strength: 46 })
+  _ = supper.spit(Aim { position: -17, angle: 47, strength: 79 })
+  :first(opening) = of(supper) else panic("it gave up")
+  expect opening.aim == Aim { position: 0, angle: -34, strength: 46 }
+  expect after_winning(opening, supper).size == 1
+}
+
 test "a hint outlasts another insect's fall, unless that moves a post" {
   rivals_creep = each(false, true)
   before = Supper(Pool { ..pool_named("The Watchers"), rivals_creep })

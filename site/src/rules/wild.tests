@@ -38,6 +38,22 @@ test "a seed always grows the same wary pool, and another seed doesn't" {
   expect grow_wary(7) == grow_wary(7) and grow_wary(7) != grow_wary(8)
 }
 
+test "a seed gives both kinds of pool one light and the same boughs, and each its own rivals" {
+  (wild, wary) = (grow(7), grow_wary(7))
+  for pool in [wild, wary] {
+    expect pool.light == :dusk
+    expect pool.boughs.map(it => (it.from, it.to))
+      == [(at(-690.0, 119.0), at(-211.0, 229.0)), (at(690.0, 361.0), at(418.0, 231.0))]
+  }
+
+  expect wild.rivals.map(it => (it.fish, it.post))
+    == [(:moss, :waits_at(-163)), (:duchess, :waits_at(327))]
+  expect wary.rivals.map(it => (it.fish, it.post))
+    == [(:sly, :follows(-158)), (:moss, :waits_at(397))]
+  expect wary.perches.map(it => (it.insect, it.x, it.y))
+    == [(:fly, -77, 310), (:cricket, 186, 468), (:fly, -263, 410), (:spider, 337, 477)]
+}
+
 type Across = Int where -400 <= it <= 400
 type Height = Int where 280 <= it <= 480
 
