@@ -51,6 +51,18 @@ test "the score doesn't give away a shot that's still in the air" {
   expect tally(tab) == ["You 0", "Moss 0", "7 spits left"] and headline(tab).is_empty()
 }
 
+test "a flight through the treetops is hurried, and the race's times are not" {
+  set_time_limit(120s)
+  tab = open_pool("Off the Trunk")
+  tab.set_frame_rate(20)
+  set_aim(tab, -42, 0, 100)
+  tab.click("Spit")
+  wait(2500ms)
+  expect headline(tab).is_empty()
+  wait(400ms)
+  expect headline(tab) == ["You ate the cricket"] and race(tab)[..2] == ["You", "1.073 s"]
+}
+
 test "a double click spits once, and the aim can't be changed in the true scene" {
   tab = open_game()
   expect tab.is_visible("What you see") and not tab.is_disabled("Angle")
@@ -66,6 +78,20 @@ test "the canvas is described by where things look, and not where they are" {
     == "The pool as you see it."
       + " A fly with a grip of 30 looks 29° left. A moth with a grip of 20 looks 3° right."
       + " A fly with a grip of 30 looks 28° right. Moss: 18 cm right."
+}
+
+test "a post is described to the millimeter only where rivals creep" {
+  set_time_limit(120s)
+
+  // A test gets the same random numbers each time, so these pools are always the same.
+  (button, posts) = each(
+    ("Find a wild pool", "Moss: 25 cm left. Sly: 18 cm right."),
+    ("Find a wary pool", "Duchess: 47.4 cm left. Moss: 23.9 cm right."),
+  )
+  tab = open_game()
+  tab.click("Pools")
+  tab.click(button)
+  expect description(tab).ends_with(posts)
 }
 
 test "in the first evening no rival creeps" {

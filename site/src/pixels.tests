@@ -47,6 +47,12 @@ pub fn colors_at(tab: BrowserTab, places: [Vector]) -> List<TestColor> {
 
 pub fn color_at(tab: BrowserTab, x: F64, y: F64) -> TestColor { colors_at(tab, [at(x, y)])[0] }
 
+// Where a color first and last shows, along a level line through some words.
+pub fn writing(tab: BrowserTab, color: TestColor, from: Int, to: Int, y: F64) -> (Int, Int)? {
+  row = colors_at(tab, List.filled_by((to - from) / 2, i => at(F64(from + i * 2), y)))
+  (from + (try row.find(color)) * 2, from + (try row.find_last_where(it => it == color)) * 2)
+}
+
 // A fly's middle is darker than any leaf or sky.
 pub fn has_fly(tab: BrowserTab, x: F64, y: F64) -> Bool { color_at(tab, x, y + 5.0).g < 90 }
 

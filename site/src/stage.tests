@@ -1,6 +1,6 @@
 import test_tabs { BrowserTab, css, open_blank_tab, wait }
-import ./pixels { canvas_box, color_at, gold, has_fly, moss_green, pixel }
-import ./player { open_game, readings, set_aim, shoot, tally, wait_for_turn }
+import ./pixels { canvas_box, color_at, colors_at, gold, has_fly, moss_green, pixel }
+import ./player { headline, open_game, readings, set_aim, shoot, tally, wait_for_turn }
 
 with test_tabs
 
@@ -28,6 +28,21 @@ test "an insect is drawn only at its image while you aim, and at its place after
 
   shoot(tab, 0, 20, 50)
   expect has_fly(tab, -310.0, 300.0) and not has_fly(tab, -244.0, 346.0)
+}
+
+test "the pool stirs while you aim, unless reduced motion is asked for, and a shot plays either way" {
+  set_time_limit(120s)
+  is_reduced = each(false, true)
+  tab = open_game()
+  tab.set_reduced_motion(is_reduced)
+
+  // These go through the moth's wings, Moss's tail and the bubbles.
+  places = [440.0, -190.0].flat_map(y => List.filled_by(200, i => at(F64(i * 2), y)))
+  first = colors_at(tab, places)
+  wait(700ms)
+  expect (colors_at(tab, places) == first) == is_reduced
+  shoot(tab, 4, 0, 30)
+  expect headline(tab) == ["You ate the moth"]
 }
 
 test "an insect that's been eaten is no longer drawn" {
@@ -79,6 +94,18 @@ test "a click on the true scene dives again, and leaves the aim alone" {
   wait_for_turn(tab)
   point_at(tab, -200.0, 300.0)
   expect tab.is_visible("What you see") and readings(tab) == ["middle", "20° right", "50%"]
+}
+
+test "a right click neither aims nor dives" {
+  set_time_limit(120s)
+  tab = open_game()
+  set_aim(tab, 4, 20, 30)
+  tab.right_click(css("canvas"))
+  expect readings(tab) == ["4 cm right", "20° right", "30%"]
+  shoot(tab, 4, 0, 30)
+  tab.right_click(css("canvas"))
+  wait(1s)
+  expect tab.is_visible("What's really there") and headline(tab) == ["You ate the moth"]
 }
 
 test "a finger aims until the browser cancels its touch" {

@@ -1,5 +1,5 @@
-import test_tabs { BrowserTab, TestColor }
-import ../pixels { colors_at, overlap }
+import test_tabs { TestColor }
+import ../pixels { overlap, writing }
 import ../player { open_game, set_aim, visit_pool }
 import ../rules/race { Across, Fish }
 
@@ -60,14 +60,6 @@ test "a name isn't pushed aside by one in the other row" {
   expect lay_out(wanted).all(name => name.area.center.x.is_near(100.0, 1.0))
 }
 
-// Where a color first and last shows, along a line through the names.
-fn writing(tab: BrowserTab, color: TestColor, from: Int, y: F64) -> (Int, Int) {
-  row = colors_at(tab, List.filled_by((700 - from) / 2, i => at(F64(from + i * 2), y)))
-  first = row.find(color) else panic("it isn't written")
-  last = row.find_last_where(it => it == color) else panic("it isn't written")
-  (from + first * 2, from + last * 2)
-}
-
 test "on a phone, Pip and Sly can both be read from the right of Lanterns" with test_tabs {
   set_time_limit(120s)
   tab = open_game()
@@ -76,7 +68,8 @@ test "on a phone, Pip and Sly can both be read from the right of Lanterns" with 
   set_aim(tab, 48, 0, 50)
 
   // Three letters that are 44 mm high take 50 mm or more in any font.
-  pip = writing(tab, pixels.pip_orange, 400, -84.0)
-  sly = writing(tab, TestColor { r: 111, g: 211, b: 255, a: 255 }, 400, -102.0)
+  sly_blue = TestColor { r: 111, g: 211, b: 255, a: 255 }
+  pip = writing(tab, pixels.pip_orange, 400, 700, -84.0) else panic("Pip isn't written")
+  sly = writing(tab, sly_blue, 400, 700, -102.0) else panic("Sly isn't written")
   expect pip.1 - pip.0 >= 50 and sly.1 - sly.0 >= 50 and sly.0 - pip.1 >= 30
 }

@@ -59,6 +59,23 @@ test "at each moment of a shot, an insect is on its leaf, loose or eaten, and on
   expect play.shown.meals.size == 1
 }
 
+test "the replay runs four times as fast while the insect is above 80 cm" {
+  var play = Play(pool_named("Off the Trunk"))
+  play.set_aim(Aim { position: -42, strength: 100 })
+  play.spit()
+  shot = copy play.last_shot else panic("there was no shot")
+  var frames = 0
+  while play.phase == :watching {
+    before = play.shot_seconds
+    is_high = replay.loose_insect(shot, before) is some(place) and place.y > 800.0
+    play.advance(0.01)
+    expect (play.shot_seconds - before).is_near(if is_high { 0.04 } else { 0.01 }, 1e-9)
+    frames += 1
+  }
+
+  expect (F64(frames) / 100.0).is_near(2.7, 0.05) and replay.end(shot).is_near(3.5, 0.05)
+}
+
 test "a rival that creeps is shown to race from its old post, and swims to the new one in the dive" {
   // Moss waits at 180, and this fly drops straight down at -310.
   var play = Play(Pool { ..pool_named("First Bite"), rivals_creep: true })
