@@ -180,7 +180,7 @@ rules/race.stet, rules/supper.stet).
 - Proved: the places that are worked out for a row of names don't overlap. Only tested: that the
   two rows are clear of each other and on the canvas. A few pixels show that they're drawn there.
 
-**Hints** (rules/hints.stet, rules/drops.stet, rules/finer.stet) are only tested.
+**Hints** (rules/hints.stet, and its three searches) are only tested.
 - In the second evening and in a dozen wary pools, the tests follow the hints and spit at every
   angle. Three or more win each time, and every supper that they lead to earns three stars. A wary
   pool is only kept once the hints' own search has found such a way through it.

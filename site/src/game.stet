@@ -110,7 +110,7 @@ fn sit_down(take pool: Pool) {
 pub fn ask_for_hint() {
   if @play.phase != :aiming { return }
   found = hints.of(@play.shown)
-  if found.opening() is some(opening) { set_aim(Aim { ..opening.aim, angle: @play.aim.angle }) }
+  if found.opening() is some(opening) { set_aim(opening.stand.aim(@play.aim.angle)) }
   @hint = found
 }
 

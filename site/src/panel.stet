@@ -52,10 +52,10 @@ view Guidance() {
 
 view HintNote(hint: Hint) {
   if hint.opening() is some(opening) {
-    aim = opening.aim
-    <h3>"Try the ringed {opening.perch.insect.label}"</h3>
+    stand = opening.stand
+    <h3>"Try the ringed {stand.perch.insect.label}"</h3>
     <p>
-      "Position: {report.position_words(aim.position)}. Strength: about {aim.strength}%."
+      "Position: {report.position_words(stand.position)}. Strength: about {stand.strength}%."
       " The angle is up to you."
     </p>
     if hint is :lone(_) {

@@ -3,7 +3,7 @@ import ./player {
   clear_first_pool, description, dive, ending, open_game, open_pool, pool_name, shoot, tally, total,
   visit_pool, wait_for_turn,
 }
-import ./rules/coach
+import ./rules/coarse_search
 import ./rules/hints
 import ./rules/samples { pool_named }
 import ./rules/supper { Supper }
@@ -114,8 +114,8 @@ test "Lanterns leads on to The Watchers" {
   set_time_limit(120s)
   tab = open_pool("Lanterns")
   var rest = Supper(pool_named("Lanterns"))
-  while coach.best_opening(rest.pool, rest.perched) is some(opening) {
-    aim = copy opening.aim
+  while coarse_search.best_opening(rest.pool, rest.perched) is some(opening) {
+    aim = opening.aim()
     shoot(tab, aim.position, aim.angle, aim.strength)
     _ = rest.spit(aim)
   }
@@ -193,7 +193,7 @@ test "the last pool's hints earn three stars, and it leads on to a wary pool" {
   tab = open_pool("The Procession")
   var rest = Supper(pool_named("The Procession"))
   while hints.of(rest).opening() is some(opening) {
-    aim = copy opening.aim
+    aim = opening.aim()
     if tab.is_visible("Dive again") { dive(tab) }
     tab.click("Hint")
     tab.type("Angle", "{aim.angle}")

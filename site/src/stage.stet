@@ -117,7 +117,7 @@ fn animate(canvas: HTMLCanvasElement) {
     pen = brush.pen_for(canvas, pixels.round().to_int_clamped(4, 2400)) else return
     is_calm = Window.matches_media("(prefers-reduced-motion: reduce)")
     time = if is_calm { 0.0 } else { now / 1000.0 }
-    hinted = game.hint?.opening()?.perch
+    hinted = game.hint?.opening()?.stand.perch
     scene.paint_frame(pen, edit scenery, game.play, hinted, badge_area(canvas), time)
   }
 }

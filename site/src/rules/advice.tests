@@ -1,7 +1,6 @@
 // The second evening's pools are as they're meant to be, and their advice is true.
-import ./drops { stands_in }
 import ./jet { Aim }
-import ./pool { Pool }
+import ./look_ahead { sweeps_in }
 import ./pools { first_evening, second_evening }
 import ./samples { pool_named }
 import ./shot { Fall }
@@ -30,9 +29,9 @@ data Win { aim: Aim, fall: Fall, supper: Supper }
 // The wins among a spread of shots.
 fn wins_in(supper: Supper) -> List<Win> {
   var wins = List<Win>()
-  for stand in stands_in(Pool { ..supper.pool, perches: supper.perched }) {
-    for drop in stand.drops {
-      aim = Aim { position: stand.position, angle: drop.angle, strength: stand.strength }
+  for sweep in sweeps_in(supper.pool, supper.perched) {
+    for drop in sweep.drops {
+      aim = sweep.stand.aim(drop.angle)
       var next = supper
       if next.spit(aim).outcome is :fell(fall) and fall.eater.fish == :you {
         wins.push(Win { aim, fall, supper: next })

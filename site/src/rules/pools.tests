@@ -1,4 +1,4 @@
-import ./coach
+import ./coarse_search
 import ./falls { expect_never_stuck, expect_solid_wood }
 import ./jet { Aim, Strength }
 import ./samples { fall_of, first_shot, pool_named }
@@ -8,9 +8,10 @@ import ./supper { Supper }
 test "each of the first evening's pools can be won with three stars, with some room for error" {
   var supper = Supper(each(first_evening))
   while not supper.is_over() {
-    opening = coach.best_opening(supper.pool, supper.perched) else panic("there's no way to win")
+    opening =
+      coarse_search.best_opening(supper.pool, supper.perched) else panic("there's no way to win")
     expect opening.leeway >= 3
-    _ = supper.spit(opening.aim)
+    _ = supper.spit(opening.aim())
   }
 
   expect supper.stars() == 3
@@ -28,7 +29,7 @@ test "no insect is inside a bough, and no fish is in a pool twice" {
 test "the first evening's insects can be won in any order, so there's always a hint to give" {
   pool = each(first_evening)
   for it in pool.perches {
-    expect coach.best_opening_at(it, pool, pool.perches) is not none
+    expect coarse_search.best_opening_at(it, pool, pool.perches) is not none
   }
 }
 

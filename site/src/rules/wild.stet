@@ -1,9 +1,8 @@
 // Pools that are made up by chance, for when the evenings are done.
 import random { Rng }
-import ./coach
-import ./drops
-import ./hints
+import ./coarse_search
 import ./insect { Insect, Perch }
+import ./look_ahead
 import ./pool { Light, Pool, Rival }
 import ./race { Fish }
 import ./vector { at }
@@ -21,7 +20,7 @@ pub fn grow(seed: Int) -> Pool {
   }
 }
 
-// Chance proposes each insect, and the coach decides whether it's fair.
+// Chance proposes each insect, and a search decides whether it's fair.
 fn attempt(edit rng: Rng) -> Pool? {
   var pool = Pool {
     name: "Wild Water",
@@ -70,10 +69,10 @@ fn attempt_wary(edit rng: Rng) -> Pool? {
   if pool.perches.size < insect_count { return none }
 
   // Finding where the insects land is the slow part, so several pairs of rivals get a try.
-  stands = drops.stands_in(pool)
+  sweeps = look_ahead.sweeps_in(pool, pool.perches)
   for _ in 0..5 {
     pool.rivals = random_rivals(edit rng)
-    if hints.has_sure_way(pool, stands) { return pool }
+    if look_ahead.has_sure_way(sweeps, pool) { return pool }
   }
 
   none
@@ -89,7 +88,7 @@ fn has_room(perch: Perch, pool: Pool) -> Bool {
 }
 
 fn is_fair(perch: Perch, pool: Pool, perches: [Perch]) -> Bool {
-  coach.has_leeway(least_leeway, perch, pool, perches)
+  coarse_search.has_leeway(least_leeway, perch, pool, perches)
 }
 
 // It slopes down to the middle or to its trunk, and leaves room for an insect to hop off its tip.

@@ -9,8 +9,9 @@ test "a wild pool has four insects, and can be won with three stars" {
   var supper = Supper(grow(each(0..25)))
   expect supper.perched.size == 4
   while not supper.is_over() {
-    opening = coach.best_opening(supper.pool, supper.perched) else panic("there's no way to win")
-    _ = supper.spit(opening.aim)
+    opening =
+      coarse_search.best_opening(supper.pool, supper.perched) else panic("there's no way to win")
+    _ = supper.spit(opening.aim())
   }
 
   expect supper.stars() == 3

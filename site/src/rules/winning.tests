@@ -1,8 +1,7 @@
 // What the tests ask of a hint.
-import ./coach { Opening }
 import ./hints
-import ./jet { Aim }
 import ./pool { Pool }
+import ./stand { Opening }
 import ./supper { Supper }
 
 // The suppers that can follow a hint, by spitting at every angle there is.
@@ -10,8 +9,8 @@ pub fn after_winning(opening: Opening, supper: Supper) -> List<Supper> {
   var suppers = List<Supper>()
   for angle in -65..=65 {
     var next = supper
-    outcome = next.spit(Aim { ..opening.aim, angle }).outcome
-    if outcome is :fell(fall) and fall.perch == opening.perch and fall.eater.fish == :you {
+    outcome = next.spit(opening.stand.aim(angle)).outcome
+    if outcome is :fell(fall) and fall.perch == opening.stand.perch and fall.eater.fish == :you {
       suppers.push(next)
     }
   }

@@ -1,19 +1,18 @@
 import ./insect { Insect }
-import ./jet { Position, Strength }
+import ./jet { Aim, Position }
 import ./samples { pool_named }
 import ./shot { Shot }
 import ./vector { at }
 import ./wood { Wood }
 
-fn expect_every_fall_to_be_tried(perch: Perch, position: Position, strength: Strength) {
+fn expect_every_fall_to_be_tried(stand: Stand) {
   pool = pool_named("First Bite")
-  from = Aim { position, strength }
   falls = List
-    .filled_by(131, i => Aim { ..from, angle: i - 65 })
-    .filter(aim => Shot(aim, pool, [perch]).outcome is :fell(_))
-  near = near_aims(from, perch)
-  expect falls.all(aim => near.has(aim))
-  expect falls.is_empty() or prospects_of(perch).has(Prospect { perch, from })
+    .filled_by(131, i => i - 65)
+    .filter(angle => Shot(stand.aim(angle), pool, [stand.perch]).outcome is :fell(_))
+  tried = angles_to_try(stand)
+  expect falls.all(angle => tried.has(angle))
+  expect falls.is_empty() or stands_at(stand.perch).has(stand)
 }
 
 type LeafX = Int where -640 <= it <= 640
@@ -26,8 +25,9 @@ test "no shot that fells an insect is left out" (
   is_wary: Bool,
   position: Position,
 ) {
+  perch = Perch { insect, x, y, is_wary }
   for strength in 10..=100 by 9 {
-    expect_every_fall_to_be_tried(Perch { insect, x, y, is_wary }, position, strength)
+    expect_every_fall_to_be_tried(Stand { perch, position, strength })
   }
 }
 
@@ -36,7 +36,11 @@ test "nor is a lob, which fells an insect on its way back down" {
   lob = Aim { position: -48, angle: 61, strength: 20 }
   shot = Shot(lob, pool_named("First Bite"), [moth])
   expect shot.outcome is :fell(_) and lob.jet_velocity(shot.flight.seconds()).y < 0.0
-  expect_every_fall_to_be_tried(moth, lob.position, lob.strength)
+  expect_every_fall_to_be_tried(Stand {
+    perch: moth,
+    position: lob.position,
+    strength: lob.strength,
+  })
 }
 
 test "it says that there's no way only if it has tried every shot" {
@@ -44,6 +48,6 @@ test "it says that there's no way only if it has tried every shot" {
   pool = Pool { ..pool_named("First Bite"), boughs: [roof] }
   moths = [-200, 200].map(x => Perch { insect: :moth, x, y: 300 })
   beetles = [-200, 200].map(x => Perch { insect: :beetle, x, y: 300 })
-  expect search(pool, moths[..1]) == :no_way and search(pool, beetles) == :no_way
-  expect search(pool, moths) == :none_found
+  expect hint(pool, moths[..1]) == :no_way and hint(pool, beetles) == :no_way
+  expect hint(pool, moths) == :none_found
 }
