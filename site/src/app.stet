@@ -28,7 +28,7 @@ view Page() {
       <Stage/>
       <section class="panel" aria-labelledby="pool-name">
         <hgroup>
-          if game.pool_number is some(number) { <p>"Pool {number + 1} of {pools.all.size}"</p> }
+          if game.venue is :numbered(number) { <p>"Pool {number + 1} of {pools.all.size}"</p> }
           <h2 id="pool-name">{game.play.shown.pool.name}</h2>
         </hgroup>
         <Tally/>

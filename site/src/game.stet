@@ -18,15 +18,23 @@ pub table Move | label: Str {
   try_again    | "Try again"
 }
 
+// Where the supper is: one of the evenings' pools, counted from 0, or a random one.
+pub type Venue = numbered(Int) | random(wild.Kind)
+
+// The last of the evenings' pools leads to a wary one, and a random pool to another of its kind.
+fn Venue.next(self) -> Venue {
+  :numbered(number) = self else return self
+  if number + 1 < pools.all.size { :numbered(number + 1) } else { :random(:wary) }
+}
+
 live saved = storage.slot("progress", Progress {})
 pub live earned = @saved.value
 
-// This is none in a wild or a wary pool.
-pub var pool_number: Int? = @earned.next_pool()
+pub var venue = Venue.numbered(@earned.next_pool())
 pub var play = Play(pools.all[@earned.next_pool()])
 
 // Every star that you've been seen to earn in one of the evenings' pools has been saved.
-tested claim @pool_number is none or @earned.stars(@play.shown.pool.name) >= @play.shown.stars()
+tested claim @venue is :random(_) or @earned.stars(@play.shown.pool.name) >= @play.shown.stars()
 
 pub var hint: Hint? = none
 
@@ -66,7 +74,7 @@ fn advance(seconds: F64) {
 }
 
 fn record_stars() {
-  if @pool_number is none { return }
+  if @venue is :random(_) { return }
   name = @play.shown.pool.name
   stars = @play.shown.stars()
   @saved.change(it => it.record(name, stars))
@@ -76,29 +84,12 @@ pub fn set_aim(aim: Aim) { @play.set_aim(aim) }
 pub fn dive() { @play.dive() }
 pub fn start_over() { sit_down(@play.shown.fresh_pool) }
 
-pub fn visit(number: Int) {
-  @pool_number = number
-  sit_down(pools.all[number])
-}
-
-pub fn visit_wild() {
-  @pool_number = none
-  sit_down(wild.grow(Random.below(1_000_000_000)))
-}
-
-pub fn visit_wary() {
-  @pool_number = none
-  sit_down(wild.grow_wary(Random.below(1_000_000_000)))
-}
-
-fn visit_next() {
-  if @pool_number is some(number) and number + 1 < pools.all.size {
-    visit(number + 1)
-  } else if @play.shown.pool.rivals_creep {
-    visit_wary()
-  } else {
-    visit_wild()
-  }
+pub fn visit(chosen: Venue) {
+  @venue = chosen
+  sit_down(match chosen {
+    :numbered(number) => pools.all[number]
+    :random(kind) => wild.grow(kind, Random.below(1_000_000_000))
+  })
 }
 
 fn sit_down(take pool: Pool) {
@@ -119,7 +110,7 @@ pub fn make_move() {
   match @move {
     :spit => @play.spit()
     :dive => @play.dive()
-    :next_pool => visit_next()
+    :next_pool => visit(@venue.next())
     :try_again => start_over()
   }
 }

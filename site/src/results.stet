@@ -50,7 +50,7 @@ pub view PoolPicker(on.close) {
     <footer>
       <button
         on.click={
-          game.visit_wild()
+          game.visit(:random(:wild))
           on.close()
         }
       >
@@ -58,7 +58,7 @@ pub view PoolPicker(on.close) {
       </button>
       <button
         on.click={
-          game.visit_wary()
+          game.visit(:random(:wary))
           on.close()
         }
       >
@@ -77,9 +77,9 @@ view Evening(title: Str, from: Int, to: Int, on.visit) {
         pool = pools.all[number]
         <button
           class="plain {pool.light.name}"
-          aria-current={number == game.pool_number}
+          aria-current={game.venue == :numbered(number)}
           on.click={
-            game.visit(number)
+            game.visit(:numbered(number))
             on.visit()
           }
         >

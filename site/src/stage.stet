@@ -90,17 +90,15 @@ fn description() -> Text {
     "A {kind} with a grip of {perch.grip(aim.position)} looks {angle}."
   })
 
-  rivals = game.play.swimmers()[1..].map(it => {
-    post = if game.play.shown.pool.rivals_creep {
-      report.post_words(it.x)
-    } else {
-      report.position_words(it.x / 10)
-    }
-
-    "{it.fish.label}: {post}."
-  })
-
+  rivals = game.play.swimmers()[1..].map(it => "{it.fish.label}: {post_words(it.x)}.")
   "The pool as you see it. {(insects + rivals).join(" ")}"
+}
+
+// A rival that creeps may move by less than a centimeter, so its post is given to the millimeter.
+// Where none creeps there's no such change to hear, and the whole centimeters are enough.
+fn post_words(millimeters: Int) -> Text {
+  if game.play.shown.pool.rivals_creep { return report.exact_position_words(millimeters) }
+  report.position_words(millimeters / 10)
 }
 
 fn animate(canvas: HTMLCanvasElement) {

@@ -4,7 +4,6 @@ import ../rules/handle
 import ../rules/insect { Perch, Stance }
 import ../rules/jet { Aim }
 import ../rules/play { Play }
-import ../rules/pools
 import ../rules/race
 import ../rules/vector { at, leaning }
 import ./brush {
@@ -38,7 +37,7 @@ pub fn paint(pen: Pen, sight: Lens, play: Play, hinted: Perch?, badge: Area) {
   paint_arrow(pen, play.aim)
   height = tags.text_height(pen.canvas.client_width)
   var taken: List<Area> = [badge]
-  if play.shown.pool.name == pools.all[0].name and play.last_shot is none and play.aim == Aim {} {
+  if play.shown.pool.has_prompts and play.last_shot is none and play.aim == Aim {} {
     prompt = "Drag up here to aim"
     area = label_area(pen, prompt, handle.place(play.aim) - at(0.0, 130.0), height)
     write_in(pen, area, prompt, gold, height)

@@ -31,7 +31,7 @@ spec fn has_crept(before: Rival, after: Rival, splash: Int) -> Bool {
   }
 }
 
-// A level of the game.
+// A level of the game. One that `has_prompts` tells a beginner where to drag.
 pub data Pool {
   name: Text,
   advice: Text,
@@ -41,6 +41,7 @@ pub data Pool {
   rivals: List<Rival>,
   rivals_creep: Bool = false,
   spare_spits: Size = 3,
+  has_prompts: Bool = false,
 }
 
 pub fn Pool.react_to(edit self, splash: Across) {

@@ -24,6 +24,7 @@ pub const first_evening: List<Pool> = [
     perches: [perch(:fly, -310, 300), perch(:moth, 40, 430), perch(:fly, 330, 350)],
     rivals: [waiting(:moss, 180)],
     spare_spits: 5,
+    has_prompts: true,
   },
   Pool {
     name: "The Low Bough",

@@ -17,6 +17,10 @@ test "each of the first evening's pools can be won with three stars, with some r
   expect supper.stars() == 3
 }
 
+test "only First Bite has the beginner's prompts" {
+  expect all.filter(pool => pool.has_prompts).map(pool => pool.name) == ["First Bite"]
+}
+
 test "no insect is inside a bough, and no fish is in a pool twice" {
   pool = each(all)
   for it in pool.perches {

@@ -156,8 +156,7 @@ pub fn aim_words(aim: Aim) -> Text {
   "{position_words(aim.position)}, {angle_words(aim.angle)}, {strength_words(aim.strength)}"
 }
 
-// A post that has crept to a splash is seldom at a whole centimeter.
-pub fn post_words(millimeters: Int) -> Text {
+pub fn exact_position_words(millimeters: Int) -> Text {
   if millimeters % 10 == 0 { return position_words(millimeters / 10) }
   "{millimeters.abs() / 10}.{millimeters.abs() % 10} cm {left_or_right(millimeters)}"
 }

@@ -8,30 +8,54 @@ import ./race { Fish }
 import ./vector { at }
 import ./wood { Wood, bank }
 
+pub type Kind = wild | wary
+
+table name_and_advice(kind: Kind) -> (Str, Str) {
+  :wild => ("Wild Water", "Nobody has fished here before, but there's a way to win every insect.")
+  :wary => (
+    "Wary Water",
+    "Every insect is watching you, and the rivals creep. But there's a way to win them all.",
+  )
+}
+
 const insect_count = 4
+
+// How many insects chance proposes for one pool.
+const proposals = 30
 
 // An insect has to be winnable at this many angles, from some place and at some strength.
 const least_leeway = 4
 
-pub fn grow(seed: Int) -> Pool {
+// A seed's pool depends on the order in which things are drawn.
+pub fn grow(kind: Kind, seed: Int) -> Pool {
   var rng = random.new(seed)
   loop {
-    if attempt(edit rng) is some(pool) { return pool }
+    if attempt(kind, edit rng) is some(pool) { return pool }
+  }
+}
+
+fn attempt(kind: Kind, edit rng: Rng) -> Pool? {
+  (name, advice) = name_and_advice(kind)
+  bare = Pool {
+    name,
+    advice,
+    light: try rng.choice(Light.all),
+    perches: [],
+    boughs: [-1.0, 1.0].map(side => random_bough(edit rng, side)),
+    rivals: [],
+    rivals_creep: kind == :wary,
+  }
+
+  match kind {
+    :wild => stock_wild(bare, edit rng)
+    :wary => stock_wary(bare, edit rng)
   }
 }
 
 // Chance proposes each insect, and a search decides whether it's fair.
-fn attempt(edit rng: Rng) -> Pool? {
-  var pool = Pool {
-    name: "Wild Water",
-    advice: "Nobody has fished here before, but there's a way to win every insect.",
-    light: try rng.choice(Light.all),
-    perches: [],
-    boughs: [-1.0, 1.0].map(side => random_bough(edit rng, side)),
-    rivals: random_rivals(edit rng),
-  }
-
-  for _ in 0..30 {
+fn stock_wild(take pool: Pool, edit rng: Rng) -> Pool? {
+  pool.rivals = random_rivals(edit rng)
+  for _ in 0..proposals {
     perch = try random_perch(edit rng)
     if not has_room(perch, pool) { continue }
     perches = pool.perches + [perch]
@@ -42,26 +66,9 @@ fn attempt(edit rng: Rng) -> Pool? {
   none
 }
 
-pub fn grow_wary(seed: Int) -> Pool {
-  var rng = random.new(seed)
-  loop {
-    if attempt_wary(edit rng) is some(pool) { return pool }
-  }
-}
-
-// Here one meal changes the next, so the hints decide whether the whole supper is fair.
-fn attempt_wary(edit rng: Rng) -> Pool? {
-  var pool = Pool {
-    name: "Wary Water",
-    advice: "Every insect is watching you, and the rivals creep. But there's a way to win them all.",
-    light: try rng.choice(Light.all),
-    perches: [],
-    boughs: [-1.0, 1.0].map(side => random_bough(edit rng, side)),
-    rivals: [],
-    rivals_creep: true,
-  }
-
-  for _ in 0..30 {
+// Here one meal changes the next, so the look ahead decides whether the whole supper is fair.
+fn stock_wary(take pool: Pool, edit rng: Rng) -> Pool? {
+  for _ in 0..proposals {
     perch = Perch { ..try random_perch(edit rng), is_wary: true }
     if pool.perches.size < insect_count and has_room(perch, pool) { pool.perches.push(perch) }
   }

@@ -6,7 +6,7 @@ import ./vector { leaning }
 import ./winning { expect_hints_to_earn_three_stars }
 
 test "a wild pool has four insects, and can be won with three stars" {
-  var supper = Supper(grow(each(0..25)))
+  var supper = Supper(grow(:wild, each(0..25)))
   expect supper.perched.size == 4
   while not supper.is_over() {
     opening =
@@ -18,29 +18,26 @@ test "a wild pool has four insects, and can be won with three stars" {
 }
 
 test "a seed always grows the same pool, and another seed doesn't" {
-  expect grow(7) == grow(7) and grow(7) != grow(8)
+  kind = each(Kind.all)
+  expect grow(kind, 7) == grow(kind, 7) and grow(kind, 7) != grow(kind, 8)
 }
 
 // This was recorded before the search was made quicker.
 test "a seed grows the wild pool that it always has" {
-  expect grow(7).perches.map(it => (it.insect, it.x, it.y))
+  expect grow(:wild, 7).perches.map(it => (it.insect, it.x, it.y))
     == [(:spider, 352, 457), (:moth, 49, 331), (:firefly, 200, 305), (:moth, -117, 418)]
 }
 
 test "a wary pool has four wary insects and rivals that creep, and its hints earn three stars" {
   set_time_limit(120s)
-  pool = grow_wary(each(0..12))
+  pool = grow(:wary, each(0..12))
   expect pool.perches.size == 4 and pool.perches.all(it => it.is_wary)
   expect pool.rivals_creep and pool.rivals.any(it => it.post is :waits_at(_))
   expect_hints_to_earn_three_stars(pool)
 }
 
-test "a seed always grows the same wary pool, and another seed doesn't" {
-  expect grow_wary(7) == grow_wary(7) and grow_wary(7) != grow_wary(8)
-}
-
 test "a seed gives both kinds of pool one light and the same boughs, and each its own rivals" {
-  (wild, wary) = (grow(7), grow_wary(7))
+  (wild, wary) = (grow(:wild, 7), grow(:wary, 7))
   for pool in [wild, wary] {
     expect pool.light == :dusk
     expect pool.boughs.map(it => (it.from, it.to))
