@@ -1,6 +1,6 @@
 // The ending leaves the last shot in sight.
 import test_tabs { BoundingBox, BrowserTab, css, wait }
-import ./paint/tags { Area }
+import ./paint/area { Area }
 import ./pixels { box_of, canvas_box, image_of }
 import ./player { clear_first_pool, ending, open_game, shoot, visit_pool }
 import ./rules/pools

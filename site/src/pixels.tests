@@ -1,7 +1,7 @@
 // Reading the canvas back, by places in the world. The tests do their own geometry here, so that a
 // slip in the game's shows.
 import test_tabs { BoundingBox, BrowserTab, TestColor, css, wait }
-import ./paint/tags { Area }
+import ./paint/area { Area }
 import ./rules/vector { Vector, at }
 
 pub const gold = TestColor { r: 255, g: 212, b: 94, a: 255 }

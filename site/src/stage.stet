@@ -2,11 +2,11 @@
 import browser
 import icons { Icon }
 import ./game
+import ./paint/area { Area }
 import ./paint/backdrop { Backdrop }
 import ./paint/brush
 import ./paint/lens
 import ./paint/scene
-import ./paint/tags { Area }
 import ./results { Ending }
 import ./rules/handle
 import ./rules/report

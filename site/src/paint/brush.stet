@@ -2,11 +2,12 @@
 import browser
 import math { tau }
 import ../rules/vector { Vector, at }
+import ./area { Area }
 import ./lens { Lens }
-import ./tags { Area }
 
 pub type Pen = CanvasRenderingContext2D
 
+pub const gold = "#ffd45e"
 pub const shade = "rgb(7 26 36 / 0.68)"
 
 // Makes the canvas so many pixels wide, and returns a pen that's set up to paint the world on it.
@@ -94,9 +95,14 @@ pub fn stroke_trail(pen: Pen, points: [Vector], color: Str) {
   stroke_dots(pen, points, color, 5.0)
 }
 
+// How many millimeters high writing has to be, to be read on a canvas of so many pixels.
+pub fn text_height(canvas_width: Int) -> F64 {
+  max(20.0, 10.0 * lens.width / F64(max(canvas_width, 200)))
+}
+
 // Writes on a dark tag, which is kept on the canvas, and is large enough to read on a small one.
 pub fn label(pen: Pen, words: Str, center: Vector, color: Str, size: F64 = 1.0) {
-  height = size * tags.text_height(pen.canvas.client_width)
+  height = size * text_height(pen.canvas.client_width)
   write_in(pen, label_area(pen, words, center, height), words, color, height)
 }
 

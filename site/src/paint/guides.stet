@@ -5,16 +5,17 @@ import ../rules/insect { Perch, Stance }
 import ../rules/jet { Aim }
 import ../rules/play { Play }
 import ../rules/race
-import ../rules/vector { at, leaning }
+import ../rules/vector { Vector, at, leaning }
+import ./area { Area }
 import ./brush {
-  Frame, Pen, fill_disc, fill_shape, label, label_area, stroke_dots, stroke_line, write_in,
+  Frame, Pen, fill_disc, fill_shape, gold, stroke_dots, stroke_line, text_height, write_in,
 }
 import ./fish
 import ./lens { Lens }
+import ./prompts
 import ./spray
-import ./tags { Area, Sighting, Tag }
+import ./tags { Sighting, Tag }
 
-const gold = "#ffd45e"
 const shadow = "rgb(7 26 36 / 0.55)"
 
 // `badge` is the part of the canvas that the page covers.
@@ -26,36 +27,41 @@ pub fn paint(pen: Pen, sight: Lens, play: Play, hinted: Perch?, badge: Area) {
       or write_in(words: "{perch.grip(position)}") called
   }
 
-  if hinted is some(perch) {
-    ring = List.filled_by(37, i => sight.see(perch.place()) + leaning(F64(i) * 10.0) * 48.0)
-    stroke_line(pen, ring, shadow, 9.0)
-    stroke_line(pen, ring, gold, 5.0)
-  }
-
+  if hinted is some(perch) { paint_ring(pen, sight.see(perch.place())) }
   if play.last_shot is some(shot) { spray.paint_trail(pen, sight, shot, shot.flight.seconds()) }
-
   paint_arrow(pen, play.aim)
-  height = tags.text_height(pen.canvas.client_width)
-  var taken: List<Area> = [badge]
-  if play.shown.pool.has_prompts and play.last_shot is none and play.aim == Aim {} {
-    prompt = "Drag up here to aim"
-    area = label_area(pen, prompt, handle.place(play.aim) - at(0.0, 130.0), height)
-    write_in(pen, area, prompt, gold, height)
-    taken.push(area)
+  prompted = prompts.paint(pen, play)
 
-    // On a tiny canvas the longer words would run under Moss's name.
-    swim_prompt = if height > 50.0 { "Drag to swim" } else { "Drag down here to swim" }
-    label(pen, swim_prompt, at(-340.0, -130.0), gold)
-  }
+  // The tags are painted last, so that nothing is drawn over them.
+  paint_tags(pen, sight, play, [badge] + prompted)
+}
 
-  // The grips are painted last, so that nothing is drawn over them.
+fn paint_ring(pen: Pen, center: Vector) {
+  ring = List.filled_by(37, i => center + leaning(F64(i) * 10.0) * 48.0)
+  stroke_line(pen, ring, shadow, 9.0)
+  stroke_line(pen, ring, gold, 5.0)
+}
+
+fn paint_arrow(pen: Pen, aim: Aim) {
+  start = aim.eye() + aim.direction() * 45.0
+  end = handle.place(aim)
+  stroke_dots(pen, [end, end + aim.direction() * 1400.0], shadow, 6.5)
+  stroke_dots(pen, [end, end + aim.direction() * 1400.0], gold, 3.5)
+  stroke_line(pen, [start, end], shadow, 8.0)
+  fill_disc(pen, end, 13.0, shadow)
+  stroke_line(pen, [start, end], gold, 4.0)
+  fill_disc(pen, end, 10.5, gold)
+}
+
+// They keep clear of the areas that are taken.
+fn paint_tags(pen: Pen, sight: Lens, play: Play, taken: [Area]) {
   insects = play.perched().map(perch => Sighting {
     grip: perch.grip(play.aim.position),
     stance: perch.stance(play.aim.position),
     image: sight.see(perch.place()),
   })
 
-  for tag in tags.lay_out(insects, height, taken) {
+  for tag in tags.lay_out(insects, text_height(pen.canvas.client_width), taken) {
     (ink, frame) = look_of(tag.insect.stance)
     paint_pointer(pen, tag)
     write_in(pen, tag.area, tag.words, ink, tag.text_height, frame)
@@ -76,17 +82,6 @@ fn paint_pointer(pen: Pen, tag: Tag) {
   base = image + out * (tag.gap_to(image) + 1.0)
   across = at(out.y, -out.x) * (tag.area.half.y * 0.45)
   fill_shape(pen, [base - across, image + out * 33.0, base + across], brush.shade)
-}
-
-fn paint_arrow(pen: Pen, aim: Aim) {
-  start = aim.eye() + aim.direction() * 45.0
-  end = handle.place(aim)
-  stroke_dots(pen, [end, end + aim.direction() * 1400.0], shadow, 6.5)
-  stroke_dots(pen, [end, end + aim.direction() * 1400.0], gold, 3.5)
-  stroke_line(pen, [start, end], shadow, 8.0)
-  fill_disc(pen, end, 13.0, shadow)
-  stroke_line(pen, [start, end], gold, 4.0)
-  fill_disc(pen, end, 10.5, gold)
 }
 
 // Each stretch of the surface has the color of the fish that would get there first.

@@ -4,7 +4,7 @@ import ../player { open_game }
 import ../rules/insect { Perch }
 import ../rules/pools
 import ../rules/samples { pool_named }
-import ./tags { Area }
+import ./area { Area }
 
 fn is_always_in_sight(perch: Perch) -> Bool {
   [-480.0, 0.0, 480.0].all(eye_x => {

@@ -3,10 +3,10 @@
 import browser
 import ../rules/replay { Pose }
 import ../rules/vector { at }
-import ./brush { Frame, Pen, label_area, stroke_line, write_in }
+import ./area { Area }
+import ./brush { Frame, Pen, label_area, stroke_line, text_height, write_in }
 import ./fish
 import ./lens
-import ./tags { Area }
 
 // A name may be over your fish, whose stripes mustn't show through it.
 const frame = Frame { fill: "rgb(7 26 36 / 0.88)" }
@@ -14,7 +14,7 @@ const frame = Frame { fill: "rgb(7 26 36 / 0.88)" }
 data Name { pose: Pose, area: Area }
 
 pub fn paint(pen: Pen, poses: [Pose]) {
-  height = tags.text_height(pen.canvas.client_width)
+  height = text_height(pen.canvas.client_width)
   names = lay_out(poses.filter(pose => pose.fish != :you).map(pose => {
     Name { pose, area: label_area(pen, pose.fish.label, pose.eye + at(0.0, 48.0), height) }
   }))

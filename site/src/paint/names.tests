@@ -18,7 +18,7 @@ test lefts {
 
 // A name over its fish, as wide as a broad font makes it.
 fn name_of(fish: Fish, x: Int, rise: Int, canvas_width: Int) -> Name {
-  height = tags.text_height(canvas_width)
+  height = text_height(canvas_width)
   eye = at(F64(x), min(F64(rise - fish.depth), 0.0))
   half = at(F64(fish.label.size) * 0.38 + 0.45, 0.72) * height
   Name { pose: Pose { fish, eye, lean: 0.0 }, area: Area { center: eye + at(0.0, 48.0), half } }

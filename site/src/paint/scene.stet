@@ -5,6 +5,7 @@ import ../rules/play { Play }
 import ../rules/replay
 import ../rules/shot { Shot }
 import ../rules/vector { Vector, at }
+import ./area { Area }
 import ./backdrop { Backdrop }
 import ./brush { Pen, fill_disc, scatter, through }
 import ./fish
@@ -14,7 +15,6 @@ import ./lens { Lens }
 import ./names
 import ./sky
 import ./spray
-import ./tags { Area }
 import ./traces
 
 fn lens_of(play: Play) -> Lens {

@@ -1,15 +1,8 @@
 // Where each insect's grip is written while you aim.
 import ../rules/insect { Stance }
 import ../rules/vector { Vector, at, leaning }
+import ./area { Area }
 import ./lens
-
-// A rectangle of the world, which reaches `half` to each side of its center.
-pub data Area { center: Vector = Vector {}, half: Vector = Vector {} }
-
-fn Area.is_apart_from(self, other: Area) -> Bool {
-  (@center.x - other.center.x).abs() > @half.x + other.half.x
-    or (@center.y - other.center.y).abs() > @half.y + other.half.y
-}
 
 // An insect's grip and stance from where you are, and where the insect is seen.
 pub data Sighting { grip: Int, stance: Stance, image: Vector }
@@ -48,11 +41,6 @@ const sides: List<(F64, F64)> = [
 // The best come first. The first gap just clears a hint's ring, and the second the largest insect.
 const spots: List<Spot> =
   [54.0, 46.0, 84.0].flat_map(gap => sides.map(((degrees, run)) => Spot { gap, degrees, run }))
-
-// How many millimeters high writing has to be, to be read on a canvas of so many pixels.
-pub fn text_height(canvas_width: Int) -> F64 {
-  max(20.0, 10.0 * lens.width / F64(max(canvas_width, 200)))
-}
 
 // `taken` has whatever else is written over the air.
 pub fn lay_out(insects: [Sighting], height: F64, taken: [Area]) -> List<Tag> {

@@ -5,6 +5,7 @@ import ../rules/insect { Insect, Perch }
 import ../rules/jet { Position }
 import ../rules/pools
 import ../rules/samples { pool_named }
+import ./brush { text_height }
 import ./lens { Lens }
 
 fn sightings(perches: [Perch], position: Position) -> List<Sighting> {
