@@ -3,7 +3,7 @@ import icons { Icon }
 import ./game
 import ./keys
 import ./rules/jet { Aim, furthest_position, least_strength, widest_angle }
-import ./rules/report
+import ./rules/wording
 import ./steady { Steady }
 
 pub view Controls() {
@@ -55,7 +55,7 @@ view Sliders() {
       low={-furthest_position}
       high={furthest_position}
       number={@aim.position}
-      reading={report.position_words(@aim.position)}
+      reading={wording.position_words(@aim.position)}
       on.slide={game.set_aim(Aim { ..game.play.aim, position: value })}
     />
     <Slider
@@ -63,7 +63,7 @@ view Sliders() {
       low={-widest_angle}
       high={widest_angle}
       number={@aim.angle}
-      reading={report.angle_words(@aim.angle)}
+      reading={wording.angle_words(@aim.angle)}
       on.slide={game.set_aim(Aim { ..game.play.aim, angle: value })}
     />
     <Slider
@@ -71,7 +71,7 @@ view Sliders() {
       low={least_strength}
       high={100}
       number={@aim.strength}
-      reading={report.strength_words(@aim.strength)}
+      reading={wording.strength_words(@aim.strength)}
       on.slide={game.set_aim(Aim { ..game.play.aim, strength: value })}
     />
     <small><Steady words={push_words(@aim)} widest={push_words(Aim { strength: 100 })}/></small>

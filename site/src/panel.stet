@@ -7,6 +7,7 @@ import ./rules/race { Fish }
 import ./rules/report { Report }
 import ./rules/shot { Shot }
 import ./rules/supper { Supper }
+import ./rules/wording
 import ./steady { Steady }
 
 live diners = [Fish.you] + game.play.shown.pool.rivals.map(rival => rival.fish)
@@ -55,7 +56,7 @@ view HintNote(hint: Hint) {
     stand = opening.stand
     <h3>"Try the ringed {stand.perch.insect.label}"</h3>
     <p>
-      "Position: {report.position_words(stand.position)}. Strength: about {stand.strength}%."
+      "Position: {wording.position_words(stand.position)}. Strength: about {stand.strength}%."
       " The angle is up to you."
     </p>
     if hint is :lone(_) {
@@ -109,7 +110,7 @@ view Reminder(shot: Shot) {
   <section class="reminder">
     <header>
       <h3>"Last shot"</h3>
-      <p>{report.aim_words(shot.aim)}</p>
+      <p>{wording.aim_words(shot.aim)}</p>
     </header>
     <p><b>"{account.headline}."</b>" {account.sentences.join(" ")}"</p>
     if not account.race.is_empty() {

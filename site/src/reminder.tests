@@ -8,9 +8,9 @@ import ./player {
 import ./rules/jet { Aim }
 import ./rules/pool { Pool }
 import ./rules/pools
-import ./rules/report
 import ./rules/samples { random_aim }
 import ./rules/vector { at }
+import ./rules/wording
 
 with test_tabs
 
@@ -168,14 +168,14 @@ test "nor does it give the true angle when wood stops the jet, or say that a loo
 fn looks_from(position: Int, pool: Pool) -> List<Text> {
   pool.perches.flat_map(perch => {
     lean = (image_of(perch.place(), position) - at(F64(position) * 10.0, -90.0)).lean()
-    [lean - 0.01, lean + 0.01].map(it => report.angle_words(it.round().to_int_clamped(-90, 90)))
+    [lean - 0.01, lean + 0.01].map(it => wording.angle_words(it.round().to_int_clamped(-90, 90)))
   })
 }
 
 // All that's shown or read aloud, but for your own aim and where the insects look or looked to be.
 fn other_words(tab: BrowserTab, pool: Pool, taken: Aim) -> Text {
-  var words = tab.screen().replace(report.aim_words(taken), "")
-  words = words.replace("Angle{report.angle_words(taken.angle)}", "")
+  var words = tab.screen().replace(wording.aim_words(taken), "")
+  words = words.replace("Angle{wording.angle_words(taken.angle)}", "")
   position = tab.value("Position").to_int() else panic("the slider has no number")
   for look in looks_from(position, pool) { words = words.replace("looks {look}.", "") }
   for look in looks_from(taken.position, pool) { words = words.replace("looked {look}.", "") }

@@ -8,9 +8,10 @@ import ./paint/brush
 import ./paint/lens
 import ./paint/scene
 import ./results { Ending }
+import ./rules/bearings
 import ./rules/handle
-import ./rules/report
 import ./rules/vector { at }
+import ./rules/wording
 
 // A drag that starts in the air aims, and one that starts in the water swims. The fish stays
 // `offset` to the right of the pointer, so that it doesn't jump when it's taken by the tail.
@@ -79,7 +80,7 @@ fn description() -> Text {
   if game.play.phase != :aiming { return "The pool as it really is." }
   aim = game.play.aim
   insects = game.play.perched().map(perch => {
-    angle = report.angle_words(report.seeming_angle(aim, perch))
+    angle = wording.angle_words(bearings.seeming_angle(aim, perch))
     stance = perch.stance(aim.position)
     kind = if stance == :ordinary {
       perch.insect.label
@@ -97,8 +98,8 @@ fn description() -> Text {
 // A rival that creeps may move by less than a centimeter, so its post is given to the millimeter.
 // Where none creeps there's no such change to hear, and the whole centimeters are enough.
 fn post_words(millimeters: Int) -> Text {
-  if game.play.shown.pool.rivals_creep { return report.exact_position_words(millimeters) }
-  report.position_words(millimeters / 10)
+  if game.play.shown.pool.rivals_creep { return wording.exact_position_words(millimeters) }
+  wording.position_words(millimeters / 10)
 }
 
 fn animate(canvas: HTMLCanvasElement) {

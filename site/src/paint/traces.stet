@@ -1,8 +1,8 @@
 // What's drawn over the true scene to explain a shot.
 import browser
+import ../rules/bearings
 import ../rules/optics
 import ../rules/replay
-import ../rules/report
 import ../rules/shot { Shot }
 import ../rules/vector { Vector, at }
 import ./brush { Pen, label, stroke_dots, stroke_line, stroke_trail }
@@ -38,7 +38,7 @@ pub fn paint(pen: Pen, sight: Lens, shot: Shot, now: F64) {
 
 // A ghost stays where the insect looked to be. The light really came along the bent line.
 fn paint_illusion(pen: Pen, sight: Lens, shot: Shot) {
-  perch = report.target(shot)
+  perch = bearings.target(shot)
   eye = shot.aim.eye()
   image = optics.apparent(eye.x, perch.place())
   if image.distance_to(perch.place()) < 45.0 { return }

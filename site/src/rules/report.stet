@@ -1,11 +1,12 @@
 // What came of a shot, in words.
+import ./bearings { nearest_seconds, seeming_angle, target, true_angle }
 import ./insect { Perch, bracing_distance }
 import ./jet { Aim }
-import ./optics
 import ./race { Fish }
 import ./shot { Fall, Shot }
 import ./vector { Vector }
 import ./wood { trunks }
+import ./wording { angle_words }
 
 // The race is in the order of arrival, and is empty if nothing fell.
 pub data Report { headline: Text, sentences: List<Text>, race: List<Finish> = [] }
@@ -21,10 +22,10 @@ pub fn Report.brief_race(self) -> List<Finish> {
   brief
 }
 
-pub fn of(shot: Shot) -> Report { tell(shot, illusion) }
+pub fn of(shot: Shot) -> Report { tell(shot, where_it_looked_and_was) }
 
 // This is read while you aim, so it says where an insect looked to be and not where it was.
-pub fn reminder_of(shot: Shot) -> Report { tell(shot, appearance) }
+pub fn reminder_of(shot: Shot) -> Report { tell(shot, where_it_looked) }
 
 // `sighting` gives the last sentence of a miss.
 fn tell(shot: Shot, sighting: fn(Aim, Perch) -> Text) -> Report {
@@ -94,9 +95,9 @@ fn side_of(offset: Vector) -> Str {
   if offset.x > 0.0 { "to the right of" } else { "to the left of" }
 }
 
-fn illusion(aim: Aim, perch: Perch) -> Text {
+fn where_it_looked_and_was(aim: Aim, perch: Perch) -> Text {
   seemed = angle_words(seeming_angle(aim, perch))
-  was = angle_words(whole_degrees(perch.place() - aim.eye()))
+  was = angle_words(true_angle(aim, perch))
   if seemed == was {
     return "The {perch.insect.label} was {was}, just as it looked."
   }
@@ -104,63 +105,6 @@ fn illusion(aim: Aim, perch: Perch) -> Text {
   "The {perch.insect.label} looked {seemed}, but it was {was}."
 }
 
-fn appearance(aim: Aim, perch: Perch) -> Text {
+fn where_it_looked(aim: Aim, perch: Perch) -> Text {
   "The {perch.insect.label} looked {angle_words(seeming_angle(aim, perch))}."
-}
-
-pub fn seeming_angle(aim: Aim, perch: Perch) -> Int {
-  whole_degrees(optics.apparent(aim.eye().x, perch.place()) - aim.eye())
-}
-
-fn whole_degrees(direction: Vector) -> Int { direction.lean().round().to_int_clamped(-180, 180) }
-
-// The insect that was struck, or else the one that was most likely meant.
-pub fn target(shot: Shot) -> Perch {
-  match shot.outcome {
-    :fell(fall) => fall.perch
-    :held(perch, _) => perch
-    :missed | :blocked => shot.perched.min_by(perch => wideness(shot.aim, perch))
-      else panic("a shot is only taken while there are insects")
-  }
-}
-
-// How far the jet's line is from an insect. Pointing at its image counts for something too, since
-// that's how a beginner misses.
-fn wideness(aim: Aim, perch: Perch) -> F64 {
-  aim.jet_at(nearest_seconds(aim, perch)).distance_to(perch.place())
-    + 5.0 * F64((seeming_angle(aim, perch) - aim.angle).abs())
-}
-
-// When the jet would have been nearest to an insect, had nothing stopped it. A weak jet's way back
-// down doesn't count, since that's not what anyone was aiming with.
-fn nearest_seconds(aim: Aim, perch: Perch) -> F64 {
-  var seconds = 0.0
-  while aim.jet_velocity(seconds).dot(perch.place() - aim.jet_at(seconds)) > 0.0 {
-    seconds += 0.002
-  }
-
-  seconds
-}
-
-pub fn angle_words(degrees: Int) -> Text {
-  if degrees == 0 { "straight up" } else { "{degrees.abs()}° {left_or_right(degrees)}" }
-}
-
-pub fn position_words(centimeters: Int) -> Text {
-  if centimeters == 0 { "middle" } else { "{centimeters.abs()} cm {left_or_right(centimeters)}" }
-}
-
-pub fn strength_words(percent: Int) -> Text { "{percent}%" }
-
-pub fn aim_words(aim: Aim) -> Text {
-  "{position_words(aim.position)}, {angle_words(aim.angle)}, {strength_words(aim.strength)}"
-}
-
-pub fn exact_position_words(millimeters: Int) -> Text {
-  if millimeters % 10 == 0 { return position_words(millimeters / 10) }
-  "{millimeters.abs() / 10}.{millimeters.abs() % 10} cm {left_or_right(millimeters)}"
-}
-
-fn left_or_right(amount: Int) -> Str {
-  if amount < 0 { "left" } else { "right" }
 }

@@ -32,11 +32,6 @@ test "a jet that passes the insect and then meets a trunk is a miss" {
   expect report.headline == "A miss" and report.sentences[0].ends_with("below the fly.")
 }
 
-test "a shot at one insect's image is about that insect, though it passes nearer another" {
-  pool = pool_named("First Bite")
-  expect target(first_shot(pool, Aim { position: -20, angle: 36 })).x == 330
-}
-
 test "a steep miss is to one side" {
   expect report_on(Aim { position: -20, angle: -12 }).sentences == [
     "The jet passed 5 cm to the left of the beetle.",
