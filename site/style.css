@@ -136,10 +136,6 @@ canvas {
   font-variant-numeric: tabular-nums;
 }
 
-.steady { display: grid }
-.steady::after { content: attr(data-widest); visibility: hidden }
-.steady::after, .steady span { grid-area: 1 / 1 }
-
 .panel hgroup { display: flex; flex-flow: row-reverse; align-items: baseline }
 .panel hgroup p { color: var(--muted-foreground); font-size: 0.85rem }
 .panel h2 { flex: 1; font-size: 1.5rem }
@@ -150,9 +146,11 @@ canvas {
 .tally li { color: var(--fish); background: color-mix(in srgb, var(--fish) 14%, transparent) }
 .spits { display: flex; align-items: center; gap: 0.25rem; margin-left: auto; padding-right: 0 }
 
-/* Words mustn't move the controls, or change the length of the page. So the note's height is that
-   of an unseen copy of the pool's advice, with room for a reminder, or as much of that as the
-   window has. The words lie over it, and scroll if they have to. */
+/* Steady words, which steady.stet explains. */
+
+.steady-line { display: grid }
+.steady-line::after { content: attr(data-widest); visibility: hidden }
+.steady-line::after, .steady-line span { grid-area: 1 / 1 }
 
 .note {
   position: relative;
@@ -164,6 +162,8 @@ canvas {
 }
 
 .spacer, .words { display: flex; flex-direction: column; gap: 0.5rem }
+
+/* The padding is the room for a reminder. */
 .spacer { padding-bottom: 8rem; visibility: hidden }
 
 .words {
@@ -174,11 +174,13 @@ canvas {
   scrollbar-width: thin;
 }
 
+/* What the note says */
+
 .note h3 { font-size: 1.2rem; color: var(--gold) }
 
 .note small { color: var(--muted-foreground); font-size: 0.78rem }
 
-.form {
+.speeds {
   margin-top: 0.25rem;
   padding: 0;
   list-style: none;
@@ -186,8 +188,8 @@ canvas {
   color: var(--muted-foreground);
 }
 
-.form li { margin: 0; padding-left: 0.6rem; border-left: 4px solid var(--fish) }
-.form b { display: inline-block; width: 4.4rem; color: var(--fish) }
+.speeds li { margin: 0; padding-left: 0.6rem; border-left: 4px solid var(--fish) }
+.speeds b { display: inline-block; width: 4.4rem; color: var(--fish) }
 
 .race {
   display: grid;
@@ -222,6 +224,8 @@ canvas {
 .reminder h3 { font-size: 1rem }
 .reminder ol { padding: 0; list-style: none }
 .reminder li { margin: 0; color: var(--fish) }
+
+/* The controls */
 
 .sliders { display: grid; gap: 0.35rem; margin: 0; padding: 0; border: 0 }
 .sliders:disabled { opacity: 0.55 }
@@ -283,33 +287,36 @@ canvas {
 .dusk { --zenith: #3b3f85; --horizon: #f7a889 }
 .night { --zenith: #172452; --horizon: #6d9fb8 }
 
-/* On a low screen, the controls come before the words so that they're still in sight. */
-
-@media (max-height: 38rem) {
-  .game { align-content: start }
-}
-
-/* On an upright screen, or a narrow one that isn't low, the panel goes under the pool, with the
-   controls at its top. */
-
-@media (max-width: 44rem) and (min-height: 38rem), (max-aspect-ratio: 1) {
-  .game { grid-template-columns: min(100%, 80dvh); align-content: start; padding: 0 }
-  .game > header { height: 3rem; gap: 0; padding: 0 0.25rem 0 0.75rem }
-  h1 { font-size: 1.15rem }
-  main { grid-template-columns: 100%; gap: 0 }
-  .stage { position: relative }
-  canvas, .panel { border-radius: 0 }
-  .panel { padding: 0.75rem 1rem 1.5rem }
-  .panel h2 { font-size: 1.2rem }
-}
-
-/* On all of those screens the words come last, and the page scrolls to them. Its scroll bar is
-   always there, so that the pool's width doesn't hang on the page's length. */
+/* On a low, a narrow or an upright screen, the controls come before the words so that they're still
+   in sight, and the page starts at the top and scrolls to the words. Its scroll bar is always there,
+   so that the pool's width doesn't hang on the page's length. */
 
 @media (max-height: 38rem), (max-width: 44rem), (max-aspect-ratio: 1) {
   body { overflow-y: scroll }
+  .game { align-content: start }
   .panel { max-height: none }
   .note { order: 1 }
+}
+
+/* The two layouts that follow have the panel under the pool. Both run to the edges of the screen,
+   and have a smaller header. */
+
+@media (max-width: 44rem) and (min-height: 38rem), (max-aspect-ratio: 1),
+  (width < 30rem) and (height < 32rem) {
+  .game { padding: 0 }
+  .game > header { height: 3rem; gap: 0; padding: 0 0.25rem 0 0.75rem }
+  h1 { font-size: 1.15rem }
+  canvas, .panel { border-radius: 0 }
+}
+
+/* On an upright screen, or a narrow one that isn't low, the pool scrolls with the page. */
+
+@media (max-width: 44rem) and (min-height: 38rem), (max-aspect-ratio: 1) {
+  .game { grid-template-columns: min(100%, 80dvh) }
+  main { grid-template-columns: 100%; gap: 0 }
+  .stage { position: relative }
+  .panel { padding: 0.75rem 1rem 1.5rem }
+  .panel h2 { font-size: 1.2rem }
 }
 
 /* On a tiny screen, a pool beside the panel would be too small for the grips to be read, and one
@@ -317,11 +324,8 @@ canvas {
 
 @media (width < 30rem) and (height < 32rem) {
   html { scroll-padding-top: 62dvh }
-  .game { grid-template-columns: 100%; padding: 0 }
-  .game > header { height: 3rem; gap: 0; padding: 0 0.25rem 0 0.75rem }
-  h1 { font-size: 1.15rem }
+  .game { grid-template-columns: 100% }
   main { display: block }
-  canvas, .panel { border-radius: 0 }
 
   /* The border hides what scrolls past on each side. */
   .stage {

@@ -107,8 +107,8 @@ test "in the first evening no rival creeps" {
 
 test "each fish's reaction and speed are listed" {
   tab = open_pool("The Duchess")
-  expect tab.texts(css(".form b")) == ["You", "Duchess"]
-  expect tab.texts(css(".form span"))
+  expect tab.texts(css(".speeds b")) == ["You", "Duchess"]
+  expect tab.texts(css(".speeds span"))
     == ["off in 0.80 s, then 33 cm/s", "off in 1.35 s, then 70 cm/s"]
 }
 

@@ -4,7 +4,7 @@ import ./game
 import ./keys
 import ./rules/jet { Aim, furthest_position, least_strength, widest_angle }
 import ./rules/wording
-import ./steady { Steady }
+import ./steady { SteadyLine }
 
 pub view Controls() {
   <Sliders/>
@@ -74,7 +74,7 @@ view Sliders() {
       reading={wording.strength_words(@aim.strength)}
       on.slide={game.set_aim(Aim { ..game.play.aim, strength: value })}
     />
-    <small><Steady words={push_words(@aim)} widest={push_words(Aim { strength: 100 })}/></small>
+    <small><SteadyLine words={push_words(@aim)} widest={push_words(Aim { strength: 100 })}/></small>
   </fieldset>
 }
 

@@ -8,7 +8,7 @@ import ./rules/report { Report }
 import ./rules/shot { Shot }
 import ./rules/supper { Supper }
 import ./rules/wording
-import ./steady { Steady }
+import ./steady { SteadyLine, SteadyNote }
 
 live diners = [Fish.you] + game.play.shown.pool.rivals.map(rival => rival.fish)
 
@@ -26,23 +26,23 @@ pub view Tally() {
     </ul>
     <p class="spits">
       <Icon name={icons.droplet}/>
-      <Steady words={spits_words(game.play.spits_left())} widest={spits_words(@first_spits)}/>
+      <SteadyLine words={spits_words(game.play.spits_left())} widest={spits_words(@first_spits)}/>
     </p>
   </div>
 }
 
 fn spits_words(spits: Int) -> Text { "{spits.with_noun("spit", "spits")} left" }
 
+// The advice is the same all through a supper, so it sets the room for whatever is written here.
 pub view Note() {
-  <div class="note" role="status">
+  <SteadyNote room_for={Advice}>
     if game.play.phase == :reviewing and game.play.last_shot is some(shot) {
       <div class="words"><ShotReport account={report.of(shot)}/></div>
     } else {
       // The key scrolls the words back to their top, where a new hint is.
       <div class="words" key={game.hint is none}><Guidance/></div>
     }
-    <div class="spacer"><Advice/></div>
-  </div>
+  </SteadyNote>
 }
 
 view Guidance() {
@@ -75,7 +75,7 @@ view HintNote(hint: Hint) {
 // The pool's advice, and how each fish races.
 view Advice() {
   <p>{game.play.shown.pool.advice}</p>
-  <ul class="form">
+  <ul class="speeds">
     for fish in @diners {
       <li style.--fish={fish_paint.color(fish)}>
         <b>"{fish.label} "</b>

@@ -44,7 +44,7 @@ test "the reminder gives the aim and the report, and the advice and the speeds f
   expect reminder(tab) == beetle_held
   expect tab.texts(css(".reminder + p"))
     == ["A beetle holds on tight, and your jet weakens as it goes. Get close and spit hard."]
-  expect tab.texts(css(".reminder ~ .form b")) == ["You", "Moss", "Pip"]
+  expect tab.texts(css(".reminder ~ .speeds b")) == ["You", "Moss", "Pip"]
 }
 
 test "it doesn't change as you aim, or open a dialog" {
