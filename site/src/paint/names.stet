@@ -63,6 +63,9 @@ data Span { left: Int, width: Size }
 
 fn millimeters(length: F64) -> Int { length.round().to_int_clamped(-9999, 9999) }
 
+const left_edge: Int = millimeters(lens.left)
+const right_edge: Int = millimeters(lens.left + lens.width)
+
 fn span_of(area: Area) -> Span {
   Span { left: millimeters(area.center.x - area.half.x), width: millimeters(area.half.x * 2.0) + 1 }
 }
@@ -90,7 +93,7 @@ spec fn are_in_a_row(spans: [Span], wanted: [Span]) -> Bool {
 fn pushed_left(take spans: List<Span>) -> List<Span> {
   claim are_in_a_row(result, old spans)
 
-  var edge = 700
+  var edge = right_edge
   for i in reverse 0..spans.size {
     invariant every j in i..spans.size {
       edge <= spans[j].left
@@ -108,7 +111,7 @@ fn pushed_right(take spans: List<Span>) -> List<Span> {
   claim result.size == (old spans).size
   claim every i, span in old spans { result[i].width == span.width }
 
-  var edge = -700
+  var edge = left_edge
   for edit span in spans {
     span.left = max(span.left, edge)
     edge = span.left + span.width

@@ -75,8 +75,10 @@ pub data Flight { steps: Size, ending: Ending }
 
 pub fn Flight.seconds(self) -> F64 { F64(@steps) * step_seconds }
 
+// The height above which a jet is lost, and an insect is out of sight.
+pub const treetops = 800.0
+
 const jet_radius = 5.0
-const treetops = 800.0
 
 // The fastest jet goes under 8 mm in a step, so it can't pass through anything unnoticed.
 const step_seconds = 1.0 / 300.0

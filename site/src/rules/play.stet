@@ -1,6 +1,6 @@
 // The turn of play: aim in the fish's view, watch the true scene, and dive to aim again.
 import ./insect { Perch }
-import ./jet { Aim }
+import ./jet { Aim, treetops }
 import ./pool { Pool }
 import ./race { Swimmer }
 import ./replay { Pose, ease }
@@ -115,7 +115,7 @@ pub fn Play.advance(edit self, seconds: F64) {
   shot = @last_shot else return
 
   // Time is hurried while the insect is out of sight in the treetops.
-  is_out_of_sight = replay.loose_insect(shot, @shot_seconds) is some(place) and place.y > 800.0
+  is_out_of_sight = replay.loose_insect(shot, @shot_seconds) is some(place) and place.y > treetops
   @shot_seconds += if is_out_of_sight { seconds * 4.0 } else { seconds }
   @dive_seconds += seconds
   if @phase == :watching and @shot_seconds >= replay.end(shot) {
