@@ -57,7 +57,8 @@ pub spec fn is_first(swimmer: Swimmer, swimmers: [Swimmer], splash: Int) -> Bool
   }
 }
 
-// Whether a fish is first to the splash, and no fish that's listed before it is there as soon.
+// Whether a fish is one of the swimmers and first to the splash, and no fish that's listed before
+// it is there as soon.
 pub spec fn wins(swimmer: Swimmer, swimmers: [Swimmer], splash: Int) -> Bool {
   is_first(swimmer, swimmers, splash) and any i in 0..swimmers.size {
     swimmers[i] == swimmer and every j in 0..i { not is_first(swimmers[j], swimmers, splash) }
@@ -67,8 +68,6 @@ pub spec fn wins(swimmer: Swimmer, swimmers: [Swimmer], splash: Int) -> Bool {
 // A dead heat goes to the fish that's listed first.
 pub fn winner(swimmers: [Swimmer], splash: Across) -> Swimmer {
   require not swimmers.is_empty()
-  claim swimmers.has(result) and is_first(result, swimmers, splash)
-  claim if is_first(swimmers[0], swimmers, splash) { result == swimmers[0] }
   claim wins(result, swimmers, splash)
 
   first = swimmers.min_by(swimmer => swimmer.arrival_ms(splash)) else panic("there are no fish")

@@ -27,11 +27,8 @@ pub type Shot {
   }
   // It tumbles from its leaf, and the fish race for where that ends, to the nearest millimeter.
   claim if @outcome is :fell(fall) { is_from_leaf_to_splash(fall) }
-  // It feeds one of the fish that are there, and no other could have reached it sooner.
-  claim if @outcome is :fell(fall) {
-    @swimmers.has(fall.eater) and race.is_first(fall.eater, @swimmers, fall.splash)
-  }
-  // A dead heat goes to the fish that's listed first.
+  // It feeds one of the fish that are there, and no other could have reached it sooner. A dead heat
+  // goes to the fish that's listed first.
   claim if @outcome is :fell(fall) { race.wins(fall.eater, @swimmers, fall.splash) }
   // You lead the list, and you never lose an insect that you could reach as soon as anyone.
   claim not @swimmers.is_empty()

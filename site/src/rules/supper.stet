@@ -94,11 +94,6 @@ pub fn Supper.stars(self) -> Stars {
   claim (result >= 2) == (@perched.is_empty() and every meal in @meals { meal.eater == :you })
   claim (result == 3) == (result >= 2 and @wasted_spits == 0)
 
-  // No star is ever given for what the other fish ate.
-  claim if result > 0 and not @pool.perches.is_empty() {
-    any meal in @meals { meal.eater == :you }
-  }
-
   eaten = @meals_of(:you)
   if eaten == @pool.perches.size {
     return if @wasted_spits == 0 { 3 } else { 2 }
