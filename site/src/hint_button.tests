@@ -2,7 +2,7 @@
 import test_tabs { BrowserTab, css }
 import ./pixels { colors_at, gold, image_of, ring_round }
 import ./player {
-  dive, ending, headline, open_game, open_pool, readings, shoot, tally, wait_for_turn,
+  dive, ending, headline, open_game, open_pool, position_of, readings, shoot, tally, wait_for_turn,
 }
 import ./rules/samples { pool_named }
 
@@ -10,7 +10,7 @@ with test_tabs
 
 // The true places across the pool of the insects that the canvas rings.
 fn ringed(tab: BrowserTab, pool: Str) -> List<Int> {
-  position = tab.value("Position").to_int() else panic("the slider has no number")
+  position = position_of(tab)
   pool_named(pool).perches
     .filter(
       perch => colors_at(tab, ring_round(image_of(perch.place(), position))).all(it => it == gold)

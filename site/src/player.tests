@@ -47,6 +47,10 @@ pub fn race(tab: BrowserTab) -> List<Text> { tab.texts(css(".race span:not(.bar)
 
 pub fn readings(tab: BrowserTab) -> List<Text> { tab.texts(css(".reading")) }
 
+pub fn position_of(tab: BrowserTab) -> Int {
+  tab.value("Position").to_int() else panic("the slider has no number")
+}
+
 pub fn pool_name(tab: BrowserTab) -> List<Text> { tab.texts(css("#pool-name")) }
 
 pub fn description(tab: BrowserTab) -> Text { tab.attribute(css("canvas"), "aria-label") else "" }

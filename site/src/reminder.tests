@@ -3,7 +3,8 @@ import random
 import test_tabs { BrowserTab, css, wait }
 import ./pixels { image_of }
 import ./player {
-  description, dive, headline, open_pool, readings, set_aim, shoot, visit_pool, wait_for_turn,
+  description, dive, headline, open_pool, position_of, readings, set_aim, shoot, visit_pool,
+  wait_for_turn,
 }
 import ./rules/jet { Aim }
 import ./rules/pool { Pool }
@@ -176,7 +177,7 @@ fn looks_from(position: Int, pool: Pool) -> List<Text> {
 fn other_words(tab: BrowserTab, pool: Pool, taken: Aim) -> Text {
   var words = tab.screen().replace(wording.aim_words(taken), "")
   words = words.replace("Angle{wording.angle_words(taken.angle)}", "")
-  position = tab.value("Position").to_int() else panic("the slider has no number")
+  position = position_of(tab)
   for look in looks_from(position, pool) { words = words.replace("looks {look}.", "") }
   for look in looks_from(taken.position, pool) { words = words.replace("looked {look}.", "") }
   words

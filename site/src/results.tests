@@ -60,12 +60,12 @@ test "a star is kept once it's earned, however you leave the rest of the supper"
 test "a half-eaten supper begins again after a reload" {
   set_time_limit(120s)
   tab = open_game()
-  fresh = tab.attribute(css("canvas"), "aria-label")
+  fresh = description(tab)
   shoot(tab, -31, 0, 50)
   expect tally(tab) == ["You 1", "Moss 0", "7 spits left"]
   tab.reload()
   expect pool_name(tab) == ["First Bite"] and tally(tab) == ["You 0", "Moss 0", "8 spits left"]
-  expect tab.attribute(css("canvas"), "aria-label") == fresh and total(tab) == ["0 of 45 stars"]
+  expect description(tab) == fresh and total(tab) == ["0 of 45 stars"]
 }
 
 test "running out of spits ends the supper, and offers another try" {
@@ -98,16 +98,16 @@ test "saved stars that can't be read count as none" {
 test "a wild pool is new each time, but starting over keeps it" {
   set_time_limit(120s)
   tab = open_game()
-  var seen = List<Text?>()
+  var seen = List<Text>()
   for _ in 0..2 {
     tab.click("Pools")
     tab.click("Find a wild pool")
-    seen.push(tab.attribute(css("canvas"), "aria-label"))
+    seen.push(description(tab))
   }
 
   expect pool_name(tab) == ["Wild Water"] and seen[0] != seen[1]
   tab.click("Start over")
-  expect tab.attribute(css("canvas"), "aria-label") == seen[1]
+  expect description(tab) == seen[1]
 }
 
 test "Lanterns leads on to The Watchers" {

@@ -1,6 +1,6 @@
 import test_tabs { BrowserTab, css, open_blank_tab, wait }
 import ./pixels { canvas_box, color_at, colors_at, gold, has_fly, moss_green, pixel }
-import ./player { headline, open_game, readings, set_aim, shoot, tally, wait_for_turn }
+import ./player { dive, headline, open_game, readings, set_aim, shoot, tally, wait_for_turn }
 
 with test_tabs
 
@@ -157,8 +157,7 @@ test "the last jet's trail is refracted like everything else" {
   expect has_blue_dot_near(tab, -150.0, 300.0)
 
   // Now that place is 310 mm to the left, as the fly was from the middle.
-  tab.click("Dive again")
-  wait_for_turn(tab)
+  dive(tab)
   set_aim(tab, 16, 30, 50)
   wait(300ms)
   expect has_blue_dot_near(tab, 160.0 - 244.0, 346.0) and not has_blue_dot_near(tab, -150.0, 300.0)
@@ -171,8 +170,7 @@ test "the trail of a jet that fell back in ends at the edge of the fan, and not 
   // horizon, and the straight line between the two goes through (-97, 104).
   tab = open_game()
   shoot(tab, -30, 3, 10)
-  tab.click("Dive again")
-  wait_for_turn(tab)
+  dive(tab)
   set_aim(tab, 45, 3, 10)
   wait(300ms)
   expect has_blue_dot_near(tab, -17.0, 345.0)
