@@ -1,13 +1,30 @@
 # The Archerfish's Supper
 
-A game on a 2D canvas. You're an archerfish, and you knock insects off leaves with a jet of water.
-But the surface bends light, so the sky is folded into a fan above you and the insects aren't where
-they look. When you spit, the fan unfolds into the true scene, and every fish races for the splash.
+This is a game for the browser about aiming through water. You're an archerfish, and you knock
+insects off leaves with a jet. The surface bends light, so the sky is folded into a fan above you
+and the insects aren't where they look. When you spit, the fan unfolds into the true scene, and
+every fish races for the splash.
 
-There are fifteen pools in two evenings, and as many random ones as you like. In the second evening,
-the pool watches you.
+## Starting it
 
-## Playing
+The game is written in Stet, whose pages are experimental, and it needs Node 22.15 or later. Run
+this, and open http://127.0.0.1:8080.
+
+    stet run --watch
+
+## A first shot
+
+A new player begins in the pool called First Bite, where a moth sits almost overhead.
+
+1. Press D twice, and ↓ ten times. The sliders read "4 cm right", "straight up" and "30%".
+2. Press Space. The moth falls, and the panel gives this report:
+
+       You ate the moth
+       Your push of 43 broke its grip of 20, and the race was on.
+       You   1.073 s
+       Moss  2.612 s
+
+3. Press Space again to dive. For an insect that isn't overhead, aim below what you see.
 
 | To | Pointer | Keys |
 |-|-|-|
@@ -17,248 +34,179 @@ the pool watches you.
 | Spit, and dive again | The main button | Space |
 | Be taken to a good spot | Hint | H |
 
-The sliders do the same. Aim below what you see. An insect flies the way that the jet was going, and
-further the more push there was to spare. The line along the surface has the color of the fish that
-would be first to a splash there, and yours is gold.
+The three sliders also swim, aim and set the strength.
 
-While you aim, each insect has a tag that gives its grip and points at it. Where the tags are
-crowded they're just numbers, on whichever side has room. On a tiny screen the pool stays at the
-top, and the panel scrolls under it.
+## The rules
+
+### What you see
+
+You can aim and spit only in the fish's view. There, everything in the air is refracted by Snell's
+law, with an index of 4/3. A point is seen straight along the ray that reaches your eye, as far
+beyond the surface as its light has come, and a part that dips into the water is seen at the
+surface. Nothing that's shown or read aloud while you aim gives an insect's true angle or place.
+
+A spit reveals the true scene within 0.7 s, and replays the shot there, four times as fast while the
+insect is above 80 cm. The jet, the splash and the ghost that says "it looked here" are never shown
+while you aim. The dive folds the true scene away in 0.6 s, and you can't aim until it has.
+
+While you aim, each insect has a tag that points at it and gives its grip against a jet from your
+place. Crowded tags are just numbers, on whichever side has room. A tag stays on the canvas, above
+the water and clear of the insect, the badge and the other tags, and any other insect is at least
+1.3 times as far from it. Its writing is at least 10 pixels high, or 8 on a canvas under 236 wide.
+
+### The jet and the fall
+
+You spit with your lips at the surface, so the jet isn't bent. Gravity pulls it down, and its push
+halves over the first meter. It passes through leaves, and ends at the first wood or insect that it
+touches. A jet that rises above 80 cm is lost in the treetops.
+
+An insect stays on its leaf until a jet is seen to strike it with a push, to the nearest
+millinewton, that's greater than its grip. It then flies the way that the jet was going, and further
+the more push there was to spare. It always reaches the water within six seconds, without lying
+still or passing through wood. It bounces off a trunk, the underside of a bough, and bark that's
+steeper than 60°. If it lands on top of a bough, it scrambles to the free end, uphill or down, and
+hops off. The elbow of The Thicket's stump counts as a free end.
+
+The report of a miss gives a place where the jet really was, and blames the wood only if a bough
+stopped it.
+
+### The race
+
+Each fallen insect feeds exactly one fish, the first that can reach the splash. Each rival races
+from its post, except Sly, who follows you at a fixed distance. Every fish has its own reaction time
+and speed, and yours dashes by itself. The race goes by whole millimeters and milliseconds. A dead
+heat is yours, or else goes to the rival that the pool lists first. The earliest fish keeps the spot
+even if it has to wait for the insect, so that knocking the meal away from the rivals matters.
+
+The meal is counted once the insect has landed and its eater is there. Only then does the canvas
+say "Gulp!" if it's yours, or "Stolen!" if it isn't.
+
+The line along the surface has the color of the fish that would be first to a splash there, and
+yours is gold. After a shot, it keeps the posts of that race until you dive.
+
+### Pools and stars
+
+There are fifteen pools in two evenings, and none is locked. Each can be won with three stars. There
+are also as many random pools as you like. A wild one has a winning shot at every insect. A wary one
+has four wary insects, and the hints lead through it. Next pool goes through the fifteen in order,
+from the last to a wary pool, and from a random pool to another of its kind.
+
+Eating at least half of a pool's insects earns a star, eating them all earns two, and doing that
+without a wasted spit earns three. Playing on never costs a star. The browser keeps your best stars
+for the fifteen pools from the moment that they're earned, and keeps none for the random ones.
+
+A supper is one sitting at a pool, with a spit for each insect and a few to spare. It's so short
+that a half-eaten one isn't kept. A reload, Start over or choosing a pool ends it without asking,
+and drops a shot that's still in the air. Those and Try again begin a fresh supper, with every rival
+at its first post.
+
+The ending gives the stars and a verdict at the foot of the pool. It may cover a fish, but never an
+insect or a ghost.
+
+### Wary insects and creeping rivals
+
+These two rules hold only in the second evening, which is pools 10 to 15, and in a wary pool.
+
+A wary insect is braced while you're less than 20 cm to the left or right of its true place. Its
+grip is then 200, which no push exceeds, so striking it wastes the spit. From 20 cm or more it has
+its usual grip. That's judged from where you spit, and holds for the whole shot. An ordinary
+insect's tag is dark. A wary one stares, and has a light tag. A braced one screws up its eyes and
+clamps on, and its tag is square.
+
+After every fall, whoever ate, each waiting rival moves its post 15 cm toward the splash, or to the
+splash if that's nearer. It swims there as you dive, and races from there next time. A spit that fells
+nothing moves nobody. Rivals may share a post.
+
+### Hints
+
+A hint costs nothing. It rings an insect, takes you to a place and a strength that win it, and
+leaves the angle to you. A right angle is any that wins the ringed insect from there. The hint goes
+by the braces and the present posts, and lasts until its insect has gone or a post has moved.
+
+It first tries every 6 cm and every 10% of strength. Where rivals creep, it tries the edges of each
+brace too, and looks ahead for a way to win all that's left. From a fresh supper, following the
+hints with right angles earns three stars. If you've strayed from them, the way on may need one
+certain right angle. If the look ahead finds no way, the hint offers one insect, though finer shots
+might have won them all.
+
+Before a hint gives up, in any pool, it goes by every centimeter, degree and percent, without
+looking ahead. With one insect left it tries every shot that could fell it, and offers the place and
+strength that the most angles win from. With more, it tries up to 6,000 of the places and strengths
+that have push enough, evenly spread and at every angle. If it tried them all and none wins, it says
+that there's no way to win with your next spit. If it didn't, it says that it found none and that a
+finer shot may still win. Either way it suggests Start over.
+
+Neither a hint nor finding a pool should take over two seconds.
+
+### The panel and the screen
 
 From the dive until your next spit, the panel has a reminder headed "Last shot". It gives that
-shot's position, angle and strength, and what its report said, with the first two times of a race
-and yours. Of a missed insect it says only where it looked, since nothing that's shown or read aloud
-while you aim gives an insect's true angle or place. Nothing changes it but the next spit, and a
-fresh supper has none. It comes after a hint, and before the pool's advice and the fishes' speeds.
+shot's position, angle and strength and what its report said, with the first two times of a race and
+yours. Of a missed insect it says only where it looked. Nothing changes it but the next spit, and a
+fresh supper has none. The pool's advice and the fishes' speeds come after it. A hint comes before
+it, and hides the advice and the speeds, with or without a reminder.
 
 Within one supper, nothing that you play moves the pool, the sliders or the buttons, or scrolls the
-page. The words always have the same room, which is enough for the pool's advice and a reminder if
-the window allows. Where room is short, they scroll.
+page. The words always have the same room, which is enough for the advice and a reminder if the
+window allows, and they scroll where room is short. In a low window the pool is in sight from the
+main button. On a tiny screen it stays at the top, and the panel scrolls under it.
 
-Wood is solid. An insect that lands on top of a bough scrambles to its free end, uphill or down, and
-hops off. It bounces off a trunk, the underside of a bough, and any bark that's steeper than 60°.
-The elbow of The Thicket's stump counts as a free end too.
+The "What you see" badge hides no insect, and the rivals' names move apart to stay readable. The
+picture comes back by itself after the browser resets its graphics. If you've asked for reduced
+motion, it keeps still while you aim. First Bite says where to drag, until you aim or spit.
 
-Eating half of a pool's insects earns a star, eating all of them earns two, and doing that without a
-wasted spit earns three. The browser keeps your best stars for the fifteen pools, from the
-moment that they're earned. The random pools keep none. The ending gives the stars and a verdict at
-the foot of the pool, where it may cover a fish, but no insect or "it looked here" ghost.
+## Known limits
 
-## The second evening
+- A second finger on the pool stops the first.
+- A wild pool has taken 1.6 s to find, while the page doesn't answer. A slower device may go over
+  the two seconds.
+- At about 480 by 400, "Dive again" is wider than its button.
+- Scrolling far down an upright phone takes the pool and the ending out of sight.
+- A window that's smaller than 320 by 240 may have no room for the tags. Each number then goes right
+  over its insect.
+- Only Chromium has been tried.
 
-Pools 10 to 15 answer back, and so does a wary pool, which is a random one with four wary insects.
-Next pool goes from Lanterns to The Watchers, from pool 15 to a wary pool, and from a random pool to
-another of its kind.
-
-**Wary insects.** A wary insect is braced while you're less than 20 cm to the left or right of its
-true place. Its grip is then 200, which no push exceeds, so striking it wastes the spit. From 20 cm
-or more it has its usual grip. That's judged from where you spit, and holds for the whole shot. An
-ordinary insect's tag is dark. A wary one stares, and has a light tag. A braced one screws up its
-eyes and clamps on, and its tag is square.
-
-**Rivals that creep.** After every fall, whoever ate, each waiting rival moves its post 15 cm toward
-the splash, or to the splash if that's nearer. It swims there as you dive, and races from there next
-time. Sly follows you as before. A spit that fells nothing moves nobody, and Start over puts
-everyone back. Rivals may share a post, and in every pool their names move apart to stay readable.
-
-**Hints look ahead.** A hint goes by the braces and the present posts, and is dropped when a post
-moves. From a fresh supper, following the hints with the right angles earns three stars. If it finds
-no way to win all that's left, it offers one insect. Neither a hint nor finding a pool should take
-over two seconds.
-
-**Before a hint gives up,** in any pool, it goes by every centimeter, degree and percent. With one
-insect left it tries every shot that could fell it, and offers the place and strength that the most
-angles win from. With more, it counts each insect's places and strengths that have push enough, and
-tries up to 6,000 of them in all, evenly spread and at every angle. If that was all of them and none
-wins, it says that there's no way to win with your next spit. If it wasn't, it says that it found
-none and that a finer shot may still win. Either way it suggests Start over.
-
-## Settled rules
-
-- When several fish could be at the spot before the insect lands, the earliest one eats. It keeps
-  the spot even if it has to wait. That's not a dead heat, since knocking the meal away from the
-  rivals has to matter.
-- A half-eaten supper isn't kept, and its stars are. A supper is only a few shots long, so a reload,
-  Start over or choosing a pool ends it without asking, and drops a shot that's still in the air.
-
-## Running it
-
-It's written in Stet, whose pages are experimental. This one has only been tried in Chromium. It
-needs Node 22.15 or later, and its page tests need Chromium.
-
-    stet run --watch    # serves it at http://127.0.0.1:8080
-    stet test --scripts
-    stet prove
-    stet release        # writes the site to site/dist
-
-## Where the brief is silent
-
-- Refraction fixes the direction of an image, but not its distance. Here it's drawn as far away as
-  its light has come.
-- The fish spits with its lips at the surface, so the jet isn't bent. Gravity pulls it down, and its
-  push halves over the first meter. Wood stops it, and leaves don't.
-- Each fish has its own reaction time and speed, and yours dashes by itself.
-- The race is timed to the millisecond. A dead heat is yours, or else goes to the rival that the
-  pool lists first.
-- A jet that rises above 80 cm is lost in the treetops, and doesn't come back down.
-- Hints cost nothing, and no pool is locked.
-- A hint's "right angle" is any that wins the ringed insect from the hinted place and strength. If
-  you've strayed from the hints, one may be offered whose way on needs a certain one of those.
-- A look ahead tries every 6 cm, the edges of each brace and every 10% of strength. So it may miss
-  a way to win them all that needs a finer shot. The finer search doesn't look ahead.
-- The dive takes 0.6 s, in which the true scene folds back into the fan. You can't aim until it has.
-- After a shot, the line along the surface keeps the posts of that race until you dive.
-- A hint takes the place of the pool's advice and the fishes' speeds, with or without a reminder.
-
-## The rules, and how they're kept
+## What's proved, and what's only tested
 
 The proofs cover what the game works out, and a few of its drawing calls. None says what ends up on
-the screen: the canvas's pixels and the panel's words are at most tested. The proofs also assume
-that Stet's page runtime behaves as its model says.
+the screen, and they assume that Stet's page runtime behaves as its model says. The tests try a
+spread of shots, pools and screens, and read back the words and some of the pixels.
 
-**Apparent positions always follow one law of refraction** (rules/optics.stet, paint/). One piece of
-code, the lens, turns a true place into its image, which is where it's seen.
-- Proved: light bends at the surface by Snell's law, with an index of 4/3, to within a micron. You
-  see a point straight along the ray that reaches your eye, and as far beyond the surface as the
-  light has come, to a hundredth of a millimeter.
-- Proved: while you aim, the lens gives exactly that image, from where your fish is, and always
-  inside the fan. The part of a thing that dips into the water is seen at the surface. The still
-  scenery and all that moves are given the same lens.
-- Proved: the lens is asked where each insect on its leaf is seen. It's also used for the wood, the
-  leaves, the sky, the sun, the stars, the clouds, the far shore and the last jet's trail, but the
-  proofs don't say that it's given the right points for those.
-- Only tested: that the insects, their leaves and tags, the wood, the hint's ring and the last jet's
-  trail are drawn at their images and not at their true places, that the scenery is repainted when
-  the view changes, and that nothing of the air shows in three patches outside the fan. No test
-  looks at where the sun, the shore or the canopy is drawn.
+| Subject | This is proved | This is only tested |
+|-|-|-|
+| Refraction | While you aim, the lens gives a point's image by the law above, to a hundredth of a millimeter and inside the fan. The scenery and all that moves are given the same lens, and it's asked where each perched insect is seen. | The insects, leaves, wood, ring and trail are drawn at their images, and the scenery is repainted when the view changes. No test looks at where the sun, the shore or the canopy is drawn. |
+| The jet | A jet ends at the first of its steps, 300 a second, that touches wood or an insect or has left the air. That insect falls just when the push that's left exceeds its grip, and a braced one never does. | The jet has the right arc and always ends, the wood has the right shape, and a jet can only graze something between steps. |
+| The fall | A fall goes from the leaf to the water, between the trunks. If the leaf is clear of the boughs, so is the insect at each of its steps, 120 a second. | It flies, bounces and scrambles as it should, and crosses no wood between steps. No pool traps an insect, or has a leaf in a bough. |
+| The race | A fall feeds the one fish that the rules give it to, and no insect is lost or eaten twice. The surface is shared out by the same race. The replay has no meal, "Gulp!" or "Stolen!" too early. | The replay, the line's colors, the score and the times are shown as they were worked out. |
+| Creeping | Posts move as the rule says and at no other time, and a spit races from the posts that were worked out while you aimed. | A rival swims to its new post, and Start over puts it back. |
+| A turn | Only the fish's view takes an aim or a spit. A spit takes one shot with that aim, and calls for the true scene. Its jet, splash and ghost aren't painted while you aim. | The controls set the aim, the canvas unfolds, and no words give a true angle away. |
+| Tags and names | Whenever tags are painted, they include each perched insect's grip. If the search finds room, each is on the canvas, above the water, clear of the other tags and nearest to its own insect. The places for a row of names don't overlap. | The search finds room on canvases from 192 pixels wide. The tags and names are drawn there, can be read, and avoid the badge. |
+| The reminder | The game offers this supper's latest shot for it, from the dive to the next spit and at no other time. | The panel gives that shot's words and figures. |
+| Stars | A supper earns the stars that the rule gives. Neither playing on nor recording a worse supper lowers them. | The page shows them, and saves each at once. |
 
-**An insect falls only if the jet's push exceeds its grip** (rules/jet.stet, rules/shot.stet).
-- Proved: a jet is followed in steps of 1/300 s, and ends at the first step at which it touches wood
-  or an insect, or has left the air. An insect that's struck is one that it touches there. The push
-  is what's left after the way that the jet has come, to the nearest millinewton.
-- Proved: that insect falls if that push is greater than its grip, and holds on if it's equal or
-  less. A spit that fells nothing leaves every insect where it was.
-- Proved: that grip is 200 if the insect is wary and you spat from less than 20 cm to its side, and
-  otherwise it's the usual one. A braced insect never falls.
-- Only tested, against plain models: the jet's arc and the shape of the wood, which those proofs
-  take as given, and that a jet can only graze something between two steps.
-- Only tested: that the replay keeps an insect on its leaf until the jet is seen to get there.
-- Only tested: that a miss's report gives a place where the jet really was, and blames the wood
-  only if a bough stopped it.
+The hints, the random pools, the reports, the layout, the recovery from a graphics reset, and that
+each pool can be won are only tested. So is which sounds are cued, but not how they sound. The two
+seconds were only measured by hand.
 
-**A fallen insect never passes through wood, and always reaches the water** (rules/tumble.stet).
-- Proved: a tumble is followed in steps of 1/120 s. It starts at the insect's leaf, then stays
-  between the trunks, and ends on the surface. If the leaf is clear of the pool's boughs, so is the
-  insect's body at every step.
-- Checked on every fall: that it lands within six seconds. Boughs that trapped an insect would make
-  the spit panic, and it's proved that they can't make it hang.
-- Only tested: that no pool has such boughs or a leaf in a bough, that an insect never lies still,
-  and that it doesn't cross wood between two steps. The tests try a spread of shots in the fifteen
-  pools, and falls in every direction between random wild boughs. The shape of the wood, and how an
-  insect flies, bounces and scrambles, are only tested too.
+A few conditions are checked as the game runs, and it panics if one of them fails. A fall lands
+within six seconds, a pool has an insect, a race has a fish, a leaf is in the air between the
+trunks, and a refracted point is no more than ten meters out or up.
 
-**Each fallen insect feeds exactly one fish, the first that can reach it** (rules/tumble.stet,
-rules/race.stet, rules/supper.stet).
-- Proved: the fish race for the spot where the tumble ends, to the nearest millimeter, from their
-  present posts.
-- Proved: a fall adds one meal, for one of the fish in the pool. No other fish could have reached
-  the splash in fewer milliseconds, and a dead heat is yours, or else the first listed rival's.
-  Every insect is either on its leaf or in one meal, so none is lost or eaten twice.
-- Proved: each millimeter of the line along the surface is given to the fish that would win there.
-- Proved: the replay has no insect eaten before it has landed and its eater has had time to get
-  there. Only then does the canvas write "Gulp!" if it's yours, or "Stolen!" if it isn't.
-- Only tested: that every jet comes to an end, and how the jet, the tumbling insect, the fishes'
-  dash, the line's colors, the score and the race times are shown.
+## Working on it
 
-**Rivals creep, and race from where they're shown** (rules/pool.stet, rules/play.stet).
-- Proved: where rivals creep, a fall moves each waiting one 15 cm toward the splash, or to it if
-  that's nearer. A follower keeps its distance. No post moves in any other pool, or after a spit
-  that fells nothing.
-- Proved: while you aim, each fish's place and the line along the surface are worked out from the
-  posts that a spit would then race from.
-- Only tested: that Start over puts everyone back, and that a rival swims to its new post.
-- Proved: the places that are worked out for a row of names don't overlap. Only tested: that the
-  two rows are clear of each other and on the canvas. A few pixels show that they're drawn there.
+    stet test --scripts   # needs Chromium
+    stet prove
+    stet release          # writes the site to site/dist
 
-**Hints** (rules/hints.stet, and its three searches) are only tested.
-- In the second evening and in a dozen wary pools, the tests follow the hints and spit at every
-  angle. Three or more win each time, and every supper that they lead to earns three stars. A wary
-  pool is only kept once the hints' own search has found such a way through it.
-- In ten suppers that call for the finer search, the tests take every shot there is. The hint's
-  opening is as good as the best, and it says that there's no way just when none wins. For random
-  insects, they check that the search passes over no shot that fells one.
-- The two seconds were measured by hand, on one computer. The slowest of 2,700 hints took 1.1 s, in
-  a finer search. The slowest of 4,000 wary pools took 0.4 s to find, and of 4,000 wild ones, 0.7 s.
-  A later review timed 3,400 wild ones in Chromium, and the slowest took 1.6 s, so a slower device
-  may go over.
+The code is in site/src, with each file's tests beside it. A script in test/ resets Chromium's
+graphics.
 
-**You only aim in the fish's view** (rules/play.stet).
-- Proved: you can only change the aim or spit in the fish's view. There a spit always takes one
-  shot, with the aim that was set, at the insects that are left. Its meal is counted when its
-  replay ends.
-- Proved: the jet, its splash and the "it looked here" ghost aren't painted while you aim.
-- A spit reveals the true scene. It's proved that the game calls for that view by 0.7 s into the
-  replay, and only tested that the canvas follows.
-- Only tested: that the pointer, the keys and the sliders set that aim and spit. After random shots,
-  the page and the canvas's description give no angle but your own and those that you saw.
-
-**While you aim, each grip can be read, and is plainly its insect's** (paint/tags.stet).
-- Proved: whenever the tags are painted, they include each perched insect's grip against a jet from
-  your place. Only tested: that they're painted while you aim, and that each is at its own insect.
-- Proved: if the search for room succeeds, the place that it finds for each tag is on the canvas,
-  above the water, and clear of the other tags and of the areas that it was told to avoid. Any other
-  insect is at least 1.3 times as far from the tag as its own is.
-- Only tested: that the search does succeed, that a tag is clear of its own insect, and that the
-  writing is 10 pixels high, or at least 8 on a canvas that's under 236 wide. The tests try every
-  position in the fifteen pools, and random wild and wary ones, on canvases from 192 pixels wide.
-  Forty screens from 320 by 240 up are shown to have such a canvas. A window that's lower still may
-  have a smaller one, and if there's no room, each number goes right over its insect.
-- Only tested, by a few pixels: that the tags are drawn there, that the page has them avoid the
-  badge, that the arrow doesn't cover them, and that a tag's shade and shape give its stance.
-
-**The reminder is of this supper's latest shot** (rules/play.stet, panel.stet).
-- Proved: the shot that the game offers for the reminder is your latest, with the aim and the posts
-  that it had. It's offered from the dive until the next spit and at no other time, and neither
-  aiming nor waiting changes it. A fresh supper has none.
-- Only tested: that the panel shows that shot, with the right words and figures, and that Start
-  over, Try again, another pool and a reload each begin a fresh supper.
-
-**Playing never moves the pool or the controls** (style.css, steady.stet) is only tested.
-- The tests measure them through a whole supper of The Procession on 28 screens, and through a shot
-  on pages that are scrolled. Their browser hides its scroll bars, so 137 sizes of window with real
-  ones were compared by hand, in three pools.
-
-**The picture comes back after the browser resets its graphics** (stage.stet) is only tested.
-- test/graphics_reset.mjs restarts Chromium's GPU process, on an emulated GPU, while you aim. It
-  also acts out the loss of each canvas, in either order and in both views.
-
-**Stars** (rules/supper.stet, rules/progress.stet).
-- Proved: a supper has a star or more just when you've eaten at least half of the pool's insects,
-  two or more just when you've eaten them all, and three just when every spit also felled one.
-  Playing on never costs a star, and recording a supper never lowers a pool's saved stars.
-- Only tested: that the page shows those stars, and saves each as soon as it's earned. On 28
-  screens, each ending is in sight, and clear of the fifteen pools' insects and a spread of ghosts.
-
-A few conditions are checked as the game runs, wherever they aren't proved: a pool has an insect, a
-race has a fish, a leaf is in the air between the trunks, and a point that's refracted is no more
-than ten meters out or up.
-
-Tests show that each of the fifteen pools can be won with three stars, and try the advice of the
-last five on a spread of shots. A wild pool's insects are only kept once a winning shot has been
-found for each. Page tests play by pointer, touch, keys and
-sliders, and read back the words and some of the canvas's pixels. They work out where an image
-should be by hand, or with a ray tracer of their own in pixels.tests. They also check that the pool
-is in sight from the main button in low windows, and that the "What you see" badge hides no insect
-on fourteen screens. Which sounds are cued is tested, but not how they sound.
-
-## The code
-
-It's all in site/src, but for a script in test/ that drives Chromium.
-
-- rules/ has the physics, the pools and the turn of play. It has no vars or views.
+- rules/ has the physics, the pools and the turn of play, with no vars or views. To read the hints,
+  begin at rules/hints.stet.
 - paint/ draws on the canvas. Whatever is above the water goes through paint/lens.stet.
-  paint/tags.stet finds room for the grips, and paint/names.stet for the rivals' names.
-- game.stet has the state, and the other files beside it are the views, the keys and the sound.
+- game.stet has the state, and the files beside it are the views, the keys and the sound.
+- The tests share player.tests, which plays the page, and pixels.tests, which reads the canvas with
+  optics of its own. In rules/ they share samples.tests, falls.tests and winning.tests.
 
 The page uses Stet's look, icons, dialogs, tooltips and shortcuts. It leaves out extra/data_table,
 since the race's result is a bar chart in a fixed order. It leaves out extra/gestures, since nothing

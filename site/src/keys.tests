@@ -1,5 +1,7 @@
 import test_tabs { css, wait }
-import ./player { headline, open_game, open_pool, readings, set_aim, tally, wait_for_turn }
+import ./player {
+  headline, open_game, open_pool, pool_name, race, readings, set_aim, tally, wait_for_turn,
+}
 
 with test_tabs
 
@@ -17,6 +19,22 @@ test "a whole turn can be played by keys" {
   expect tab.is_visible("What you see") and readings(tab)[1] == "1° left"
   tab.press("shift+r")
   expect tally(tab) == ["You 0", "Moss 0", "8 spits left"]
+}
+
+test "the first shot in README.md plays as it's shown there" {
+  set_time_limit(120s)
+  tab = open_game()
+  for _ in 0..2 { tab.press("d") }
+  for _ in 0..10 { tab.press("down") }
+  expect pool_name(tab) == ["First Bite"] and readings(tab) == ["4 cm right", "straight up", "30%"]
+  tab.press("space")
+  wait_for_turn(tab)
+  expect headline(tab) == ["You ate the moth"]
+  expect tab.is_visible("Your push of 43 broke its grip of 20, and the race was on.")
+  expect race(tab) == ["You", "1.073 s", "Moss", "2.612 s"]
+  tab.press("space")
+  wait_for_turn(tab)
+  expect tab.is_visible("What you see")
 }
 
 test "the keys stop at the limits" {
