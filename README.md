@@ -153,7 +153,8 @@ main button. On a tiny screen it stays at the top, and the panel scrolls under i
 
 The "What you see" badge hides no insect, and the rivals' names move apart to stay readable. The
 picture comes back by itself after the browser resets its graphics. If you've asked for reduced
-motion, it keeps still while you aim. First Bite says where to drag, until you aim or spit.
+motion, it keeps still while you aim. First Bite says where to drag, before your first spit and
+while the aim is as it began.
 
 ## Known limits
 

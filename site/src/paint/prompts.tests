@@ -14,7 +14,7 @@ fn prompts_shown(tab: BrowserTab) -> List<Bool> {
   [230.0, -130.0].map(y => writing(tab, pixels.gold, -400, -60, y) is not none)
 }
 
-test "the prompts are there until you first aim or spit, and only in First Bite" with test_tabs {
+test "only First Bite has prompts, at the first aim and before the first spit" with test_tabs {
   set_time_limit(120s)
   tab = open_game()
   tab.resize(360, 740, pixel_ratio: 2.0)

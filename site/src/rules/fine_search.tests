@@ -1,5 +1,5 @@
 import ./insect { Insect }
-import ./jet { Aim, Position }
+import ./jet { Position }
 import ./samples { pool_named }
 import ./shot { Shot }
 import ./vector { at }
@@ -33,14 +33,11 @@ test "no shot that fells an insect is left out" (
 
 test "nor is a lob, which fells an insect on its way back down" {
   moth = Perch { insect: :moth, x: 600, y: 200 }
-  lob = Aim { position: -48, angle: 61, strength: 20 }
+  stand = Stand { perch: moth, position: -48, strength: 20 }
+  lob = stand.aim(61)
   shot = Shot(lob, pool_named("First Bite"), [moth])
   expect shot.outcome is :fell(_) and lob.jet_velocity(shot.flight.seconds()).y < 0.0
-  expect_every_fall_to_be_tried(Stand {
-    perch: moth,
-    position: lob.position,
-    strength: lob.strength,
-  })
+  expect_every_fall_to_be_tried(stand)
 }
 
 test "it says that there's no way only if it has tried every shot" {
